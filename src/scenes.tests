@@ -1,0 +1,42 @@
+// Helpers for the tests that run the real server beside an empty database.
+import json
+import keys { FakeKeys }
+import server/db { Schema }
+import server/scenarios { TestClient, as_user }
+import server/test_db
+import ./database
+import ./main
+
+const admin_token: Str = "the admin's token for tests"
+
+// The test database accepts any client, so its password is empty.
+pub fn fake_keys() -> FakeKeys {
+  FakeKeys.with_keys([("DATABASE_URL", "".bytes), ("ADMIN_TOKEN", admin_token.bytes)])
+}
+
+pub fn with_server(scene: fn()) { test_db.run(main.main, database.Migrations.steps, scene) }
+
+fn with_token(name: Str, token: Str) -> TestClient {
+  as_user(name).with_header("authorization", "Bearer {token}")
+}
+
+pub fn registrar() -> TestClient { with_token("admin", admin_token) }
+
+pub fn add_assistant(name: Str) -> TestClient {
+  body = json.object().text("name", name).text("role", "assistant").finish()
+  id = registrar().post("/accounts", body).int_at("id")
+  with_token(name, registrar().post("/accounts/{id}/token", "").text_at("token"))
+}
+
+pub fn june(day: Int) -> Text { "2026-06-{day.zero_pad(2)}" }
+
+// Records a layer that was dug from one day of June to another, and returns its id.
+pub fn add_layer(number: Int, trench: Str, first: Int = 1, last: Int = 10) -> Int {
+  body = json.object()
+    .int("number", number)
+    .text("trench", trench)
+    .text("first_day", june(first))
+    .text("last_day", june(last))
+    .finish()
+  registrar().post("/layers", body).int_at("id")
+}
