@@ -64,4 +64,6 @@ pub Layers is row_ids.Table {
   fn column() -> row_ids.Column { Layers.whole().ids_in("id") }
 }
 
+pub fn layers() -> sql.Rows<Layers> { Layers.rows().read_only() }
+
 pub fn editable_layers(_: Registrar) -> sql.Writable<Layers, sql.Everyone> { Layers.rows() }

@@ -3,14 +3,23 @@ import error
 import json { Json }
 import sql { Row }
 import time { Date }
-import server/db { Tx }
+import server/db { Page, Tx }
 import server/http { Created }
+import server/owned
 import server/row
 import server/verbs { Verbs }
-import ./access { LayerId, Registrar }
+import ./access { LayerId, Registrar, Worker }
 import ./names { Name, Number }
 
-pub fn add_routes(edit router: http.Router<Text>) { router.change("POST /layers", record_layer) }
+pub fn add_routes(edit router: http.Router<Text>) {
+  router.change("POST /layers", record_layer)
+  router.read("GET /layers", list_layers)
+  router.read("GET /layers/:id", show_layer)
+  router.read("GET /clashes", list_clashes)
+}
+
+// Reads a list's `after` and `limit` from the query string.
+pub type Paging = owned.Wanted<200>
 
 pub data Layer {
   id: LayerId,
@@ -39,4 +48,26 @@ fn record_layer(registrar: Registrar, edit tx: Tx, new: NewLayer) -> Created<Lay
     values ({new.number}, {new.trench}, {new.first_day}, {new.last_day})
     returning *
     """)))
+}
+
+data Filter is http.Query { number: Number?, trench: Name? }
+
+fn list_layers(_: Worker, filter: Filter, paging: Paging) -> Page<Layer> {
+  var rows = access.layers()
+  if filter.number is some(number) { rows = rows.where("number = {number}") }
+  if filter.trench is some(trench) { rows = rows.where("trench = {trench}") }
+  db.page<Layer>(rows, "id", paging.page())
+}
+
+fn show_layer(_: Worker, id: LayerId) -> Layer { error.found(db.find<Layer>(access.layers(), id)) }
+
+// A number that several layers have.
+data Clash is Json, Row { number: Number, layer_ids: List<LayerId> }
+
+fn list_clashes(_: Worker, paging: Paging) -> Page<Clash> {
+  clashes: sql.Rows<Clash> = """
+    select number, array_agg(id order by id) as layer_ids from {access.layers()}
+    group by number having count(*) > 1
+    """
+  db.page<Clash>(clashes, "number", paging.page())
 }

@@ -28,3 +28,18 @@ test "a layer that makes no sense is refused" {
     }
   })
 }
+
+test "anyone on the dig can list the layers, and the numbers that were used twice" {
+  with_server(() => {
+    ann = add_assistant("ann")
+    for (number, trench) in [(105, "A"), (106, "A"), (105, "B")] { _ = add_layer(number, trench) }
+    expect ann.get("/clashes").json_at("items") == `[{"number":105,"layer_ids":[1,3]}]`
+    expect ann.get("/layers?number=105").int_at("items.size") == 2
+    expect ann.get("/layers?number=105&trench=b").int_at("items.0.id") == 3
+    expect ann.get("/layers/2").int_at("number") == 106
+    expect ann.get("/layers/4").status() == 404
+
+    next = ann.get("/layers?limit=2").text_at("next")
+    expect ann.get("/layers?after={next}").int_at("items.0.id") == 3
+  })
+}
