@@ -67,3 +67,19 @@ pub Layers is row_ids.Table {
 pub fn layers() -> sql.Rows<Layers> { Layers.rows().read_only() }
 
 pub fn editable_layers(_: Registrar) -> sql.Writable<Layers, sql.Everyone> { Layers.rows() }
+
+pub type Finds {}
+pub type FindId = Id<Finds>
+
+Finds is tables.Shared {
+  name = "find"
+  fixed = ["first_label"]
+}
+
+pub Finds is row_ids.Table {
+  Key = Int
+  fn column() -> row_ids.Column { Finds.whole().ids_in("id") }
+}
+
+// Any worker may write these, since assistants register finds and confirm their labels.
+pub fn finds() -> sql.Writable<Finds, sql.Everyone> { Finds.rows() }

@@ -35,5 +35,28 @@ pub Migrations is db.Schema {
         create index layer_by_number on layer (number)
         """,
     ),
+    db.step(
+      "create_find",
+      """
+        create table find (
+          id bigserial primary key,
+          kind text not null,
+          description text not null,
+          box text not null,
+          trench text,
+          found_on date,
+          first_label text not null,
+          first_number bigint not null
+            generated always as (split_part(first_label, '/', 1)::bigint) stored,
+          written_label text not null,
+          layer_id bigint references layer,
+          hold_reason text,
+          constraint placed_or_held check (layer_id is null or hold_reason is null));
+        create index find_by_first_number on find (first_number, id);
+        create index find_by_layer on find (layer_id, id);
+        create index find_by_box on find (box, id);
+        create index held_find on find (id) where hold_reason is not null
+        """,
+    ),
   ]
 }

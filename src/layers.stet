@@ -10,6 +10,7 @@ import server/row
 import server/verbs { Verbs }
 import ./access { LayerId, Registrar, Worker }
 import ./names { Name, Number }
+import ./settle
 
 pub fn add_routes(edit router: http.Router<Text>) {
   router.change("POST /layers", record_layer)
@@ -43,11 +44,13 @@ data NewLayer is Json { number: Number, trench: Name, first_day: Date, last_day:
 // Another layer may have the same number. That's what happened on site, so it's recorded.
 fn record_layer(registrar: Registrar, edit tx: Tx, new: NewLayer) -> Created<Layer> {
   check_days(new.first_day, new.last_day)
-  Created(row.required(tx.execute_one<Layer>("""
+  layer = row.required(tx.execute_one<Layer>("""
     insert into {access.editable_layers(registrar)} (number, trench, first_day, last_day)
     values ({new.number}, {new.trench}, {new.first_day}, {new.last_day})
     returning *
-    """)))
+    """))
+  settle.after_layer_change(edit tx, layer.id)
+  Created(layer)
 }
 
 data Filter is http.Query { number: Number?, trench: Name? }

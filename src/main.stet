@@ -10,11 +10,13 @@ import server/http
 import ./access { Role }
 import ./accounts
 import ./database
+import ./finds
 import ./layers
 
 fn add_routes(edit router: http.Router<Text>) {
   accounts.add_routes(edit router)
   layers.add_routes(edit router)
+  finds.add_routes(edit router)
   router.health("/healthz", () => true)
 }
 

@@ -4,6 +4,29 @@ import unicode
 // A layer's context number.
 pub type Number = Int where 1 <= it <= 999_999_999
 
+// This tells apart the finds that have one context number.
+pub type Item = Int where it >= 1
+
+// What's written on a bag, a sample or a drawing: "105", or "105/3" if it has an item number.
+pub data Label { number: Number, item: Item? }
+
+pub Label is Shown {
+  fn text(self) -> Text {
+    if @item is some(item) { "{@number}/{item}" } else { "{@number}" }
+  }
+}
+
+pub Label is FromText {
+  misfit = "must be a label such as 105 or 105/3"
+
+  fn read(text: Str) -> Label? {
+    (number_digits, rest) = text.cut('/')
+    number = try Number.of(try number_digits.parse_digits(10))
+    item_digits = rest else return Label { number, item: none }
+    Label { number, item: try Item.of(try item_digits.parse_digits(10)) }
+  }
+}
+
 // The name of a trench or a box. It's trimmed and kept in capitals, so " b2" and "B2" are one box.
 pub type Name { spelling: Text }
 pub Name is Equal
@@ -22,6 +45,11 @@ pub Name is FromText {
     Name { spelling }
   }
 }
+
+expect Label.read("0105/03") == Label { number: 105, item: 3 }
+expect Label.read(each("", "0", "105/", "/3", "105/0", "105/3/1", "-1", "1000000000", "A5")) is none
+
+test "a label reads back as itself" (label: Label) { expect Label.read("{label}") == label }
 
 test "a name has one spelling" {
   expect Name.read(" b2\t")?.spelling == "B2"

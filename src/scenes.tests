@@ -2,7 +2,7 @@
 import json
 import keys { FakeKeys }
 import server/db { Schema }
-import server/scenarios { TestClient, as_user }
+import server/scenarios { Reply, TestClient, as_user }
 import server/test_db
 import ./database
 import ./main
@@ -39,4 +39,24 @@ pub fn add_layer(number: Int, trench: Str, first: Int = 1, last: Int = 10) -> In
     .text("last_day", june(last))
     .finish()
   registrar().post("/layers", body).int_at("id")
+}
+
+pub fn bag(label: Str, trench: Str?, day: Int?, box: Str = "B1") -> Text {
+  var body = json.object().text("kind", "bag").text("label", label).text("box", box)
+  if trench is some(name) { body = body.text("trench", name) }
+  if day is some(number) { body = body.text("found_on", june(number)) }
+  body.finish()
+}
+
+// Registers a bag that was found on a day of June, and returns its id.
+pub fn add_bag(label: Str, trench: Str?, day: Int? = 5, box: Str = "B1") -> Int {
+  registrar().post("/finds", bag(label, trench, day, box)).int_at("id")
+}
+
+pub fn show_find(id: Int) -> Reply { registrar().get("/finds/{id}") }
+
+// Returns one field of each item on a list's page.
+pub fn listed(path: Str, field: Str) -> List<Text> {
+  page = registrar().get(path)
+  List.filled_by(page.int_at("items.size"), at => page.text_at("items.{at}.{field}"))
 }

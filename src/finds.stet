@@ -1,0 +1,79 @@
+// The register of bags, samples and drawings.
+import error
+import json { Json }
+import sql { Row }
+import time { Date }
+import server/db { Page, Tx }
+import server/http { Created }
+import server/row
+import server/verbs { Verbs }
+import ./access { FindId, LayerId, Worker }
+import ./layers { Paging }
+import ./names { Label, Name }
+import ./settle
+import ./sorting { HoldReason }
+
+pub fn add_routes(edit router: http.Router<Text>) {
+  router.change("POST /finds", register_find)
+  router.read("GET /finds", list_finds)
+  router.query("GET /finds/:id", show_find)
+}
+
+pub type Kind = bag | sample | drawing
+pub Kind is Json
+pub Kind is Row
+
+pub data Find {
+  id: FindId,
+  kind: Kind,
+  description: Text,
+  box: Name,
+  trench: Name?,
+  found_on: Date?,
+  first_label: Label,    // What it had on it when it was registered.
+  written_label: Label,  // What it has on it now.
+  layer_id: LayerId?,
+  hold_reason: HoldReason?,
+}
+
+pub Find is Json { writes_null = true }
+pub Find is Row
+
+pub fn load(edit tx: Tx, id: FindId) -> Find { error.found(tx.find<Find>(access.finds(), id)) }
+
+type Description = Text where it.char_count() <= 1000
+
+data NewFind is Json {
+  kind: Kind,
+  label: Label,
+  box: Name,
+  trench: Name?,
+  found_on: Date?,
+  description: Description = "",
+}
+
+// Another find may have the same label. The register records what's on the bag, right or wrong.
+fn register_find(_: Worker, edit tx: Tx, new: NewFind) -> Created<Find> {
+  id = row.required(tx.execute_one<FindId>("""
+    insert into {access.finds()}
+      (kind, description, box, trench, found_on, first_label, written_label)
+    values
+      ({new.kind}, {new.description}, {new.box}, {new.trench}, {new.found_on}, {new.label},
+       {new.label})
+    returning id
+    """))
+  settle.after_find_change(edit tx, id)
+  Created(load(edit tx, id))
+}
+
+data Filter is http.Query { box: Name?, trench: Name?, layer_id: LayerId? }
+
+fn list_finds(_: Worker, filter: Filter, paging: Paging) -> Page<Find> {
+  var rows = access.finds().read_only()
+  if filter.box is some(box) { rows = rows.where("box = {box}") }
+  if filter.trench is some(trench) { rows = rows.where("trench = {trench}") }
+  if filter.layer_id is some(layer_id) { rows = rows.where("layer_id = {layer_id}") }
+  db.page<Find>(rows, "id", paging.page())
+}
+
+fn show_find(_: Worker, edit tx: Tx, id: FindId) -> Find { load(edit tx, id) }

@@ -1,0 +1,59 @@
+import keys
+import server/scenarios
+import ./scenes { add_assistant, add_bag, add_layer, bag, listed, registrar, with_server }
+
+with scenarios, Keys, keys.KeyChecks = scenes.fake_keys()
+
+test "bags, samples and drawings are sorted by trench and date as they're registered" {
+  with_server(() => {
+    ann = add_assistant("ann")
+    (in_a, in_b) = (add_layer(105, "A"), add_layer(105, "B"))
+    for kind in ["bag", "sample", "drawing"] {
+      find = ann.post("/finds", bag("105/1", "b", 5).replace("bag", kind))
+      expect find.status() == 201 and find.int_at("layer_id") == in_b
+    }
+
+    _ = add_bag("105", "A", box: "B2")
+    expect listed("/finds?layer_id={in_b}", "kind") == ["bag", "sample", "drawing"]
+    expect listed("/finds?layer_id={in_a}", "written_label") == ["105"]
+    expect listed("/finds?box=b2", "id") == ["4"] and listed("/finds?trench=A", "id") == ["4"]
+    expect ann.get("/finds/5").status() == 404
+  })
+}
+
+test "finds are sorted again when a layer is recorded after them" {
+  with_server(() => {
+    id = add_bag("105/1", "A")
+    expect scenes.show_find(id).text_at("hold_reason") == "no_layer"
+
+    layer = add_layer(105, "A")
+    expect scenes.show_find(id).int_at("layer_id") == layer
+
+    _ = add_layer(105, "A", 5, 20)
+    expect scenes.show_find(id).text_at("hold_reason") == "several_layers"
+    expect scenes.show_find(id).json_at("layer_id") == "null"
+  })
+}
+
+test "a find that makes no sense is refused" {
+  with_server(() => {
+    for body in [
+      bag("pottery", "A", 5),
+      bag("105", "A", 31),
+      bag("105", "", 5),
+      bag("105", "A", 5, box: ""),
+      bag("105", "A", 5).replace("bag", "crate"),
+    ] {
+      expect registrar().post("/finds", body).status() == 400
+    }
+  })
+}
+
+test "a retry doesn't register a bag twice, even if a reply is lost" {
+  with_server(() => {
+    ann = add_assistant("ann").with_header("idempotency-key", "k")
+    _ = simulate(only: [:lost_reply], () => ann.post("/finds", bag("105/1", "A", 5)))
+    expect ann.post("/finds", bag("105/1", "A", 5)).status() == 201
+    expect listed("/finds", "id").size == 1
+  })
+}
