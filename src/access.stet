@@ -15,6 +15,10 @@ import server/tables
 pub type Worker = SignedIn<Text>
 pub type Registrar = Staff<Text>
 
+pub fn account_id(caller_id: Str) -> Int {
+  caller_id.to_int() else panic("sign_in only gives out the ids of accounts")
+}
+
 // In order of rank, since the library knows a role by its number.
 pub type Role = assistant | registrar
 pub Role is Json
@@ -67,6 +71,15 @@ pub Layers is row_ids.Table {
 pub fn layers() -> sql.Rows<Layers> { Layers.rows().read_only() }
 
 pub fn editable_layers(_: Registrar) -> sql.Writable<Layers, sql.Everyone> { Layers.rows() }
+
+pub type Numberings {}
+Numberings is tables.Shared { name = "numbering" }
+
+pub fn numberings() -> sql.Rows<Numberings> { Numberings.rows().read_only() }
+
+pub fn editable_numberings(_: Registrar) -> sql.Writable<Numberings, sql.Everyone> {
+  Numberings.rows()
+}
 
 pub type Finds {}
 pub type FindId = Id<Finds>

@@ -58,5 +58,32 @@ pub Migrations is db.Schema {
         create index held_find on find (id) where hold_reason is not null
         """,
     ),
+    db.step(
+      "create_numbering",
+      """
+        -- Every number that each layer has had.
+        create table numbering (
+          id bigserial primary key,
+          layer_id bigint not null references layer,
+          number bigint not null,
+          cause text not null,
+          reason text,
+          after_find_id bigint not null,
+          given_by bigint not null references account,
+          given_at timestamptz not null default now());
+        create index numbering_by_layer on numbering (layer_id, id);
+        create index numbering_by_number on numbering (number);
+
+        alter table layer add unique (id, number);
+        alter table find
+          add correct_number bigint,
+          add written_number bigint not null
+            generated always as (split_part(written_label, '/', 1)::bigint) stored,
+          add constraint has_its_layers_number
+            foreign key (layer_id, correct_number) references layer (id, number)
+            match full deferrable initially deferred;
+        create index find_by_written_number on find (written_number)
+        """,
+    ),
   ]
 }

@@ -9,7 +9,7 @@ import server/row
 import server/verbs { Verbs }
 import ./access { FindId, LayerId, Worker }
 import ./layers { Paging }
-import ./names { Label, Name }
+import ./names { Label, Name, Number }
 import ./settle
 import ./sorting { HoldReason }
 
@@ -33,6 +33,7 @@ pub data Find {
   first_label: Label,    // What it had on it when it was registered.
   written_label: Label,  // What it has on it now.
   layer_id: LayerId?,
+  correct_number: Number?,
   hold_reason: HoldReason?,
 }
 

@@ -15,7 +15,8 @@ import ./settle
 pub fn add_routes(edit router: http.Router<Text>) {
   router.change("POST /layers", record_layer)
   router.read("GET /layers", list_layers)
-  router.read("GET /layers/:id", show_layer)
+  router.query("GET /layers/:id", show_layer)
+  router.query("GET /layers/:id/history", show_history)
   router.read("GET /clashes", list_clashes)
 }
 
@@ -33,6 +34,13 @@ pub data Layer {
 pub Layer is Json { writes_null = true }
 pub Layer is Row
 
+pub fn load(edit tx: Tx, id: LayerId) -> Layer { error.found(tx.find<Layer>(access.layers(), id)) }
+
+// Why a layer got a number.
+pub type Cause = recorded | renumbered
+pub Cause is Json
+pub Cause is Row
+
 fn check_days(first_day: Date, last_day: Date?) {
   if last_day is some(last) and last < first_day {
     fail error.with_field(error.bad_request("last_day is before first_day"), "last_day")
@@ -49,20 +57,45 @@ fn record_layer(registrar: Registrar, edit tx: Tx, new: NewLayer) -> Created<Lay
     values ({new.number}, {new.trench}, {new.first_day}, {new.last_day})
     returning *
     """))
+  tx.execute("""
+    insert into {access.editable_numberings(registrar)}
+      (layer_id, number, cause, after_find_id, given_by)
+    values ({layer.id}, {layer.number}, {Cause.recorded}, 0, {access.account_id(registrar.id)})
+    """)
   settle.after_layer_change(edit tx, layer.id)
   Created(layer)
 }
 
 data Filter is http.Query { number: Number?, trench: Name? }
 
+// A number finds every layer that has ever had it.
 fn list_layers(_: Worker, filter: Filter, paging: Paging) -> Page<Layer> {
   var rows = access.layers()
-  if filter.number is some(number) { rows = rows.where("number = {number}") }
+  if filter.number is some(number) {
+    rows = rows.where(
+      "id in (select layer_id from {access.numberings()} where numbering.number = {number})"
+    )
+  }
+
   if filter.trench is some(trench) { rows = rows.where("trench = {trench}") }
   db.page<Layer>(rows, "id", paging.page())
 }
 
-fn show_layer(_: Worker, id: LayerId) -> Layer { error.found(db.find<Layer>(access.layers(), id)) }
+fn show_layer(_: Worker, edit tx: Tx, id: LayerId) -> Layer { load(edit tx, id) }
+
+data Numbering is Json, Row {
+  id: Int,
+  number: Number,
+  cause: Cause,
+  reason: Text?,
+  given_by: Int,
+  given_at: Moment,
+}
+
+fn show_history(_: Worker, edit tx: Tx, id: LayerId, paging: Paging) -> Page<Numbering> {
+  layer = load(edit tx, id)
+  tx.page<Numbering>(access.numberings().where("layer_id = {layer.id}"), "id", paging.page())
+}
 
 // A number that several layers have.
 data Clash is Json, Row { number: Number, layer_ids: List<LayerId> }

@@ -60,3 +60,8 @@ pub fn listed(path: Str, field: Str) -> List<Text> {
   page = registrar().get(path)
   List.filled_by(page.int_at("items.size"), at => page.text_at("items.{at}.{field}"))
 }
+
+pub fn renumber(layer: Int, number: Int) -> Reply {
+  body = json.object().int("number", number).text("reason", "used twice").finish()
+  registrar().post("/layers/{layer}/renumber", body)
+}

@@ -2,11 +2,11 @@
 import json { Json }
 import sql { Row }
 import time { Date }
-import ./access { LayerId }
+import ./access { FindId, LayerId }
 import ./names { Name, Number }
 
 // What was recorded about a find on site. The number is the one on its first label.
-pub data Evidence { number: Number, trench: Name?, found_on: Date? }
+pub data Evidence { id: FindId, number: Number, trench: Name?, found_on: Date? }
 
 // Says that a number stood for a layer in one trench, from one day to another.
 pub data Usage is Row {
@@ -15,6 +15,9 @@ pub data Usage is Row {
   trench: Name,
   first_day: Date,
   last_day: Date?,
+  // The last find that was registered before the layer got this number. That one and those before
+  // it can't have meant this layer by it. It's 0 for the number that the layer had on site.
+  after_find_id: FindId,
 }
 
 pub type HoldReason = no_trench | no_date | no_layer | several_layers
@@ -28,12 +31,14 @@ fn fits(usage: Usage, find: Evidence) -> Bool {
 
   day = find.found_on else return false
   if usage.number != find.number or find.trench != usage.trench { return false }
+  if find.id <= usage.after_find_id { return false }
   if usage.last_day is some(last) and day > last { return false }
   day >= usage.first_day
 }
 
 spec fn could_come_from(find: Evidence, usage: Usage) -> Bool {
   find.number == usage.number
+    and find.id > usage.after_find_id
     and find.trench is some(trench)
     and trench == usage.trench
     and find.found_on is some(day)

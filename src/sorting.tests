@@ -8,11 +8,12 @@ fn dug(layer: Int, trench: Str, first: Int, last: Int?) -> Usage {
     trench: name(trench),
     first_day: june(first),
     last_day: last.map(day => june(day)),
+    after_find_id: FindId(0),
   }
 }
 
 fn found(trench: Str, day: Int) -> Evidence {
-  Evidence { number: 105, trench: name(trench), found_on: june(day) }
+  Evidence { id: FindId(7), number: 105, trench: name(trench), found_on: june(day) }
 }
 
 test "the trench tells apart two layers with one number" {
@@ -38,6 +39,12 @@ test "a find with no trench or no date is held, even if there's only one layer" 
   usages = [dug(1, "A", 1, 10)]
   expect place(Evidence { ..found("A", 5), trench: none }, usages) == :held(:no_trench)
   expect place(Evidence { ..found("A", 5), found_on: none }, usages) == :held(:no_date)
+}
+
+test "a number that a layer got later only counts for finds that were registered since" {
+  usage = dug(1, "A", 1, 10)
+  expect place(found("A", 5), [Usage { ..usage, after_find_id: FindId(6) }]) == :placed(LayerId(1))
+  expect place(found("A", 5), [Usage { ..usage, after_find_id: FindId(7) }]) == :held(:no_layer)
 }
 
 expect place(found("A", 5), []) == :held(:no_layer)
