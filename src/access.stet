@@ -96,3 +96,12 @@ pub Finds is row_ids.Table {
 
 // Any worker may write these, since assistants register finds and confirm their labels.
 pub fn finds() -> sql.Writable<Finds, sql.Everyone> { Finds.rows() }
+
+pub type Labels {}
+
+Labels is tables.Shared {
+  name = "label"
+  fixed = ["find_id", "text", "is_issued"]
+}
+
+pub fn labels() -> sql.Writable<Labels, sql.Everyone> { Labels.rows() }

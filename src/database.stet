@@ -1,5 +1,6 @@
 // The tables, and the rules that the database keeps whichever route writes to them.
 import server/db
+import server/db_rules
 import server/idempotency_sql
 
 pub type Migrations {}
@@ -83,6 +84,43 @@ pub Migrations is db.Schema {
             foreign key (layer_id, correct_number) references layer (id, number)
             match full deferrable initially deferred;
         create index find_by_written_number on find (written_number)
+        """,
+    ),
+    db.step(
+      "create_label",
+      """
+        -- Every label that each find has had on it, or has been told to get.
+        create table label (
+          id bigserial primary key,
+          find_id bigint not null references find,
+          text text not null,
+          number bigint not null generated always as (split_part(text, '/', 1)::bigint) stored,
+          item bigint generated always as (nullif(split_part(text, '/', 2), '')::bigint) stored,
+          is_issued boolean not null,
+          unique (text, find_id));
+        create unique index issued_once on label (text) where is_issued;
+        create index label_by_number on label (number, item);
+
+        alter table find
+          add new_label text,
+          add constraint written_label_is_kept foreign key (written_label, id)
+            references label (text, find_id) deferrable initially deferred,
+          add constraint new_label_is_kept foreign key (new_label, id)
+            references label (text, find_id) deferrable initially deferred,
+          add constraint new_label_is_correct check (case
+            when new_label is null then correct_number is null or correct_number = written_number
+            else split_part(new_label, '/', 1)::bigint is not distinct from correct_number end);
+        create index find_by_written_label on find (written_label);
+        create unique index find_by_new_label on find (new_label) where new_label is not null;
+        create index find_to_relabel on find (box, id) where new_label is not null
+        """,
+    ),
+    db_rules.always(
+      "new_label_is_on_no_find",
+      "find",
+      """
+        find.new_label is null
+          or not exists (select 1 from find other where other.written_label = find.new_label)
         """,
     ),
   ]

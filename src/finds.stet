@@ -32,6 +32,7 @@ pub data Find {
   found_on: Date?,
   first_label: Label,    // What it had on it when it was registered.
   written_label: Label,  // What it has on it now.
+  new_label: Label?,     // What someone has to write on it.
   layer_id: LayerId?,
   correct_number: Number?,
   hold_reason: HoldReason?,
@@ -44,9 +45,12 @@ pub fn load(edit tx: Tx, id: FindId) -> Find { error.found(tx.find<Find>(access.
 
 type Description = Text where it.char_count() <= 1000
 
+// The item numbers above these are left for new labels, so that there's always a next one.
+type FirstLabel = Label where (it.item else 1) <= 999_999_999, "has too large an item number"
+
 data NewFind is Json {
   kind: Kind,
-  label: Label,
+  label: FirstLabel,
   box: Name,
   trench: Name?,
   found_on: Date?,
@@ -63,7 +67,10 @@ fn register_find(_: Worker, edit tx: Tx, new: NewFind) -> Created<Find> {
        {new.label})
     returning id
     """))
-  settle.after_find_change(edit tx, id)
+  tx.execute("""
+    insert into {access.labels()} (find_id, text, is_issued) values ({id}, {new.label}, false)
+    """)
+  settle.after_find_change(edit tx, id, new.label)
   Created(load(edit tx, id))
 }
 

@@ -39,6 +39,7 @@ test "a find that makes no sense is refused" {
   with_server(() => {
     for body in [
       bag("pottery", "A", 5),
+      bag("105/1000000000", "A", 5),
       bag("105", "A", 31),
       bag("105", "", 5),
       bag("105", "A", 5, box: ""),

@@ -13,12 +13,14 @@ import ./corrections
 import ./database
 import ./finds
 import ./layers
+import ./relabeling
 
 fn add_routes(edit router: http.Router<Text>) {
   accounts.add_routes(edit router)
   layers.add_routes(edit router)
   finds.add_routes(edit router)
   corrections.add_routes(edit router)
+  relabeling.add_routes(edit router)
   router.health("/healthz", () => true)
 }
 

@@ -6,6 +6,8 @@ import ./names { Item, Label, Number }
 // a gap is likely to be a bag that hasn't been registered yet.
 pub type Series { last_items: Map<Number, Item> = Map() }
 
+pub fn Series.new() -> Series { Series {} }
+
 pub spec fn Series.has_used(self, label: Label) -> Bool {
   label.item is some(item) and item <= (@last_items.get(label.number) else 0)
 }

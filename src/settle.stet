@@ -4,10 +4,17 @@ import sql { Row }
 import time { Date }
 import server/db { Tx }
 import ./access { FindId, Finds, LayerId }
-import ./names { Name, Number }
+import ./names { Label, Name, Number }
+import ./planning { Marking, Series }
 import ./sorting { Evidence, HoldReason, Usage }
 
-pub fn after_find_change(edit tx: Tx, id: FindId) { settle(edit tx, "id = {id}") }
+// A find can also spoil another's new label, by having had the same one first.
+pub fn after_find_change(edit tx: Tx, id: FindId, first_label: Label) {
+  settle(edit tx, """
+    (id = {id} or new_label = {first_label}
+      or (written_label = {first_label} and written_label <> first_label))
+    """)
+}
 
 // A layer can gain or lose any find that was labeled with a number that it has had.
 pub fn after_layer_change(edit tx: Tx, id: LayerId) {
@@ -21,9 +28,16 @@ data Outcome is Row {
   layer_id: LayerId? = none,
   correct_number: Number? = none,
   hold_reason: HoldReason? = none,
+  new_label: Label? = none,
 }
 
-data Facts is Row { saved: Outcome, first_number: Number, trench: Name?, found_on: Date? }
+data Facts is Row {
+  saved: Outcome,
+  first_label: Label,
+  written_label: Label,
+  trench: Name?,
+  found_on: Date?,
+}
 
 // A layer may have any number of finds, so only this many are in memory at once.
 const batch_size = 500
@@ -32,7 +46,7 @@ fn settle(edit tx: Tx, which: sql.Fragment<Finds>) {
   var after = FindId(0)
   loop {
     batch = tx.all<Facts>("""
-      select * from {access.finds()} where ({which}) and id > {after}
+      select * from {access.finds()} where {which} and id > {after}
       order by id limit {batch_size}
       """)
     last = batch.last() else return
@@ -42,12 +56,23 @@ fn settle(edit tx: Tx, which: sql.Fragment<Finds>) {
   }
 }
 
+data NewLabel is Row { find_id: FindId, text: Label, is_issued: Bool = true }
+
 fn settle_batch(edit tx: Tx, batch: [Facts]) {
-  usages = usages_of(edit tx, batch.map(find => find.first_number))
+  usages = usages_of(edit tx, batch.map(find => find.first_label.number))
   numbers = current_numbers(edit tx, usages.map(usage => usage.layer_id))
+  spoiled = spoiled_labels(edit tx, batch)
+  var series = series_of(edit tx, numbers.values()), issued = List<NewLabel>()
   for find in batch {
-    tx.save(access.finds(), find.saved, outcome(find, usages, numbers))
+    placed = place(find, usages, numbers)
+    new_label = planning.new_label(find.marking(spoiled), placed.correct_number, edit series)
+    tx.save(access.finds(), find.saved, Outcome { ..placed, new_label })
+    if new_label is some(text) and new_label != find.saved.new_label {
+      issued.push(NewLabel { find_id: find.saved.id, text })
+    }
   }
+
+  _ = tx.insert_all(access.labels(), issued)
 }
 
 fn usages_of(edit tx: Tx, numbers: [Number]) -> List<Usage> {
@@ -65,11 +90,11 @@ fn current_numbers(edit tx: Tx, ids: [LayerId]) -> Map<LayerId, Number> {
   Map.of(layers, layer => (layer.id, layer.number))
 }
 
-fn outcome(find: Facts, usages: [Usage], numbers: Map<LayerId, Number>) -> Outcome {
+fn place(find: Facts, usages: [Usage], numbers: Map<LayerId, Number>) -> Outcome {
   id = find.saved.id
   evidence = Evidence {
     id,
-    number: find.first_number,
+    number: find.first_label.number,
     trench: find.trench,
     found_on: find.found_on,
   }
@@ -82,4 +107,46 @@ fn outcome(find: Facts, usages: [Usage], numbers: Map<LayerId, Number>) -> Outco
     }
     :held(hold_reason) => Outcome { id, hold_reason }
   }
+}
+
+// Returns the labels that were issued to these finds, but that some find was registered with.
+fn spoiled_labels(edit tx: Tx, batch: [Facts]) -> List<Label> {
+  issued = batch.flat_map(find => find.issued_labels())
+  if issued.is_empty() { return [] }
+
+  tx.all<Label>("""
+    select distinct text from {access.labels()} where text = any({issued}) and not is_issued
+    """)
+}
+
+fn Facts.issued_labels(self) -> List<Label> {
+  var labels = List<Label>()
+  if @is_relabeled() { labels.push(@written_label) }
+  if @saved.new_label is some(label) { labels.push(label) }
+  labels
+}
+
+fn Facts.is_relabeled(self) -> Bool { @written_label != @first_label }
+
+fn Facts.marking(self, spoiled: [Label]) -> Marking {
+  Marking {
+    written: @written_label,
+    is_written_spoiled: @is_relabeled() and spoiled.has(@written_label),
+    waiting: @saved.new_label,
+    is_waiting_spoiled: @saved.new_label is some(label) and spoiled.has(label),
+  }
+}
+
+// Labels that were replaced or withdrawn count as used too, so that each still leads to its find.
+fn series_of(edit tx: Tx, numbers: [Number]) -> Series {
+  var series = Series.new()
+  for number in Set.of(numbers) {
+    last = tx.one<Label>("""
+      select text from {access.labels()} where number = {number} and item is not null
+      order by item desc limit 1
+      """)
+    if last is some(label) { series.use_through(label) }
+  }
+
+  series
 }
