@@ -123,5 +123,21 @@ pub Migrations is db.Schema {
           or not exists (select 1 from find other where other.written_label = find.new_label)
         """,
     ),
+    db.step(
+      "record_confirmations",
+      "alter table label add confirmed_by bigint references account, add confirmed_at timestamptz",
+    ),
+    db_rules.on_update(
+      "only_confirming_relabels",
+      "find",
+      """
+        new.written_label = old.written_label
+          or (new.written_label = old.new_label and exists (
+            select 1 from label
+            where label.find_id = new.id and label.text = new.written_label
+              and label.confirmed_by is not null))
+        """,
+    ),
+    db_rules.on_delete("label_is_never_forgotten", "label", "false"),
   ]
 }

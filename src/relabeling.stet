@@ -1,17 +1,21 @@
-// The assistants' work: which finds need a new label, box by box.
+// The assistants' work: which finds need a new label, box by box, and what became of each label.
+import error
 import json { Json }
 import sql { Row }
-import server/db { Page }
+import server/db { Page, Tx }
 import server/http
 import server/verbs { Verbs }
-import ./access { Finds, Worker }
+import ./access { FindId, Finds, Worker }
 import ./finds { Find }
 import ./layers { Paging }
-import ./names { Name }
+import ./names { Item, Label, Name, Number }
 
 pub fn add_routes(edit router: http.Router<Text>) {
   router.read("GET /relabeling/boxes", list_boxes)
   router.read("GET /relabeling", list_work)
+  router.change("POST /finds/:id/confirm", confirm_label)
+  router.read("GET /labels/:number", look_up_number)
+  router.read("GET /labels/:number/:item", look_up_label)
 }
 
 fn to_relabel() -> sql.Rows<Finds> { access.finds().read_only().where("new_label is not null") }
@@ -29,4 +33,75 @@ fn list_work(_: Worker, filter: Filter, paging: Paging) -> Page<Find> {
   var rows = to_relabel()
   if filter.box is some(box) { rows = rows.where("box = {box}") }
   db.page<Find>(rows, "box, id", paging.page())
+}
+
+// This names the label that was written, since the list that it came from may be out of date.
+data Confirmation is Json { label: Label }
+
+fn confirm_label(worker: Worker, edit tx: Tx, id: FindId, written: Confirmation) -> Find {
+  find = finds.load(edit tx, id)
+  label = written.label
+  if find.written_label == label {
+    fail error.conflict("The register has that label on it already.", code: "already_written")
+  }
+
+  if find.new_label != label {
+    fail error.conflict(
+      "That isn't its new label. Look the find up again, and write what the register says.",
+      code: "not_its_new_label",
+    )
+  }
+
+  tx.save(access.finds(), find, Find { ..find, written_label: label, new_label: none })
+  tx.must_change("""
+    update {access.labels()}
+    set confirmed_by = {access.account_id(worker.id)}, confirmed_at = now()
+    where find_id = {id} and text = {label}
+    """)
+  finds.load(edit tx, id)
+}
+
+type LabelState =
+  | written    // It's on the find now.
+  | replaced   // It was on the find, which has since been relabeled.
+  | waiting    // It's still to be written.
+  | withdrawn  // It was called off before anyone confirmed it.
+
+LabelState is Json
+LabelState is Row
+
+data Match {
+  label_id: Int,
+  label: Label,
+  state: LabelState,
+  confirmed_by: Int?,
+  confirmed_at: Moment?,
+  find: Find,
+}
+
+Match is Json { writes_null = true }
+Match is Row
+
+fn labels_with(number: Number) -> sql.Rows<Match> {
+  """
+    select label.id as label_id, label.text as label, confirmed_by, confirmed_at, find.*,
+      case
+        when label.text = written_label then 'written'
+        when label.text = new_label then 'waiting'
+        when is_issued and confirmed_by is null then 'withdrawn'
+        else 'replaced'
+      end as state
+    from {access.labels()} join {access.finds()} on find.id = label.find_id
+    where label.number = {number}
+    """
+}
+
+// An old label may have been on several finds, so even a whole label gives a list.
+fn look_up_label(_: Worker, number: Number, item: Item, paging: Paging) -> Page<Match> {
+  label = Label { number, item }
+  db.page<Match>(labels_with(number).where("label = {label}"), "label_id", paging.page())
+}
+
+fn look_up_number(_: Worker, number: Number, paging: Paging) -> Page<Match> {
+  db.page<Match>(labels_with(number), "label_id", paging.page())
 }

@@ -1,6 +1,9 @@
 import keys
+import tasks
 import server/scenarios
-import ./scenes { add_bag, add_layer, listed, registrar, renumber, show_find, with_server }
+import ./scenes {
+  add_assistant, add_bag, add_layer, confirm, listed, registrar, renumber, show_find, with_server,
+}
 
 with scenarios, Keys, keys.KeyChecks = scenes.fake_keys()
 
@@ -51,5 +54,70 @@ test "there's a next label after the largest that a bag can be registered with" 
     _ = renumber(add_layer(105, "A"), 999_999_999)
     _ = add_bag("999999999/999999999", "A")
     expect show_find(add_bag("105", "A")).text_at("new_label") == "999999999/1000000000"
+  })
+}
+
+test "confirming a label takes the find off its box's list, and records who did it" {
+  with_server(() => {
+    (ann, id) = (add_assistant("ann"), add_bag("105/1", "A"))
+    _ = renumber(add_layer(105, "A"), 205)
+    expect confirm(ann, id, "205/1").text_at("written_label") == "205/1"
+    expect listed("/relabeling/boxes", "box").is_empty()
+    expect listed("/labels/205/1", "confirmed_by") == ["2"]
+    expect confirm(ann, id, "205/1").text_at("code") == "already_written"
+  })
+}
+
+test "a label from an old list, or from another bag's line, can't be confirmed" {
+  with_server(() => {
+    (layer, id, _) = (add_layer(105, "A"), add_bag("105/1", "A"), add_bag("105/2", "A"))
+    for number in [205, 305] { _ = renumber(layer, number) }
+    for label in ["205/1", "305/2", "305"] {
+      expect confirm(registrar(), id, label).text_at("code") == "not_its_new_label"
+    }
+
+    expect show_find(id).text_at("written_label") == "105/1"
+    expect confirm(registrar(), 3, "305/1").status() == 404
+  })
+}
+
+test "every label that a find has had, or was to get, leads to it" {
+  with_server(() => {
+    (layer, id) = (add_layer(105, "B"), add_bag("105/1", "B"))
+    for number in [205, 305] {
+      _ = renumber(layer, number)
+      _ = confirm(registrar(), id, "{number}/1")
+    }
+
+    for number in [405, 505] { _ = renumber(layer, number) }
+    for at, state in ["replaced", "replaced", "written", "withdrawn", "waiting"] {
+      expect listed("/labels/{at + 1}05/1", "state") == [state]
+      expect listed("/labels/{at + 1}05/1", "find.new_label") == ["505/1"]
+    }
+
+    for label in ["105/1", "105"] { _ = add_bag(label, "A") }
+    expect listed("/labels/105/1", "find.trench") == ["B", "A"]
+    expect listed("/labels/105", "label") == ["105/1", "105/1", "105"]
+    expect listed("/labels/105/2", "label").is_empty()
+  })
+}
+
+test "a confirmed label is replaced if a bag turns up that had it first" {
+  with_server(() => {
+    id = add_bag("105/1", "A")
+    _ = renumber(add_layer(105, "A"), 205)
+    _ = confirm(registrar(), id, "205/1")
+    _ = add_bag("205/1", "A")
+    expect listed("/relabeling", "id") == ["{id}"]
+    expect confirm(registrar(), id, "205/2").status() == 200
+  })
+}
+
+test "when two assistants confirm one label at once, one of them is told" {
+  with_server(() => {
+    (assistants, id) = ([add_assistant("ann"), add_assistant("bo")], add_bag("105/1", "A"))
+    _ = renumber(add_layer(105, "A"), 205)
+    statuses = tasks.map_index(2, i => confirm(assistants[i], id, "205/1").status())
+    expect statuses.sorted() == [200, 409]
   })
 }

@@ -65,3 +65,7 @@ pub fn renumber(layer: Int, number: Int) -> Reply {
   body = json.object().int("number", number).text("reason", "used twice").finish()
   registrar().post("/layers/{layer}/renumber", body)
 }
+
+pub fn confirm(client: TestClient, id: Int, label: Str) -> Reply {
+  client.post("/finds/{id}/confirm", json.object().text("label", label).finish())
+}
