@@ -11,6 +11,7 @@ import ./settle
 
 pub fn add_routes(edit router: http.Router<Text>) {
   router.change("POST /layers/:id/renumber", renumber_layer)
+  router.change("POST /layers/:id/merge", merge_layer)
 }
 
 pub type Reason = Text where not it.is_blank() and it.char_count() <= 1000
@@ -18,39 +19,91 @@ pub type Reason = Text where not it.is_blank() and it.char_count() <= 1000
 data NewNumber is Json { number: Number, reason: Reason }
 
 fn renumber_layer(registrar: Registrar, edit tx: Tx, id: LayerId, new: NewNumber) -> Layer {
-  if layers.load(edit tx, id).number == new.number {
+  if load_unmerged(edit tx, id).number == new.number {
     fail error.conflict("The layer has that number already.", code: "same_number")
   }
 
-  check_not_another_layers(edit tx, id, new.number)
-  give_number(registrar, edit tx, id, new.number, :renumbered, new.reason)
+  parts = parts_of(edit tx, id)
+  check_not_another_layers(edit tx, parts, new.number)
+  give_number(registrar, edit tx, parts, new.number, :renumbered, new.reason)
   check_not_on_other_finds(edit tx, id, new.number)
   layers.load(edit tx, id)
+}
+
+data Merge is Json { into: LayerId, reason: Reason }
+
+fn merge_layer(registrar: Registrar, edit tx: Tx, id: LayerId, merge: Merge) -> Layer {
+  layer = load_unmerged(edit tx, id)
+  survivor = load_unmerged(edit tx, merge.into)
+  if survivor.id == id {
+    fail error.conflict("A layer can't be merged into itself.", code: "same_layer")
+  }
+
+  if layer.number != survivor.number and layers_numbered(edit tx, survivor.number).size > 1 {
+    fail error.conflict(
+      "The layer to merge into shares its number with another. Correct that first.",
+      code: "number_in_use",
+    )
+  }
+
+  parts = parts_of(edit tx, id)
+  tx.must_change("""
+    update {access.editable_layers(registrar)} set merged_into = {survivor.id}
+    where id = any({parts})
+    """)
+  give_number(registrar, edit tx, parts, survivor.number, :merged, merge.reason)
+  layers.load(edit tx, id)
+}
+
+fn load_unmerged(edit tx: Tx, id: LayerId) -> Layer {
+  layer = layers.load(edit tx, id)
+  if layer.merged_into is not none {
+    fail error.conflict("That layer has been merged. Use the one that it's in.", code: "merged")
+  }
+
+  layer
+}
+
+// Returns this layer, and those that have been merged into it.
+fn parts_of(edit tx: Tx, id: LayerId) -> List<LayerId> {
+  tx.all<LayerId>("select id from {access.layers()} where id = {id} or merged_into = {id}")
+}
+
+fn layers_numbered(edit tx: Tx, number: Number) -> List<LayerId> {
+  tx.all<LayerId>(
+    "select id from {access.layers()} where number = {number} and merged_into is null"
+  )
 }
 
 fn give_number(
   registrar: Registrar,
   edit tx: Tx,
-  id: LayerId,
+  ids: [LayerId],
   number: Number,
   cause: Cause,
   reason: Reason,
 ) {
-  tx.must_change("update {access.editable_layers(registrar)} set number = {number} where id = {id}")
-  last_find = tx.one<FindId>("select id from {access.finds()} order by id desc limit 1")
-  tx.execute("""
-    insert into {access.editable_numberings(registrar)}
-      (layer_id, number, cause, reason, after_find_id, given_by)
-    values
-      ({id}, {number}, {cause}, {reason}, {last_find else FindId(0)},
-       {access.account_id(registrar.id)})
+  parts = tx.execute_all<Layer>("""
+    update {access.editable_layers(registrar)} set number = {number} where id = any({ids})
+    returning *
     """)
-  settle.after_layer_change(edit tx, id)
+  last_find = tx.one<FindId>("select id from {access.finds()} order by id desc limit 1")
+  for part in parts {
+    tx.execute("""
+      insert into {access.editable_numberings(registrar)}
+        (layer_id, number, cause, merged_into, reason, after_find_id, given_by)
+      values
+        ({part.id}, {number}, {cause}, {part.merged_into}, {reason}, {last_find else FindId(0)},
+         {access.account_id(registrar.id)})
+      """)
+  }
+
+  settle.after_layer_change(edit tx, ids)
 }
 
 // A layer may take a number that no layer has ever had, or go back to one of its own that's free.
-fn check_not_another_layers(edit tx: Tx, id: LayerId, number: Number) {
-  if not tx.all<LayerId>("select id from {access.layers()} where number = {number}").is_empty() {
+fn check_not_another_layers(edit tx: Tx, parts: [LayerId], number: Number) {
+  if not layers_numbered(edit tx, number).is_empty() {
     fail error.conflict(
       "Another layer has that number. If they're one layer, merge them.",
       code: "number_in_use",
@@ -58,7 +111,7 @@ fn check_not_another_layers(edit tx: Tx, id: LayerId, number: Number) {
   }
 
   earlier = tx.all<LayerId>("select layer_id from {access.numberings()} where number = {number}")
-  if not earlier.is_empty() and not earlier.has(id) {
+  if not earlier.is_empty() and not parts.any(part => earlier.has(part)) {
     fail error.conflict("Another layer once had that number.", code: "number_retired")
   }
 }

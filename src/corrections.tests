@@ -1,6 +1,9 @@
 import keys
+import tasks
 import server/scenarios
-import ./scenes { add_assistant, add_bag, add_layer, listed, renumber, show_find, with_server }
+import ./scenes {
+  add_assistant, add_bag, add_layer, listed, merge, renumber, show_find, with_server,
+}
 
 with scenarios, Keys, keys.KeyChecks = scenes.fake_keys()
 
@@ -55,5 +58,76 @@ test "a layer can go back to its own number, if no other still has it" {
     _ = renumber(in_a, 305)
     expect renumber(in_a, 105).text_at("code") == "number_on_other_finds"
     expect renumber(in_b, 105).status() == 200
+  })
+}
+
+test "a merged layer's finds get labels after the last that the other layer used" {
+  with_server(() => {
+    (kept, merged) = (add_layer(105, "A"), add_layer(110, "B"))
+    for (label, trench) in [("105/1", "A"), ("105/7", "A"), ("110/1", "B"), ("110/2", "B")] {
+      _ = add_bag(label, trench)
+    }
+
+    expect merge(merged, into: kept).int_at("merged_into") == kept
+    expect listed("/finds?layer_id={kept}", "correct_number") == ["105", "105", "105", "105"]
+    expect listed("/relabeling", "new_label") == ["105/8", "105/9"]
+    expect listed("/clashes", "number").is_empty()
+    expect show_find(add_bag("110/3", "B")).text_at("new_label") == "105/10"
+  })
+}
+
+test "merging the two layers that a held find could be from places it" {
+  with_server(() => {
+    (first, second, id) = (add_layer(105, "A"), add_layer(105, "A"), add_bag("105/1", "A"))
+    _ = add_layer(105, "C")
+    expect show_find(id).text_at("hold_reason") == "several_layers"
+    _ = merge(second, into: first)
+    expect show_find(id).int_at("layer_id") == first
+    expect listed("/relabeling", "id").is_empty()
+  })
+}
+
+test "merged layers stay together through later merges and renumbering" {
+  with_server(() => {
+    for number in [101, 102, 103] {
+      _ = add_layer(number, "A")
+      _ = add_bag("{number}/1", "A")
+    }
+
+    _ = merge(1, into: 2)
+    _ = merge(2, into: 3)
+    expect renumber(3, 101).status() == 200
+    expect listed("/layers", "number") == ["101", "101", "101"]
+    expect listed("/finds", "layer_id") == ["3", "3", "3"]
+    expect listed("/relabeling", "new_label") == ["101/2", "101/3"]
+    expect listed("/layers/1/history", "number") == ["101", "102", "103", "101"]
+  })
+}
+
+test "a merge doesn't disturb the finds of a layer that once had the same number" {
+  with_server(() => {
+    (in_a, in_b, id) = (add_layer(105, "A"), add_layer(105, "B"), add_bag("105/1", "B"))
+    _ = renumber(in_b, 205)
+    _ = merge(add_layer(110, "B"), into: in_a)
+    expect show_find(id).int_at("layer_id") == in_b
+
+    // From now on, though, 105 in trench B could mean either.
+    expect show_find(add_bag("105/2", "B")).text_at("hold_reason") == "several_layers"
+  })
+}
+
+test "a merge can't make a loop, or spread a number that's still used twice" {
+  with_server(() => {
+    for (number, trench) in [(105, "A"), (105, "B"), (110, "A"), (111, "A")] {
+      _ = add_layer(number, trench)
+    }
+
+    expect merge(3, into: 1).text_at("code") == "number_in_use"
+    expect merge(3, into: 3).text_at("code") == "same_layer"
+    expect merge(3, into: 9).status() == 404
+
+    statuses = tasks.map_index(2, i => merge(3 + i, into: 4 - i).status())
+    expect statuses.sorted() == [200, 409]
+    expect renumber(3 + (statuses.find(200) else 0), 300).text_at("code") == "merged"
   })
 }

@@ -139,5 +139,25 @@ pub Migrations is db.Schema {
         """,
     ),
     db_rules.on_delete("label_is_never_forgotten", "label", "false"),
+    db.step(
+      "merge_layers",
+      """
+        alter table layer
+          add merged_into bigint,
+          add constraint has_its_survivors_number foreign key (merged_into, number)
+            references layer (id, number) deferrable initially deferred;
+        create index layer_by_survivor on layer (merged_into);
+        alter table numbering add merged_into bigint references layer
+        """,
+    ),
+    db_rules.always(
+      "merges_are_one_deep",
+      "layer",
+      """
+        not exists (
+          select 1 from layer survivor
+          where survivor.id = layer.merged_into and survivor.merged_into is not null)
+        """,
+    ),
   ]
 }

@@ -29,6 +29,8 @@ pub data Layer {
   trench: Name,
   first_day: Date,
   last_day: Date?,  // This is none while it's still being dug.
+  // A merged layer keeps its own trench and days, but its number and its finds are this other's.
+  merged_into: LayerId?,
 }
 
 pub Layer is Json { writes_null = true }
@@ -37,7 +39,7 @@ pub Layer is Row
 pub fn load(edit tx: Tx, id: LayerId) -> Layer { error.found(tx.find<Layer>(access.layers(), id)) }
 
 // Why a layer got a number.
-pub type Cause = recorded | renumbered
+pub type Cause = recorded | renumbered | merged
 pub Cause is Json
 pub Cause is Row
 
@@ -62,7 +64,7 @@ fn record_layer(registrar: Registrar, edit tx: Tx, new: NewLayer) -> Created<Lay
       (layer_id, number, cause, after_find_id, given_by)
     values ({layer.id}, {layer.number}, {Cause.recorded}, 0, {access.account_id(registrar.id)})
     """)
-  settle.after_layer_change(edit tx, layer.id)
+  settle.after_layer_change(edit tx, [layer.id])
   Created(layer)
 }
 
@@ -87,6 +89,7 @@ data Numbering is Json, Row {
   id: Int,
   number: Number,
   cause: Cause,
+  merged_into: LayerId?,
   reason: Text?,
   given_by: Int,
   given_at: Moment,
@@ -103,7 +106,7 @@ data Clash is Json, Row { number: Number, layer_ids: List<LayerId> }
 fn list_clashes(_: Worker, paging: Paging) -> Page<Clash> {
   clashes: sql.Rows<Clash> = """
     select number, array_agg(id order by id) as layer_ids from {access.layers()}
-    group by number having count(*) > 1
+    where merged_into is null group by number having count(*) > 1
     """
   db.page<Clash>(clashes, "number", paging.page())
 }

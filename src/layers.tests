@@ -11,7 +11,8 @@ test "a registrar records a layer, even under a number that another has" {
     body = `{"number":105,"trench":" b ","first_day":"2026-06-01"}`
     expect add_assistant("ann").post("/layers", body).status() == 403
     expect registrar().post("/layers", body).body
-      == `{"id":2,"number":105,"trench":"B","first_day":"2026-06-01","last_day":null}`
+      == `{"id":2,"number":105,"trench":"B","first_day":"2026-06-01",`
+        + `"last_day":null,"merged_into":null}`
   })
 }
 

@@ -69,3 +69,8 @@ pub fn renumber(layer: Int, number: Int) -> Reply {
 pub fn confirm(client: TestClient, id: Int, label: Str) -> Reply {
   client.post("/finds/{id}/confirm", json.object().text("label", label).finish())
 }
+
+pub fn merge(layer: Int, into: Int) -> Reply {
+  body = json.object().int("into", into).text("reason", "one layer").finish()
+  registrar().post("/layers/{layer}/merge", body)
+}

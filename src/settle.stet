@@ -17,8 +17,8 @@ pub fn after_find_change(edit tx: Tx, id: FindId, first_label: Label) {
 }
 
 // A layer can gain or lose any find that was labeled with a number that it has had.
-pub fn after_layer_change(edit tx: Tx, id: LayerId) {
-  numbers = tx.all<Number>("select number from {access.numberings()} where layer_id = {id}")
+pub fn after_layer_change(edit tx: Tx, ids: [LayerId]) {
+  numbers = tx.all<Number>("select number from {access.numberings()} where layer_id = any({ids})")
   settle(edit tx, "first_number = any({numbers})")
 }
 
@@ -75,9 +75,11 @@ fn settle_batch(edit tx: Tx, batch: [Facts]) {
   _ = tx.insert_all(access.labels(), issued)
 }
 
+// A merged layer's usages count for the layer that it's merged into.
 fn usages_of(edit tx: Tx, numbers: [Number]) -> List<Usage> {
   tx.all<Usage>("""
-    select layer_id, numbering.number, trench, first_day, last_day, after_find_id
+    select coalesce(layer.merged_into, layer.id) as layer_id, numbering.number,
+      trench, first_day, last_day, after_find_id
     from {access.numberings()} join {access.layers()} on layer.id = layer_id
     where numbering.number = any({numbers})
     """)
