@@ -12,6 +12,7 @@ import ./settle
 pub fn add_routes(edit router: http.Router<Text>) {
   router.change("POST /layers/:id/renumber", renumber_layer)
   router.change("POST /layers/:id/merge", merge_layer)
+  router.change("POST /layers/:id/separate", separate_layer)
 }
 
 pub type Reason = Text where not it.is_blank() and it.char_count() <= 1000
@@ -52,6 +53,21 @@ fn merge_layer(registrar: Registrar, edit tx: Tx, id: LayerId, merge: Merge) -> 
     where id = any({parts})
     """)
   give_number(registrar, edit tx, parts, survivor.number, :merged, merge.reason)
+  layers.load(edit tx, id)
+}
+
+// Undoes a merge that was a mistake. The layer takes its own finds with it.
+fn separate_layer(registrar: Registrar, edit tx: Tx, id: LayerId, new: NewNumber) -> Layer {
+  if layers.load(edit tx, id).merged_into is none {
+    fail error.conflict("That layer isn't merged into another.", code: "not_merged")
+  }
+
+  check_not_another_layers(edit tx, [id], new.number)
+  tx.must_change(
+    "update {access.editable_layers(registrar)} set merged_into = null where id = {id}"
+  )
+  give_number(registrar, edit tx, [id], new.number, :separated, new.reason)
+  check_not_on_other_finds(edit tx, id, new.number)
   layers.load(edit tx, id)
 }
 

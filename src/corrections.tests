@@ -2,7 +2,7 @@ import keys
 import tasks
 import server/scenarios
 import ./scenes {
-  add_assistant, add_bag, add_layer, listed, merge, renumber, show_find, with_server,
+  add_assistant, add_bag, add_layer, listed, merge, renumber, separate, show_find, with_server,
 }
 
 with scenarios, Keys, keys.KeyChecks = scenes.fake_keys()
@@ -129,5 +129,22 @@ test "a merge can't make a loop, or spread a number that's still used twice" {
     statuses = tasks.map_index(2, i => merge(3 + i, into: 4 - i).status())
     expect statuses.sorted() == [200, 409]
     expect renumber(3 + (statuses.find(200) else 0), 300).text_at("code") == "merged"
+  })
+}
+
+test "a wrong merge can be undone, even after some of its bags have been relabeled" {
+  with_server(() => {
+    (kept, merged) = (add_layer(105, "A"), add_layer(110, "A"))
+    for label in ["105/1", "110/1", "110/2"] { _ = add_bag(label, "A") }
+    expect separate(merged, 300).text_at("code") == "not_merged"
+
+    _ = merge(merged, into: kept)
+    _ = scenes.confirm(scenes.registrar(), 2, "105/2")
+    expect separate(merged, 105).text_at("code") == "number_in_use"
+    expect separate(merged, 110).json_at("merged_into") == "null"
+
+    expect listed("/finds", "correct_number") == ["105", "110", "110"]
+    expect listed("/relabeling", "written_label") == ["105/2"]
+    expect listed("/relabeling", "new_label") == ["110/3"]
   })
 }

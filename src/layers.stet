@@ -39,7 +39,7 @@ pub Layer is Row
 pub fn load(edit tx: Tx, id: LayerId) -> Layer { error.found(tx.find<Layer>(access.layers(), id)) }
 
 // Why a layer got a number.
-pub type Cause = recorded | renumbered | merged
+pub type Cause = recorded | renumbered | merged | separated
 pub Cause is Json
 pub Cause is Row
 

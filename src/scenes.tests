@@ -74,3 +74,8 @@ pub fn merge(layer: Int, into: Int) -> Reply {
   body = json.object().int("into", into).text("reason", "one layer").finish()
   registrar().post("/layers/{layer}/merge", body)
 }
+
+pub fn separate(layer: Int, number: Int) -> Reply {
+  body = json.object().int("number", number).text("reason", "two layers after all").finish()
+  registrar().post("/layers/{layer}/separate", body)
+}
