@@ -159,5 +159,17 @@ pub Migrations is db.Schema {
           where survivor.id = layer.merged_into and survivor.merged_into is not null)
         """,
     ),
+    db.step(
+      "record_decisions",
+      """
+        alter table find
+          add decided_layer_id bigint references layer,
+          add decision_reason text,
+          add decided_by bigint references account,
+          add constraint decision_is_whole
+            check (num_nulls(decided_layer_id, decision_reason, decided_by) in (0, 3));
+        create index find_by_decision on find (decided_layer_id) where decided_layer_id is not null
+        """,
+    ),
   ]
 }

@@ -7,7 +7,7 @@ import server/db { Page, Tx }
 import server/http { Created }
 import server/row
 import server/verbs { Verbs }
-import ./access { FindId, LayerId, Worker }
+import ./access { FindId, Finds, LayerId, Worker }
 import ./layers { Paging }
 import ./names { Label, Name, Number }
 import ./settle
@@ -36,12 +36,25 @@ pub data Find {
   layer_id: LayerId?,
   correct_number: Number?,
   hold_reason: HoldReason?,
+  // These are set if a registrar has placed it by hand.
+  decided_layer_id: LayerId?,
+  decision_reason: Text?,
+  decided_by: Int?,
 }
 
 pub Find is Json { writes_null = true }
 pub Find is Row
 
 pub fn load(edit tx: Tx, id: FindId) -> Find { error.found(tx.find<Find>(access.finds(), id)) }
+
+// Saves a change to what's known about a find, and returns the find as that leaves it.
+pub fn amend(edit tx: Tx, id: FindId, changes: sql.Assign<Finds, sql.Everyone>) -> Find {
+  first_label = error.found(tx.execute_one<Label>("""
+    update {access.finds()} set {changes} where id = {id} returning first_label
+    """))
+  settle.after_find_change(edit tx, id, first_label)
+  load(edit tx, id)
+}
 
 type Description = Text where it.char_count() <= 1000
 

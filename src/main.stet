@@ -14,6 +14,7 @@ import ./database
 import ./finds
 import ./layers
 import ./relabeling
+import ./review
 
 fn add_routes(edit router: http.Router<Text>) {
   accounts.add_routes(edit router)
@@ -21,6 +22,7 @@ fn add_routes(edit router: http.Router<Text>) {
   finds.add_routes(edit router)
   corrections.add_routes(edit router)
   relabeling.add_routes(edit router)
+  review.add_routes(edit router)
   router.health("/healthz", () => true)
 }
 

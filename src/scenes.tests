@@ -79,3 +79,8 @@ pub fn separate(layer: Int, number: Int) -> Reply {
   body = json.object().int("number", number).text("reason", "two layers after all").finish()
   registrar().post("/layers/{layer}/separate", body)
 }
+
+pub fn decide(client: TestClient, id: Int, layer: Int) -> Reply {
+  body = json.object().int("layer_id", layer).text("reason", "the diary says so").finish()
+  client.put("/finds/{id}/decision", body)
+}

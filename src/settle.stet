@@ -16,10 +16,11 @@ pub fn after_find_change(edit tx: Tx, id: FindId, first_label: Label) {
     """)
 }
 
-// A layer can gain or lose any find that was labeled with a number that it has had.
+// A layer can gain or lose any find that was labeled with a number that it has had, and
+// its corrections reach those that were placed in it by hand.
 pub fn after_layer_change(edit tx: Tx, ids: [LayerId]) {
   numbers = tx.all<Number>("select number from {access.numberings()} where layer_id = any({ids})")
-  settle(edit tx, "first_number = any({numbers})")
+  settle(edit tx, "(first_number = any({numbers}) or decided_layer_id = any({ids}))")
 }
 
 // The columns that this module works out. No other module writes them.
@@ -37,6 +38,7 @@ data Facts is Row {
   written_label: Label,
   trench: Name?,
   found_on: Date?,
+  decided_layer_id: LayerId?,
 }
 
 // A layer may have any number of finds, so only this many are in memory at once.
@@ -60,11 +62,12 @@ data NewLabel is Row { find_id: FindId, text: Label, is_issued: Bool = true }
 
 fn settle_batch(edit tx: Tx, batch: [Facts]) {
   usages = usages_of(edit tx, batch.map(find => find.first_label.number))
-  numbers = current_numbers(edit tx, usages.map(usage => usage.layer_id))
+  layer_ids = usages.map(usage => usage.layer_id) + batch.filter_map(find => find.decided_layer_id)
+  homes = homes_of(edit tx, layer_ids)
   spoiled = spoiled_labels(edit tx, batch)
-  var series = series_of(edit tx, numbers.values()), issued = List<NewLabel>()
+  var series = series_of(edit tx, homes.map((_, home) => home.number)), issued = List<NewLabel>()
   for find in batch {
-    placed = place(find, usages, numbers)
+    placed = place(find, usages, homes)
     new_label = planning.new_label(find.marking(spoiled), placed.correct_number, edit series)
     tx.save(access.finds(), find.saved, Outcome { ..placed, new_label })
     if new_label is some(text) and new_label != find.saved.new_label {
@@ -85,14 +88,18 @@ fn usages_of(edit tx: Tx, numbers: [Number]) -> List<Usage> {
     """)
 }
 
-data CurrentNumber is Row { id: LayerId, number: Number }
+// Where a layer's finds go: to the layer that it's merged into, or else to itself.
+data Home is Row { id: LayerId, home_id: LayerId, number: Number }
 
-fn current_numbers(edit tx: Tx, ids: [LayerId]) -> Map<LayerId, Number> {
-  layers = tx.all<CurrentNumber>("select * from {access.layers()} where id = any({ids})")
-  Map.of(layers, layer => (layer.id, layer.number))
+fn homes_of(edit tx: Tx, ids: [LayerId]) -> Map<LayerId, Home> {
+  homes = tx.all<Home>("""
+    select id, coalesce(merged_into, id) as home_id, number from {access.layers()}
+    where id = any({ids})
+    """)
+  Map.of(homes, home => (home.id, home))
 }
 
-fn place(find: Facts, usages: [Usage], numbers: Map<LayerId, Number>) -> Outcome {
+fn place(find: Facts, usages: [Usage], homes: Map<LayerId, Home>) -> Outcome {
   id = find.saved.id
   evidence = Evidence {
     id,
@@ -101,14 +108,13 @@ fn place(find: Facts, usages: [Usage], numbers: Map<LayerId, Number>) -> Outcome
     found_on: find.found_on,
   }
 
-  match sorting.place(evidence, usages) {
-    :placed(layer_id) => Outcome {
-      id,
-      layer_id,
-      correct_number: numbers.get(layer_id) else panic("each usage's layer was loaded"),
-    }
-    :held(hold_reason) => Outcome { id, hold_reason }
+  layer_id = find.decided_layer_id else match sorting.place(evidence, usages) {
+    :placed(sorted_into) => sorted_into
+    :held(hold_reason) => return Outcome { id, hold_reason }
   }
+
+  home = homes.get(layer_id) else panic("each layer that a find could be in was loaded")
+  Outcome { id, layer_id: home.home_id, correct_number: home.number }
 }
 
 // Returns the labels that were issued to these finds, but that some find was registered with.

@@ -1,0 +1,44 @@
+// The finds that are held, and what a registrar can do about them.
+import json { Json }
+import time { Date }
+import server/db { Page, Tx }
+import server/http
+import server/verbs { Verbs }
+import ./access { FindId, LayerId, Registrar, Worker }
+import ./corrections { Reason }
+import ./finds { Find }
+import ./layers { Paging }
+import ./names { Name }
+
+pub fn add_routes(edit router: http.Router<Text>) {
+  router.read("GET /review", list_held)
+  router.change("PUT /finds/:id/origin", correct_origin)
+  router.change("PUT /finds/:id/decision", place_by_hand)
+  router.change("DELETE /finds/:id/decision", withdraw_decision)
+}
+
+fn list_held(_: Worker, paging: Paging) -> Page<Find> {
+  db.page<Find>(access.finds().where("hold_reason is not null"), "id", paging.page())
+}
+
+// This replaces both, so one that's left out becomes unknown.
+data Origin is Json { trench: Name?, found_on: Date? }
+
+fn correct_origin(_: Registrar, edit tx: Tx, id: FindId, origin: Origin) -> Find {
+  finds.amend(edit tx, id, "trench = {origin.trench}, found_on = {origin.found_on}")
+}
+
+data Decision is Json { layer_id: LayerId, reason: Reason }
+
+// This outranks the sorting, so it also serves for a bag that was given the wrong number on site.
+fn place_by_hand(registrar: Registrar, edit tx: Tx, id: FindId, decision: Decision) -> Find {
+  layer = layers.load(edit tx, decision.layer_id)
+  finds.amend(edit tx, id, """
+    decided_layer_id = {layer.id}, decision_reason = {decision.reason},
+    decided_by = {access.account_id(registrar.id)}
+    """)
+}
+
+fn withdraw_decision(_: Registrar, edit tx: Tx, id: FindId) -> Find {
+  finds.amend(edit tx, id, "decided_layer_id = null, decision_reason = null, decided_by = null")
+}
