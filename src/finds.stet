@@ -17,6 +17,7 @@ pub fn add_routes(edit router: http.Router<Text>) {
   router.change("POST /finds", register_find)
   router.read("GET /finds", list_finds)
   router.query("GET /finds/:id", show_find)
+  router.change("PUT /finds/:id/box", move_find)
 }
 
 pub type Kind = bag | sample | drawing
@@ -85,6 +86,12 @@ fn register_find(_: Worker, edit tx: Tx, new: NewFind) -> Created<Find> {
     """)
   settle.after_find_change(edit tx, id, new.label)
   Created(load(edit tx, id))
+}
+
+data Move is Json { box: Name }
+
+fn move_find(_: Worker, edit tx: Tx, id: FindId, move: Move) -> Find {
+  amend(edit tx, id, "box = {move.box}")
 }
 
 data Filter is http.Query { box: Name?, trench: Name?, layer_id: LayerId? }

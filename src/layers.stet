@@ -14,6 +14,7 @@ import ./settle
 
 pub fn add_routes(edit router: http.Router<Text>) {
   router.change("POST /layers", record_layer)
+  router.change("PUT /layers/:id/extent", correct_extent)
   router.read("GET /layers", list_layers)
   router.query("GET /layers/:id", show_layer)
   router.query("GET /layers/:id/history", show_history)
@@ -66,6 +67,20 @@ fn record_layer(registrar: Registrar, edit tx: Tx, new: NewLayer) -> Created<Lay
     """)
   settle.after_layer_change(edit tx, [layer.id])
   Created(layer)
+}
+
+data Extent is Json { trench: Name, first_day: Date, last_day: Date? }
+
+// This is also how a layer is closed, once its last day is known.
+fn correct_extent(registrar: Registrar, edit tx: Tx, id: LayerId, extent: Extent) -> Layer {
+  check_days(extent.first_day, extent.last_day)
+  layer = error.found(tx.execute_one<Layer>("""
+    update {access.editable_layers(registrar)}
+    set trench = {extent.trench}, first_day = {extent.first_day}, last_day = {extent.last_day}
+    where id = {id} returning *
+    """))
+  settle.after_layer_change(edit tx, [id])
+  layer
 }
 
 data Filter is http.Query { number: Number?, trench: Name? }

@@ -44,3 +44,19 @@ test "anyone on the dig can list the layers, and the numbers that were used twic
     expect ann.get("/layers?after={next}").int_at("items.0.id") == 3
   })
 }
+
+test "correcting a layer's days sorts its finds again" {
+  with_server(() => {
+    (early, late) = (add_layer(105, "A", 1, 10), add_layer(105, "A", 6, 20))
+    for day in [2, 8] { _ = scenes.add_bag("105", "A", day) }
+    expect scenes.listed("/review", "id") == ["2"]
+
+    extent = `{"trench":"A","first_day":"2026-06-01","last_day":"2026-06-05"}`
+    expect registrar().put("/layers/{early}/extent", extent).status() == 200
+    expect scenes.listed("/finds", "layer_id") == ["{early}", "{late}"]
+
+    expect registrar().put("/layers/{early}/extent", extent.replace("06-01", "06-06")).status()
+      == 400
+    expect registrar().put("/layers/3/extent", extent).status() == 404
+  })
+}

@@ -121,3 +121,13 @@ test "when two assistants confirm one label at once, one of them is told" {
     expect statuses.sorted() == [200, 409]
   })
 }
+
+test "a find's work goes with it to another box" {
+  with_server(() => {
+    id = add_bag("105/1", "A", box: "B1")
+    _ = renumber(add_layer(105, "A"), 205)
+    expect add_assistant("ann").put("/finds/{id}/box", `{"box":"B9"}`).status() == 200
+    expect listed("/relabeling/boxes", "box") == ["B9"]
+    expect listed("/relabeling?box=B9", "new_label") == ["205/1"]
+  })
+}
