@@ -136,7 +136,9 @@ fn check_not_another_layers(edit tx: Tx, parts: [LayerId], number: Number) {
 fn check_not_on_other_finds(edit tx: Tx, id: LayerId, number: Number) {
   other = tx.one<FindId>("""
     select id from {access.finds()}
-    where written_number = {number} and layer_id is distinct from {id} limit 1
+    where written_number = {number} and layer_id is distinct from {id}
+      and struck_out_reason is null
+    limit 1
     """)
   if other is not none {
     fail error.conflict(

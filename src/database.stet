@@ -171,5 +171,6 @@ pub Migrations is db.Schema {
         create index find_by_decision on find (decided_layer_id) where decided_layer_id is not null
         """,
     ),
+    db.step("strike_out_finds", "alter table find add struck_out_reason text"),
   ]
 }

@@ -41,6 +41,7 @@ pub data Find {
   decided_layer_id: LayerId?,
   decision_reason: Text?,
   decided_by: Int?,
+  struck_out_reason: Text?,  // This is set if it was entered by mistake.
 }
 
 pub Find is Json { writes_null = true }

@@ -15,6 +15,8 @@ pub fn add_routes(edit router: http.Router<Text>) {
   router.change("PUT /finds/:id/origin", correct_origin)
   router.change("PUT /finds/:id/decision", place_by_hand)
   router.change("DELETE /finds/:id/decision", withdraw_decision)
+  router.change("PUT /finds/:id/strike-out", strike_out)
+  router.change("DELETE /finds/:id/strike-out", restore)
 }
 
 fn list_held(_: Worker, paging: Paging) -> Page<Find> {
@@ -41,4 +43,16 @@ fn place_by_hand(registrar: Registrar, edit tx: Tx, id: FindId, decision: Decisi
 
 fn withdraw_decision(_: Registrar, edit tx: Tx, id: FindId) -> Find {
   finds.amend(edit tx, id, "decided_layer_id = null, decision_reason = null, decided_by = null")
+}
+
+data Mistake is Json { reason: Reason }
+
+// For a find that was entered twice, or under a mistyped label. It leaves the work and the review,
+// but it isn't deleted, since someone may already have written its new label on a real bag.
+fn strike_out(_: Registrar, edit tx: Tx, id: FindId, mistake: Mistake) -> Find {
+  finds.amend(edit tx, id, "struck_out_reason = {mistake.reason}")
+}
+
+fn restore(_: Registrar, edit tx: Tx, id: FindId) -> Find {
+  finds.amend(edit tx, id, "struck_out_reason = null")
 }

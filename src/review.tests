@@ -50,3 +50,18 @@ test "a find that's placed by hand follows its layer, until the decision is with
     expect listed("/relabeling", "id").is_empty()
   })
 }
+
+test "a find that's struck out leaves the lists, but its labels still lead to it" {
+  with_server(() => {
+    (layer, twice, mistyped) = (add_layer(105, "A"), add_bag("105/1", "A"), add_bag("205/1", "A"))
+    reason = `{"reason":"entered by mistake"}`
+    expect registrar().put("/finds/{mistyped}/strike-out", reason).status() == 200
+    expect listed("/review", "id").is_empty()
+    expect renumber(layer, 205).status() == 200
+
+    _ = registrar().put("/finds/{twice}/strike-out", reason)
+    expect listed("/relabeling", "id").is_empty()
+    expect listed("/labels/205", "state") == ["written", "withdrawn"]
+    expect registrar().delete("/finds/{twice}/strike-out").text_at("new_label") == "205/3"
+  })
+}

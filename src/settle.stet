@@ -39,6 +39,7 @@ data Facts is Row {
   trench: Name?,
   found_on: Date?,
   decided_layer_id: LayerId?,
+  struck_out_reason: Text?,
 }
 
 // A layer may have any number of finds, so only this many are in memory at once.
@@ -101,6 +102,8 @@ fn homes_of(edit tx: Tx, ids: [LayerId]) -> Map<LayerId, Home> {
 
 fn place(find: Facts, usages: [Usage], homes: Map<LayerId, Home>) -> Outcome {
   id = find.saved.id
+  if find.struck_out_reason is not none { return Outcome { id } }
+
   evidence = Evidence {
     id,
     number: find.first_label.number,
