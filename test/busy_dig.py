@@ -1,0 +1,100 @@
+#!/usr/bin/env python3
+"""Two copies of the built server share a database, while many people work on one large layer."""
+import http.client, json, os, subprocess, threading, time
+from concurrent.futures import ThreadPoolExecutor
+
+TOKEN = "the registrar's token for this script"
+PORTS = [int(os.environ["PORT"]), int(os.environ["PORT"]) + 1]
+BAGS = int(os.environ.get("BAGS", 1200))  # By default, a correction takes a few batches.
+PEOPLE = 12
+own = threading.local()
+
+
+def call(method, path, body=None, status=200, copy=0):
+    if not hasattr(own, "connections"):
+        own.connections = [http.client.HTTPConnection("127.0.0.1", p, timeout=90) for p in PORTS]
+    connection = own.connections[copy % 2]
+    headers = {"authorization": f"Bearer {TOKEN}", "content-type": "application/json"}
+    connection.request(method, path, body and json.dumps(body), headers)
+    reply = connection.getresponse()
+    text = reply.read()
+    assert reply.status == status, (method, path, reply.status, text)
+    return json.loads(text)
+
+
+def every(path):
+    page = call("GET", path)
+    items = page["items"]
+    while page.get("next"):
+        page = call("GET", f"{path}?after={page['next']}")
+        items += page["items"]
+    return items
+
+
+def wait_until_up(port):
+    for _ in range(600):
+        try:
+            connection = http.client.HTTPConnection("127.0.0.1", port, timeout=5)
+            connection.request("GET", "/healthz")
+            if connection.getresponse().status == 200:
+                return
+        except OSError:
+            pass
+        time.sleep(0.1)
+    raise TimeoutError("the server didn't start")
+
+
+def timed(what, work):
+    began = time.monotonic()
+    result = work()
+    print(f"{what}: {time.monotonic() - began:.1f} s", flush=True)
+    return result
+
+
+def register(n):
+    bag = {"kind": "bag", "label": f"105/{n + 1}", "box": f"B{n // 40}", "trench": "B",
+           "found_on": "2026-06-05", "description": "\U0001f3fa" * 1000}
+    call("POST", "/finds", bag, 201, copy=n)
+
+
+def confirm(find):
+    call("POST", f"/finds/{find['id']}/confirm", {"label": find["new_label"]}, copy=find["id"])
+
+
+def work(people):
+    for trench in "AB":
+        call("POST", "/layers", {"number": 105, "trench": trench, "first_day": "2026-06-01"}, 201)
+    timed("registering", lambda: list(people.map(register, range(BAGS))))
+
+    # More bags arrive while the layer is being renumbered.
+    late = people.map(register, range(BAGS, BAGS + 200))
+    timed("renumbering", lambda: call("POST", "/layers/2/renumber", {"number": 205, "reason": "clash"}))
+    list(late)
+
+    total = BAGS + 200
+    to_relabel = timed("listing", lambda: every("/relabeling"))
+    assert sorted(f["new_label"] for f in to_relabel) == sorted(f"205/{n + 1}" for n in range(total))
+    assert sum(box["to_relabel"] for box in every("/relabeling/boxes")) == total
+
+    timed("confirming", lambda: list(people.map(confirm, to_relabel)))
+    assert every("/relabeling") == []
+    assert len(timed("looking up", lambda: every("/labels/105"))) == total
+
+    timed("merging", lambda: call("POST", "/layers/2/merge", {"into": 1, "reason": "one layer"}))
+    labels = sorted(f["new_label"] for f in every("/relabeling"))
+    assert labels == sorted(f"105/{total + n + 1}" for n in range(total))
+
+
+servers = []
+try:
+    for port in PORTS:
+        env = dict(os.environ, PORT=str(port), ADMIN_TOKEN=TOKEN)
+        servers.append(subprocess.Popen([os.environ["PROGRAM"]], env=env, stderr=open(f"{port}.log", "w")))
+    for port in PORTS:
+        wait_until_up(port)
+    with ThreadPoolExecutor(PEOPLE) as people:
+        work(people)
+finally:
+    for server in servers:
+        server.kill()
+        server.wait()
