@@ -1,6 +1,12 @@
 // Tests of the server as a whole.
-import server/scenarios { anonymous }
-import ./scenes { add_assistant, registrar, with_server }
+import tasks
+import server/access_test { Customer }
+import server/request_search
+import server/scenarios { anonymous, kill, start }
+import ./scenes {
+  add_assistant, add_bag, add_layer, bag, confirm, listed, registrar, renumber, show_find,
+  with_server,
+}
 
 with scenarios, Keys, KeyChecks = scenes.fake_keys()
 
@@ -12,4 +18,82 @@ test "only a registrar hands out tokens, and a new token ends the last one" {
     expect registrar().post("/accounts/2/token", "").status() == 201
     expect ann.post("/accounts/2/token", "").status() == 401
   })
+}
+
+test "only a registrar changes the records, and a stranger can't even read them" {
+  with_server(() => {
+    ann = add_assistant("ann")
+    _ = (add_layer(105, "A"), add_bag("105/1", "A"))
+    for (method, path) in [
+      ("POST", "/accounts"),
+      ("POST", "/layers"),
+      ("PUT", "/layers/1/extent"),
+      ("POST", "/layers/1/renumber"),
+      ("POST", "/layers/1/merge"),
+      ("POST", "/layers/1/separate"),
+      ("PUT", "/finds/1/origin"),
+      ("PUT", "/finds/1/decision"),
+      ("DELETE", "/finds/1/decision"),
+      ("PUT", "/finds/1/strike-out"),
+      ("DELETE", "/finds/1/strike-out"),
+    ] {
+      expect ann.call(method, path, "").status() == 403
+    }
+
+    for path in [
+      "/layers", "/layers/1", "/layers/1/history", "/clashes", "/finds", "/finds/1", "/review",
+      "/relabeling", "/relabeling/boxes", "/labels/105", "/labels/105/1",
+    ] {
+      expect anonymous().get(path).status() == 401 and ann.get(path).status() == 200
+    }
+  })
+}
+
+test "a confirmation, a correction and a new bag can come at once" {
+  with_server(() => {
+    (ann, layer, id) = (add_assistant("ann"), add_layer(105, "A"), add_bag("105/1", "A"))
+    _ = renumber(layer, 205)
+    statuses = simulate(only: [], () => tasks.map_index(3, i => match i {
+      0 => confirm(ann, id, "205/1").status()
+      1 => renumber(layer, 305).status()
+      else => ann.post("/finds", bag("105/2", "A", 5)).status()
+    }))
+
+    // The confirmation counts if it came before the correction, and is refused if it came after.
+    written = show_find(id).text_at("written_label")
+    expect statuses == if written == "205/1" { [200, 200, 201] } else { [409, 200, 201] }
+    expect listed("/relabeling", "new_label").sorted() == ["305/1", "305/2"]
+  })
+}
+
+test "whatever fails, a correction is applied to all of its finds or to none" {
+  set_time_limit(5m)
+  with_server(() => {
+    layer = add_layer(105, "A")
+    for label in ["105/1", "105/2"] { _ = add_bag(label, "A") }
+    reply = simulate(() => renumber(layer, 205))
+
+    kill()
+    start([])
+    is_applied = listed("/layers", "number") == ["205"]
+    expect is_applied or reply.end is not :status(200)
+    work = listed("/relabeling", "new_label")
+    expect if is_applied { work == ["205/1", "205/2"] } else { work.is_empty() }
+  })
+}
+
+fn set_up_dig(name: Str) -> Customer {
+  (layer, other) = (add_layer(105, name), add_layer(110, name))
+  (id, held) = (add_bag("105/1", name), add_bag("110/1", none))
+  _ = scenes.merge(layer, into: other)
+  _ = confirm(registrar(), id, show_find(id).text_at("new_label"))
+  _ = scenes.separate(layer, 300 + layer)
+  _ = renumber(other, 400 + other)
+  _ = scenes.decide(registrar(), held, other)
+  Customer { people: [registrar(), add_assistant(name)] }
+}
+
+test "no request breaks one of the database's rules, or gets a 500" (seed: request_search.Seed) {
+  set_time_limit(5m)
+  request_search.run(with_server, seed, set_up_dig, requests: 300)
 }
