@@ -39,7 +39,7 @@ pub Name is FromText {
   misfit = "must be a name of 1 to 60 printable characters"
 
   fn read(text: Str) -> Name? {
-    spelling = unicode.upper(unicode.name_key(text))
+    spelling = unicode.nfc(unicode.upper(unicode.name_key(text)))
     if not (1 <= spelling.char_count() <= 60) { return none }
     if spelling.char_list().any(c => c.is_unsafe_to_print()) { return none }
     Name { spelling }
@@ -60,4 +60,13 @@ test "a name has one spelling" {
 
 test "a stored name reads back as itself" (text: Text) {
   if Name.read(text) is some(name) { expect Name.read(name.spelling) == name }
+}
+
+test "so does one with any letter that has a case, or any accent" {
+  for code in 0..0x2200 {
+    letter = Char.of(u32(code)) else continue
+    for text in ["{letter}", "a{letter}", "{letter}\u{301}"] {
+      if Name.read(text) is some(name) { expect Name.read(name.spelling) == name }
+    }
+  }
 }
