@@ -15,7 +15,8 @@ pub fn add_routes(edit router: http.Router<Text>) {
   router.change("POST /layers/:id/separate", separate_layer)
 }
 
-pub type Reason = Text where not it.is_blank() and it.char_count() <= 1000
+pub type Reason = Text
+  where not it.is_blank() and it.char_count() <= 1000, "must be 1 to 1000 characters, and not blank"
 
 data NewNumber is Json { number: Number, reason: Reason }
 
