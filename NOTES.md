@@ -9,6 +9,8 @@
   have been recorded yet. This makes for more reviews.
 - **May a number that one layer gave up go to another?** Taken as no, since diaries and photographs
   still use it. So two layers can't swap numbers. Give each a new one.
+- **Should two old labels that are alike be told apart?** Taken as no. If two layers numbered 105 are
+  merged and each has a bag `105/1`, both are right, and neither is relabeled.
 
 ## What must always hold
 1. The register says what's written on a bag. A correction changes the bag's correct number, and only
@@ -20,3 +22,26 @@
    right one. A held find is on no list.
 5. Any label that a bag has ever had still leads to that bag.
 6. Only a registrar changes a layer, or decides where a find belongs.
+
+## Other rules
+- A find is sorted by the number on its first label, however often it has been relabeled since.
+- A layer's first and last days both count. A layer with no last day fits any later date.
+- Finds are sorted again whenever a layer or a find changes, so a placed find can become held. Its
+  waiting label is then withdrawn.
+- A number that a layer got by a correction only counts for finds registered after that correction.
+- A layer can't take a number that's written on a find that isn't placed in it, even a held one. If
+  bags came in with the new number before the correction, place them by hand, or record a layer with
+  that number and merge the old one into it.
+- A layer may go back to a number that it once had, if no other has it now.
+- A layer can't be merged into one whose number is still used twice, unless it has that number too.
+- Separating takes out one layer, with its own finds. Any that were merged into it earlier stay behind.
+- A registrar's decision outranks the sorting until it's withdrawn. Only the latest one is kept.
+- Bags, samples and drawings share one series of item numbers for each context number. A new label
+  takes the next after the highest ever recorded, in the order that the finds were registered.
+- A drawing has one context number. Register one that shows several layers once for each.
+- If a find is registered with a label that was issued to another, that other gets a new label, even if
+  it had been confirmed, and even if the newcomer is then struck out.
+- Nothing is deleted. A struck-out find is on no box's list and isn't held, but can still be looked up.
+- Names of trenches and boxes are kept in capitals, and have up to 60 characters. A context number, or
+  a first label's item number, is at most 999,999,999. A reason or a description has up to 1,000
+  characters.

@@ -16,14 +16,14 @@ pub fn after_find_change(edit tx: Tx, id: FindId, first_label: Label) {
     """)
 }
 
-// A layer can gain or lose any find that was labeled with a number that it has had, and
-// its corrections reach those that were placed in it by hand.
+// A layer can gain or lose any find that was labeled with a number that it has had, and its
+// corrections reach those that were placed in it by hand.
 pub fn after_layer_change(edit tx: Tx, ids: [LayerId]) {
   numbers = tx.all<Number>("select number from {access.numberings()} where layer_id = any({ids})")
   settle(edit tx, "(first_number = any({numbers}) or decided_layer_id = any({ids}))")
 }
 
-// The columns that this module works out. No other module writes them.
+// The columns that this module works out. Only a confirmation also writes one, to clear new_label.
 data Outcome is Row {
   id: FindId,
   layer_id: LayerId? = none,
