@@ -32,94 +32,168 @@ data Layer {
   given: List<(Int, Int)>,  // Each number that it has had, and the first find that it counts for.
 }
 
+data Label { number: Int, item: Int? }
+
+fn Label.text(self) -> Text {
+  if @item is some(item) { "{@number}/{item}" } else { "{@number}" }
+}
+
 data Bag {
-  number: Int,
   trench: Trench?,
   day: Day?,
-  labels: List<Text>,  // What has been written on it, in order.
+  labels: List<Label>,  // What has been written on it, in order.
+  waiting: Label? = none,
   decided: Int? = none,
   is_struck_out: Bool = false,
 }
 
-// A layer's or a bag's id is its position plus 1. The server skips an id only if an insert fails.
-data Dig { layers: List<Layer> = [], bags: List<Bag> = [], issued: Map<Text, Int> = Map() }
+fn Bag.first(self) -> Label { @labels[0] }
+fn Bag.written(self) -> Label { @labels[@labels.size - 1] }
 
-fn Bag.written(self) -> Text { @labels[@labels.size - 1] }
-fn has_number(label: Str, number: Int) -> Bool { label.starts_with("{number}/") }
+// A layer's or a bag's id is its position plus 1. The server skips an id only if an insert fails.
+data Dig {
+  layers: List<Layer> = [],
+  bags: List<Bag> = [],
+  recorded: List<(Label, Int)> = [],  // Each label that a bag came with or was told to get.
+}
+
 fn Dig.home(self, layer: Int) -> Int { @layers[layer].merged_into else layer }
 
-fn Dig.layer_of(self, at: Int) -> Int? {
-  bag = @bags[at]
-  if bag.is_struck_out { return none }
-  if bag.decided is some(layer) { return @home(layer) }
+// ## Where each bag belongs, and what should be written on it
 
+fn Dig.fitting_homes(self, at: Int) -> List<Int> {
+  bag = @bags[at]
+  day = bag.day else return []
   var homes = List<Int>()
   for index, layer in @layers {
-    is_known_so = layer.given.any(((number, from)) => number == bag.number and at >= from)
-    if is_known_so and bag.trench == layer.trench and layer.days.has(try bag.day) {
+    is_known_so = layer.given.any(((number, from)) => number == bag.first().number and at >= from)
+    if is_known_so and bag.trench == layer.trench and layer.days.has(day) {
       homes.push_unique(@home(index))
     }
   }
 
-  if homes.size == 1 { homes[0] } else { none }
+  homes
 }
+
+fn Dig.layer_of(self, at: Int) -> Int? {
+  if @bags[at].is_struck_out { return none }
+  if @bags[at].decided is some(layer) { return @home(layer) }
+
+  [only] = @fitting_homes(at) else return none
+  only
+}
+
+fn Dig.hold_reason(self, at: Int) -> Text? {
+  bag = @bags[at]
+  if bag.is_struck_out or @layer_of(at) is not none { return none }
+  if bag.trench is none { return "no_trench" }
+  if bag.day is none { return "no_date" }
+  if @fitting_homes(at).is_empty() { "no_layer" } else { "several_layers" }
+}
+
+fn Dig.correct_number(self, at: Int) -> Int? { @layer_of(at).map(layer => @layers[layer].number) }
+
+// A bag may keep the label that it came with, or an issued one that no other bag came with.
+fn Dig.will_do(self, at: Int, label: Label) -> Bool {
+  @correct_number(at) == label.number
+    and (label == @bags[at].first() or not @bags.any(other => other.first() == label))
+}
+
+// Looks at every bag, whatever the last step was about.
+fn Dig.plan_labels(edit self) {
+  for at in 0..@bags.size {
+    if @correct_number(at) is some(number) and not @will_do(at, @bags[at].written()) {
+      if @bags[at].waiting is some(label) and @will_do(at, label) { continue }
+
+      items =
+        @recorded.filter_map(((used, _)) => if used.number == number { used.item } else { none })
+      next = Label { number, item: (items.max() else 0) + 1 }
+      @bags[at].waiting = next
+      @recorded.push((next, at))
+    } else {
+      @bags[at].waiting = none
+    }
+  }
+}
+
+// ## What may be refused
+
+// These are the codes of the server's 409s.
+type Refusal =
+  | merged
+  | not_merged
+  | same_layer
+  | same_number
+  | number_in_use
+  | number_retired
+  | number_on_other_finds
 
 fn Dig.give(edit self, layer: Int, number: Int) {
   @layers[layer].number = number
   @layers[layer].given.push((number, @bags.size))
 }
 
-// Gives a layer that stands alone a number, along with all that's merged into it, if it may have
-// it.
-fn Dig.renumbered(self, layer: Int, number: Int) -> Dig? {
-  var after = copy self, is_used = false, is_own = false
-  for index, other in @layers {
-    if other.number == number { return none }
-    if other.given.any(((had, _)) => had == number) {
+// Gives a layer that stands alone a number, along with all that's merged into it.
+fn Dig.take_number(edit self, layer: Int, number: Int) {
+  if @layers.any(other => other.number == number) { fail Refusal.number_in_use }
+
+  var is_used = false, is_own = false
+  for index in 0..@layers.size {
+    if @layers[index].given.any(((had, _)) => had == number) {
       is_used = true
       if @home(index) == layer { is_own = true }
     }
 
-    if @home(index) == layer { after.give(index, number) }
+    if @home(index) == layer { @give(index, number) }
   }
 
+  if is_used and not is_own { fail Refusal.number_retired }
   for at, bag in @bags {
-    is_anothers = not bag.is_struck_out and after.layer_of(at) != layer
-    if is_anothers and has_number(bag.written(), number) { return none }
+    is_anothers = not bag.is_struck_out and @layer_of(at) != layer
+    if is_anothers and bag.written().number == number { fail Refusal.number_on_other_finds }
   }
-
-  if is_used and not is_own { none } else { after }
 }
 
-fn Dig.merged(self, layer: Int, into: Int) -> Dig? {
-  if layer == into or @home(layer) != layer or @home(into) != into { return none }
+fn Dig.renumber(edit self, layer: Int, number: Int) {
+  if @home(layer) != layer { fail Refusal.merged }
+  if @layers[layer].number == number { fail Refusal.same_number }
+  @take_number(layer, number)
+}
+
+fn Dig.merge(edit self, layer: Int, into: Int) {
+  if @home(layer) != layer or @home(into) != into { fail Refusal.merged }
+  if layer == into { fail Refusal.same_layer }
 
   number = @layers[into].number
   sharing = @layers.count(other => other.number == number and other.merged_into is none)
-  if sharing > 1 and @layers[layer].number != number { return none }
+  if sharing > 1 and @layers[layer].number != number { fail Refusal.number_in_use }
 
-  var after = copy self
   for index in 0..@layers.size {
     if @home(index) != layer { continue }
-    after.layers[index].merged_into = into
-    after.give(index, number)
+    @layers[index].merged_into = into
+    @give(index, number)
+  }
+}
+
+fn Dig.separate(edit self, layer: Int, number: Int) {
+  if @home(layer) == layer { fail Refusal.not_merged }
+  @layers[layer].merged_into = none
+  @take_number(layer, number)
+}
+
+// The server has to agree on whether the change is refused, and why. If it is, nothing changes.
+fn Dig.attempt(edit self, reply: scenarios.Reply, change: fn(edit Dig) fails Refusal) {
+  var after = copy self
+  change(edit after) catch refusal {
+    expect reply.status() == 409 and reply.text_at("code") == refusal.name
+    return
   }
 
-  after
+  expect reply.status() == 200
+  self = after
 }
 
-fn Dig.separated(self, layer: Int, number: Int) -> Dig? {
-  if @home(layer) == layer { return none }
-
-  var apart = copy self
-  apart.layers[layer].merged_into = none
-  apart.renumbered(layer, number)
-}
-
-fn Dig.correct(edit self, reply: scenarios.Reply, take expected: Dig?) {
-  expect reply.status() == if expected is none { 409 } else { 200 }
-  if expected is some(after) { self = after }
-}
+// ## Taking a step in both
 
 fn Dig.run(edit self, step: Step) {
   match step {
@@ -130,21 +204,22 @@ fn Dig.run(edit self, step: Step) {
       @layers.push(Layer { number, trench, days, given: [(number, 0)] })
     }
     :register(number, item, trench, day) => {
-      _ = scenes.add_bag("{number}/{item}", trench?.name, day)
-      @bags.push(Bag { number, trench, day, labels: ["{number}/{item}"] })
+      label = Label { number, item }
+      _ = scenes.add_bag(label.text(), trench?.name, day)
+      @recorded.push((label, @bags.size))
+      @bags.push(Bag { trench, day, labels: [label] })
     }
     :renumber(pick, number) => {
       layer = pick % @layers.size
-      expected = if @home(layer) == layer { @renumbered(layer, number) } else { none }
-      @correct(scenes.renumber(layer + 1, number), expected)
+      @attempt(scenes.renumber(layer + 1, number), dig => dig.renumber(layer, number))
     }
     :merge(pick, other) => {
       (layer, into) = (pick % @layers.size, other % @layers.size)
-      @correct(scenes.merge(layer + 1, into + 1), @merged(layer, into))
+      @attempt(scenes.merge(layer + 1, into + 1), dig => dig.merge(layer, into))
     }
     :separate(pick, number) => {
       layer = pick % @layers.size
-      @correct(scenes.separate(layer + 1, number), @separated(layer, number))
+      @attempt(scenes.separate(layer + 1, number), dig => dig.separate(layer, number))
     }
     :decide(pick, other) => {
       (at, layer) = (pick % @bags.size, other % @layers.size)
@@ -157,16 +232,19 @@ fn Dig.run(edit self, step: Step) {
       @bags[at].is_struck_out = true
     }
     :confirm(pick) => {
-      work = finds_at("/relabeling")
+      work = @recorded.filter(((label, at)) => @bags[at].waiting == label)
       if work.is_empty() { return }
 
-      find = work[pick % work.size]
-      label = find.new_label else panic("a find on a box's list has a new label")
-      expect scenes.confirm(registrar(), find.id, label).status() == 200
-      @bags[find.id - 1].labels.push(label)
+      (label, at) = work[pick % work.size]
+      expect scenes.confirm(registrar(), at + 1, label.text()).status() == 200
+      @bags[at].labels.push(label)
     }
   }
+
+  @plan_labels()
 }
+
+// ## Comparing them
 
 data Find is Json {
   id: Int,
@@ -177,29 +255,57 @@ data Find is Json {
   hold_reason: Text?,
 }
 
-fn finds_at(path: Str) -> List<Find> {
-  json.decode<List<Find>>(registrar().get(path).json_at("items"))
+fn Dig.find(self, at: Int) -> Find {
+  Find {
+    id: at + 1,
+    written_label: @bags[at].written().text(),
+    new_label: @bags[at].waiting.map(label => label.text()),
+    layer_id: @layer_of(at).map(layer => layer + 1),
+    correct_number: @correct_number(at),
+    hold_reason: @hold_reason(at),
+  }
 }
 
-fn Dig.compare(edit self) {
-  finds = finds_at("/finds")
-  expect finds.map(find => find.written_label) == @bags.map(bag => bag.written())
+fn Dig.finds(self) -> List<Find> { List.filled_by(@bags.size, at => @find(at)) }
+
+fn items_at<T: Json + Owned>(path: Str) -> List<T> {
+  json.decode<List<T>>(registrar().get(path).json_at("items"))
+}
+
+fn Dig.compare_finds(self) {
+  finds = items_at<Find>("/finds")
+  expect finds == @finds()
+
+  // Whatever the model's own rules say, a label that's to be written is for one bag alone.
   for at, find in finds {
-    layer = @layer_of(at)
-    expect find.layer_id == layer.map(index => index + 1)
-    expect find.correct_number == layer.map(index => @layers[index].number)
-    expect (find.hold_reason is not none) == (layer is none and not @bags[at].is_struck_out)
-
-    is_duplicate =
-      @bags[at].labels.size > 1 and @bags.any(other => other.labels[0] == find.written_label)
-    is_due = find.correct_number is some(number)
-      and (is_duplicate or not has_number(find.written_label, number))
-    expect (find.new_label is not none) == is_due
-
     label = find.new_label else continue
-    expect find.correct_number is some(number) and has_number(label, number)
-    expect not @bags.any(other => other.labels.has(label))
-    expect @issued.get_or_insert(label, at) == at
+    expect not @bags.any(other => other.labels.any(had => had.text() == label))
+    expect @recorded.all(((used, owner)) => used.text() != label or owner == at)
+  }
+}
+
+data Match is Json { label: Text, state: Text, find: Find }
+
+fn Dig.match_for(self, label: Label, at: Int) -> Match {
+  bag = @bags[at]
+  state = if bag.written() == label {
+    "written"
+  } else if bag.labels.has(label) {
+    "replaced"
+  } else if bag.waiting == label {
+    "waiting"
+  } else {
+    "withdrawn"
+  }
+
+  Match { label: label.text(), state, find: @find(at) }
+}
+
+fn Dig.compare_lookups(self) {
+  for label in Set.of(@recorded.map(((used, _)) => used)) {
+    expected = @recorded.filter(((used, _)) => used == label)
+    expect items_at<Match>("/labels/{label.text()}")
+      == expected.map(((used, at)) => @match_for(used, at))
   }
 }
 
@@ -219,14 +325,10 @@ fn play(steps: [Step]) {
     for step in opening { dig.run(step) }
     for step in steps {
       dig.run(step)
-      dig.compare()
+      dig.compare_finds()
     }
 
-    for at, bag in dig.bags {
-      for label in bag.labels {
-        expect scenes.listed("/labels/{label}", "find.id").has("{at + 1}")
-      }
-    }
+    dig.compare_lookups()
   })
 }
 
