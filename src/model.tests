@@ -8,26 +8,43 @@ import ./scenes { registrar, with_server }
 with scenarios, Keys, keys.KeyChecks = scenes.fake_keys()
 
 // There are few of everything, so that steps often collide.
-type Number = Int where 1 <= it <= 4
+type Number = Int where 1 <= it <= 5
 type Item = Int where 1 <= it <= 3
 type Day = Int where 1 <= it <= 3
 type Pick = Int where 0 <= it <= 7
 type Trench = a | b
+type Crate = x | y
 
+// A layer's trench, and its first and last days in either order. With one day, it's still being
+// dug.
+data Extent { trench: Trench, one: Day, other: Day? }
+
+fn Extent.first(self) -> Int { min(@one, @other else @one) }
+fn Extent.last(self) -> Int? { @other.map(other => max(@one, other)) }
+fn Extent.has(self, day: Int) -> Bool { @first() <= day <= (@last() else day) }
+
+// There's a step for each route that changes a layer or a find.
 type Step =
-  | record(Number, Trench, Day, Day)
-  | register(Number, Item, Trench?, Day?)
+  | record(Number, Extent)
+  | correct_extent(Pick, Extent)
   | renumber(Pick, Number)
   | merge(Pick, Pick)
   | separate(Pick, Number)
+  | register(Number, Item?, Trench?, Day?)
+  | register_recorded(Pick, Trench, Day)  // A bag turns up with a label that the register knows.
+  | move(Pick, Crate)
+  | correct_origin(Pick, Trench?, Day?)
   | decide(Pick, Pick)
+  | withdraw_decision(Pick)
   | strike_out(Pick)
+  | restore(Pick)
   | confirm(Pick)
+  | confirm_recorded(Pick)   // This may be a bag's old label, or one that has been withdrawn.
+  | confirm_any(Pick, Pick)  // This may also be another bag's.
 
 data Layer {
   number: Int,
-  trench: Trench,
-  days: List<Int>,
+  extent: Extent,
   merged_into: Int? = none,
   given: List<(Int, Int)>,  // Each number that it has had, and the first find that it counts for.
 }
@@ -41,6 +58,7 @@ fn Label.text(self) -> Text {
 data Bag {
   trench: Trench?,
   day: Day?,
+  box: Crate = :x,
   labels: List<Label>,  // What has been written on it, in order.
   waiting: Label? = none,
   decided: Int? = none,
@@ -67,7 +85,7 @@ fn Dig.fitting_homes(self, at: Int) -> List<Int> {
   var homes = List<Int>()
   for index, layer in @layers {
     is_known_so = layer.given.any(((number, from)) => number == bag.first().number and at >= from)
-    if is_known_so and bag.trench == layer.trench and layer.days.has(day) {
+    if is_known_so and bag.trench == layer.extent.trench and layer.extent.has(day) {
       homes.push_unique(@home(index))
     }
   }
@@ -127,6 +145,8 @@ type Refusal =
   | number_in_use
   | number_retired
   | number_on_other_finds
+  | already_written
+  | not_its_new_label
 
 fn Dig.give(edit self, layer: Int, number: Int) {
   @layers[layer].number = number
@@ -181,6 +201,12 @@ fn Dig.separate(edit self, layer: Int, number: Int) {
   @take_number(layer, number)
 }
 
+fn Bag.confirm(edit self, label: Label) {
+  if @written() == label { fail Refusal.already_written }
+  if @waiting != label { fail Refusal.not_its_new_label }
+  @labels.push(label)
+}
+
 // The server has to agree on whether the change is refused, and why. If it is, nothing changes.
 fn Dig.attempt(edit self, reply: scenarios.Reply, change: fn(edit Dig) fails Refusal) {
   var after = copy self
@@ -195,19 +221,37 @@ fn Dig.attempt(edit self, reply: scenarios.Reply, change: fn(edit Dig) fails Ref
 
 // ## Taking a step in both
 
+fn Dig.register(edit self, label: Label, trench: Trench?, day: Day?) {
+  _ = scenes.add_bag(label.text(), trench?.name, day, box: "x")
+  @recorded.push((label, @bags.size))
+  @bags.push(Bag { trench, day, labels: [label] })
+}
+
+fn Dig.confirm(edit self, at: Int, label: Label) {
+  @attempt(scenes.confirm(registrar(), at + 1, label.text()), dig => dig.bags[at].confirm(label))
+}
+
+// Counts from the end, since a generated pick is often small, and the latest labels matter most.
+fn Dig.pick_recorded(self, pick: Pick) -> (Label, Int) {
+  @recorded[@recorded.size - 1 - pick % @recorded.size]
+}
+
+// Picks a bag that a step would change, or any bag if there's none.
+fn Dig.pick_bag(self, pick: Pick, suits: fn(Bag) -> Bool) -> Int {
+  suitable = List.filled_by(@bags.size, at => at).filter(at => suits(@bags[at]))
+  if suitable.is_empty() { pick % @bags.size } else { suitable[pick % suitable.size] }
+}
+
 fn Dig.run(edit self, step: Step) {
   match step {
-    :record(number, trench, one, other) => {
-      (first, last) = (min(one, other), max(one, other))
-      _ = scenes.add_layer(number, trench.name, first, last)
-      days = List.filled_by(last - first + 1, offset => first + offset)
-      @layers.push(Layer { number, trench, days, given: [(number, 0)] })
+    :record(number, extent) => {
+      _ = scenes.add_layer(number, extent.trench.name, extent.first(), extent.last())
+      @layers.push(Layer { number, extent, given: [(number, 0)] })
     }
-    :register(number, item, trench, day) => {
-      label = Label { number, item }
-      _ = scenes.add_bag(label.text(), trench?.name, day)
-      @recorded.push((label, @bags.size))
-      @bags.push(Bag { trench, day, labels: [label] })
+    :correct_extent(pick, extent) => {
+      layer = pick % @layers.size
+      reply = scenes.correct_extent(layer + 1, extent.trench.name, extent.first(), extent.last())
+      @attempt(reply, dig => dig.layers[layer].extent = extent)
     }
     :renumber(pick, number) => {
       layer = pick % @layers.size
@@ -221,24 +265,47 @@ fn Dig.run(edit self, step: Step) {
       layer = pick % @layers.size
       @attempt(scenes.separate(layer + 1, number), dig => dig.separate(layer, number))
     }
+    :register(number, item, trench, day) => @register(Label { number, item }, trench, day)
+    :register_recorded(pick, trench, day) => @register(@pick_recorded(pick).0, trench, day)
+    :move(pick, box) => {
+      at = pick % @bags.size
+      reply = registrar().put("/finds/{at + 1}/box", json.object().text("box", box.name).finish())
+      @attempt(reply, dig => dig.bags[at].box = box)
+    }
+    :correct_origin(pick, trench, day) => {
+      at = pick % @bags.size
+      @attempt(scenes.correct_origin(at + 1, trench?.name, day), dig => {
+        dig.bags[at].trench = trench
+        dig.bags[at].day = day
+      })
+    }
     :decide(pick, other) => {
       (at, layer) = (pick % @bags.size, other % @layers.size)
-      expect scenes.decide(registrar(), at + 1, layer + 1).status() == 200
-      @bags[at].decided = layer
+      @attempt(scenes.decide(registrar(), at + 1, layer + 1), dig => dig.bags[at].decided = layer)
+    }
+    :withdraw_decision(pick) => {
+      at = @pick_bag(pick, bag => bag.decided is not none)
+      @attempt(registrar().delete("/finds/{at + 1}/decision"), dig => dig.bags[at].decided = none)
     }
     :strike_out(pick) => {
       at = pick % @bags.size
-      expect registrar().put("/finds/{at + 1}/strike-out", `{"reason":"twice"}`).status() == 200
-      @bags[at].is_struck_out = true
+      reply = registrar().put("/finds/{at + 1}/strike-out", `{"reason":"twice"}`)
+      @attempt(reply, dig => dig.bags[at].is_struck_out = true)
+    }
+    :restore(pick) => {
+      at = @pick_bag(pick, bag => bag.is_struck_out)
+      reply = registrar().delete("/finds/{at + 1}/strike-out")
+      @attempt(reply, dig => dig.bags[at].is_struck_out = false)
     }
     :confirm(pick) => {
-      work = @recorded.filter(((label, at)) => @bags[at].waiting == label)
-      if work.is_empty() { return }
-
-      (label, at) = work[pick % work.size]
-      expect scenes.confirm(registrar(), at + 1, label.text()).status() == 200
-      @bags[at].labels.push(label)
+      at = @pick_bag(pick, bag => bag.waiting is not none)
+      @confirm(at, @bags[at].waiting else @bags[at].written())
     }
+    :confirm_recorded(pick) => {
+      (label, at) = @pick_recorded(pick)
+      @confirm(at, label)
+    }
+    :confirm_any(pick, other) => @confirm(pick % @bags.size, @pick_recorded(other).0)
   }
 
   @plan_labels()
@@ -248,6 +315,7 @@ fn Dig.run(edit self, step: Step) {
 
 data Find is Json {
   id: Int,
+  box: Text,
   written_label: Text,
   new_label: Text?,
   layer_id: Int?,
@@ -258,6 +326,7 @@ data Find is Json {
 fn Dig.find(self, at: Int) -> Find {
   Find {
     id: at + 1,
+    box: @bags[at].box.name.upper_ascii(),
     written_label: @bags[at].written().text(),
     new_label: @bags[at].waiting.map(label => label.text()),
     layer_id: @layer_of(at).map(layer => layer + 1),
@@ -268,8 +337,15 @@ fn Dig.find(self, at: Int) -> Find {
 
 fn Dig.finds(self) -> List<Find> { List.filled_by(@bags.size, at => @find(at)) }
 
-fn items_at<T: Json + Owned>(path: Str) -> List<T> {
-  json.decode<List<T>>(registrar().get(path).json_at("items"))
+// Reads a whole list, in pages of this size.
+fn items_at<T: Json + Owned>(path: Str, limit: Int = 200) -> List<T> {
+  first_page = "{path}{if path.has('?') { "&" } else { "?" }}limit={limit}"
+  var items = List<T>(), page = registrar().get(first_page)
+  loop {
+    items.append(json.decode<List<T>>(page.json_at("items")))
+    next = json.parse(page.body).at("next").opt_text() else return items
+    page = registrar().get("{first_page}&after={next}")
+  }
 }
 
 fn Dig.compare_finds(self) {
@@ -302,21 +378,67 @@ fn Dig.match_for(self, label: Label, at: Int) -> Match {
 }
 
 fn Dig.compare_lookups(self) {
-  for label in Set.of(@recorded.map(((used, _)) => used)) {
-    expected = @recorded.filter(((used, _)) => used == label)
-    expect items_at<Match>("/labels/{label.text()}")
+  for label in Set.of(@recorded.flat_map(((used, _)) => [used, Label { ..used, item: none }])) {
+    expected = @recorded.filter(((used, _)) => {
+      if label.item is none { used.number == label.number } else { used == label }
+    })
+
+    expect items_at<Match>("/labels/{label.text()}", limit: 4)
       == expected.map(((used, at)) => @match_for(used, at))
   }
 }
 
+data BoxOfWork is Json { box: Text, to_relabel: Int }
+
+// The pages are short, so that a find which fell between two would be missed.
+fn Dig.compare_lists(self) {
+  work = @finds().filter(find => find.new_label is not none)
+  var by_box = List<Find>(), boxes = List<BoxOfWork>()
+  for box in ["X", "Y"] {
+    in_box = work.filter(find => find.box == box)
+    expect items_at<Find>("/relabeling?box={box}") == in_box
+    if not in_box.is_empty() { boxes.push(BoxOfWork { box, to_relabel: in_box.size }) }
+    by_box.append(in_box)
+  }
+
+  expect items_at<Find>("/relabeling", limit: 2) == by_box
+  expect items_at<BoxOfWork>("/relabeling/boxes", limit: 1) == boxes
+  expect items_at<Find>("/review", limit: 2)
+    == @finds().filter(find => find.hold_reason is not none)
+}
+
+data Numbering is Json { number: Int }
+data Clash is Json { number: Int, layer_ids: List<Int> }
+
+fn Dig.compare_layers(self) {
+  var standing = Map<Int, List<Int>>()
+  for index, layer in @layers {
+    history = items_at<Numbering>("/layers/{index + 1}/history")
+    expect history == layer.given.map(((number, _)) => Numbering { number })
+    if layer.merged_into is none { standing.get_or_insert(layer.number, []).push(index + 1) }
+  }
+
+  sharing = standing.map((number, layer_ids) => Clash { number, layer_ids })
+  expect items_at<Clash>("/clashes")
+    == sharing.filter(clash => clash.layer_ids.size > 1).sorted_by(clash => clash.number)
+}
+
 // Two trenches have used number 1, and a third layer was dug below one of them.
 const opening: List<Step> = [
-  :record(1, :a, 1, 2),
-  :record(1, :b, 1, 3),
-  :record(2, :a, 2, 3),
+  :record(1, Extent { trench: :a, one: 1, other: 2 }),
+  :record(1, Extent { trench: :b, one: 1, other: 3 }),
+  :record(2, Extent { trench: :a, one: 2, other: 3 }),
   :register(1, 1, :a, 2),
   :register(1, 1, :b, 2),
   :register(2, 1, :a, 2),
+]
+
+// From here, one bag has been relabeled and two are waiting, one of them after a merge.
+const under_way: List<Step> = [
+  :register(1, none, :b, 3),
+  :renumber(1, 3),
+  :merge(2, 0),
+  :confirm(0),
 ]
 
 fn play(steps: [Step]) {
@@ -329,6 +451,8 @@ fn play(steps: [Step]) {
     }
 
     dig.compare_lookups()
+    dig.compare_lists()
+    dig.compare_layers()
   })
 }
 
@@ -337,4 +461,9 @@ type Steps = List<Step> where it.size <= 30
 test "the server agrees with a plain model of the dig" (steps: Steps) {
   set_time_limit(5m)
   play(steps)
+}
+
+test "the server agrees with a plain model once relabeling is under way" (steps: Steps) {
+  set_time_limit(5m)
+  play(under_way + steps)
 }

@@ -30,22 +30,35 @@ pub fn add_assistant(name: Str) -> TestClient {
 
 pub fn june(day: Int) -> Text { "2026-06-{day.zero_pad(2)}" }
 
+fn extent(trench: Str, first: Int, last: Int?) -> json.Writer {
+  body = json.object().text("trench", trench).text("first_day", june(first))
+  if last is some(day) { body.text("last_day", june(day)) } else { body }
+}
+
 // Records a layer that was dug from one day of June to another, and returns its id.
-pub fn add_layer(number: Int, trench: Str, first: Int = 1, last: Int = 10) -> Int {
-  body = json.object()
-    .int("number", number)
-    .text("trench", trench)
-    .text("first_day", june(first))
-    .text("last_day", june(last))
-    .finish()
-  registrar().post("/layers", body).int_at("id")
+pub fn add_layer(number: Int, trench: Str, first: Int = 1, last: Int? = 10) -> Int {
+  registrar()
+    .post("/layers", extent(trench, first, last).int("number", number).finish())
+    .int_at("id")
+}
+
+pub fn correct_extent(layer: Int, trench: Str, first: Int, last: Int?) -> Reply {
+  registrar().put("/layers/{layer}/extent", extent(trench, first, last).finish())
+}
+
+fn origin(trench: Str?, day: Int?) -> json.Writer {
+  var body = json.object()
+  if trench is some(name) { body = body.text("trench", name) }
+  if day is some(number) { body = body.text("found_on", june(number)) }
+  body
 }
 
 pub fn bag(label: Str, trench: Str?, day: Int?, box: Str = "B1") -> Text {
-  var body = json.object().text("kind", "bag").text("label", label).text("box", box)
-  if trench is some(name) { body = body.text("trench", name) }
-  if day is some(number) { body = body.text("found_on", june(number)) }
-  body.finish()
+  origin(trench, day).text("kind", "bag").text("label", label).text("box", box).finish()
+}
+
+pub fn correct_origin(id: Int, trench: Str?, day: Int?) -> Reply {
+  registrar().put("/finds/{id}/origin", origin(trench, day).finish())
 }
 
 // Registers a bag that was found on a day of June, and returns its id.
