@@ -1,76 +1,146 @@
-// Decides whether a find needs a new label, and which. This reads no data of its own, so that it
-// can be proved.
+// Decides which finds need a new label, and which label each gets. This reads no data of its own,
+// so that it can be proved.
 import ./names { Item, Label, Number }
 
-// The item numbers that are used up. A new label goes after the last, and never fills a gap, since
-// a gap is likely to be a bag that hasn't been registered yet.
-pub type Series { last_items: Map<Number, Item> = Map() }
-
-pub fn Series.new() -> Series { Series {} }
-
-pub spec fn Series.has_used(self, label: Label) -> Bool {
-  label.item is some(item) and item <= (@last_items.get(label.number) else 0)
-}
-
-// Uses up this label, and those before it that have its context number.
-pub fn Series.use_through(edit self, last: Label) {
-  claim every label: Label {
-    @has_used(label) == ((old self).has_used(label) or is_at_or_before(label, last))
-  }
-
-  item = last.item else return
-  @last_items[last.number] = max(item, @last_items.get(last.number) else 0)
-}
-
-spec fn is_at_or_before(label: Label, last: Label) -> Bool {
-  label.number == last.number and label.item is some(item) and item <= (last.item else 0)
-}
-
-fn Series.issue(edit self, number: Number) -> Label {
-  item = (@last_items.get(number) else 0) + 1
-  @last_items[number] = item
-  Label { number, item }
-}
-
-// A label that this service issued is spoiled if a bag turns up that already had it.
+// What the register has for one find.
 pub data Marking {
-  written: Label,
-  is_written_spoiled: Bool,
-  waiting: Label?,  // The new label that it was last told to get, and hasn't yet.
-  is_waiting_spoiled: Bool,
+  first: Label,      // What it had on it when it was registered.
+  written: Label,    // What it has on it now.
+  waiting: Label?,   // The new label that it was last told to get, and hasn't yet.
+  correct: Number?,  // This is none if it isn't placed.
 }
 
-// Returns the label that a find should be given, or none if it should be left alone. `correct` is
-// none for a find that isn't placed.
-pub fn new_label(marking: Marking, correct: Number?, edit series: Series) -> Label? {
+// Returns the label that each find should be given, or none for one that should be left alone.
+// `highest` has the last label on record for each number, and `registered` has labels that finds
+// came with. An issued label that's among those is spoiled, since another bag had it first.
+pub fn new_labels(finds: [Marking], highest: [Label], registered: [Label]) -> List<Label?> {
+  claim result.size == finds.size
+
   // A find gets a new label exactly when it's placed, and the one that it has won't do.
-  claim (result is not none)
-    == (correct is some(number)
-      and (marking.written.number != number or marking.is_written_spoiled))
-  claim if result is some(label) { some(label.number) == correct }
-
-  // Nobody is told to write a label that's in use. It's the one that was set aside for this find,
-  // or else one that had never been used, and that now can't go to the next find.
-  claim if result is some(label) {
-    (marking.waiting == some(label) and not marking.is_waiting_spoiled)
-      or (not (old series).has_used(label) and series.has_used(label))
-  }
-
-  claim every label: Label {
-    if (old series).has_used(label) { series.has_used(label) }
+  claim every at, find in finds { (result[at] is not none) == is_due(find, registered) }
+  claim every at, find in finds {
+    if result[at] is some(label) { some(label.number) == find.correct }
   }
 
   // A list that has been printed stays good for as long as it can.
-  claim if result is not none and marking.waiting is some(label) {
-    if some(label.number) == correct and not marking.is_waiting_spoiled { result == some(label) }
+  claim every at, find in finds {
+    if is_due(find, registered) and can_wait(find, registered) { result[at] == find.waiting }
   }
 
-  number = try correct
-  if marking.written.number == number and not marking.is_written_spoiled { return none }
+  // Any other new label is the next after the highest that's on record or has just been given.
+  claim every at, find in finds {
+    if result[at] is some(label) and not can_wait(find, registered) {
+      is_next(label, highest + registered, result[..at])
+    }
+  }
 
-  if marking.waiting is some(label) and label.number == number and not marking.is_waiting_spoiled {
+  // Nobody is told to write a label that a bag came with.
+  claim every given in result {
+    if given is some(label) { not registered.has(label) }
+  }
+
+  // Two finds never get the same label, unless the later one was already waiting for it.
+  claim every at, find in finds {
+    if result[at] is not none and result[..at].has(result[at]) { result[at] == find.waiting }
+  }
+
+  var series = Series.after(highest + registered), labels = List<Label?>()
+  for done, find in finds {
+    invariant labels.size == done
+    invariant every number: Number {
+      series.last(number) == last_item(number, highest + registered, labels)
+    }
+
+    invariant every at in 0..done {
+      if labels[at] is some(label) and not can_wait(finds[at], registered) {
+        is_next(label, highest + registered, labels[..at])
+      }
+    }
+
+    label = new_label(find, registered, series)
+    if label is some(given) { series.use_through(given) }
+    labels.push(label)
+  }
+
+  labels
+}
+
+spec fn is_due(find: Marking, registered: [Label]) -> Bool {
+  find.correct is some(number)
+    and (find.written.number != number
+      or (find.written != find.first and registered.has(find.written)))
+}
+
+spec fn can_wait(find: Marking, registered: [Label]) -> Bool {
+  find.waiting is some(label) and some(label.number) == find.correct and not registered.has(label)
+}
+
+spec fn is_next(label: Label, recorded: [Label], given: [Label?]) -> Bool {
+  label.item is some(item) and item == last_item(label.number, recorded, given) + 1
+}
+
+spec fn item_under(number: Number, label: Label?) -> Int {
+  if label is some(known) and known.number == number { known.item else 0 } else { 0 }
+}
+
+// The highest item number that any of these labels has with this context number, or else 0.
+spec fn last_item(number: Number, recorded: [Label], given: [Label?]) -> Int {
+  claim result >= 0
+  claim every label in recorded { item_under(number, label) <= result }
+  claim every label in given { item_under(number, label) <= result }
+
+  if given.size > 0 {
+    max(
+      item_under(number, given[given.size - 1]),
+      last_item(number, recorded, given[..given.size - 1]),
+    )
+  } else if recorded.size > 0 {
+    max(
+      item_under(number, recorded[recorded.size - 1]),
+      last_item(number, recorded[..recorded.size - 1], given),
+    )
+  } else {
+    0
+  }
+}
+
+fn new_label(find: Marking, registered: [Label], series: Series) -> Label? {
+  number = try find.correct
+  is_spoiled = find.written != find.first and registered.has(find.written)
+  if find.written.number == number and not is_spoiled { return none }
+
+  if find.waiting is some(label) and label.number == number and not registered.has(label) {
     return label
   }
 
-  series.issue(number)
+  Label { number, item: series.last(number) + 1 }
+}
+
+// The item numbers that are used up. A new label goes after the last, and never fills a gap, since
+// a gap is likely to be a bag that hasn't been registered yet.
+type Series { last_items: Map<Number, Item> = Map() }
+
+fn Series.after(recorded: [Label]) -> Series {
+  claim every number: Number { result.last(number) == last_item(number, recorded, []) }
+
+  var series = Series {}
+  for at, label in recorded {
+    invariant every number: Number { series.last(number) == last_item(number, recorded[..at], []) }
+
+    series.use_through(label)
+  }
+
+  series
+}
+
+fn Series.last(self, number: Number) -> Int { @last_items.get(number) else 0 }
+
+// Uses up this label, and those before it that have its context number.
+fn Series.use_through(edit self, label: Label) {
+  claim every number: Number {
+    @last(number) == max((old self).last(number), item_under(number, label))
+  }
+
+  item = label.item else return
+  @last_items[label.number] = max(item, @last(label.number))
 }

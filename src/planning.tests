@@ -1,42 +1,40 @@
 fn label(text: Str) -> Label { Label.read(text) else panic("it's a label") }
+fn labels(texts: [Str]) -> List<Label> { texts.map(text => label(text)) }
 
-fn marked(written: Str, waiting: Str? = none) -> Marking {
+fn marked(first: Str, correct: Number?, waiting: Str? = none) -> Marking {
   Marking {
-    written: label(written),
-    is_written_spoiled: false,
+    first: label(first),
+    written: label(first),
     waiting: waiting.map(text => label(text)),
-    is_waiting_spoiled: false,
+    correct,
   }
 }
 
+// Returns the new labels as text, with "-" for a find that's left alone.
+fn planned(finds: [Marking], highest: [Str], registered: [Str] = []) -> List<Text> {
+  new_labels(finds, labels(highest), labels(registered)).map(given => given?.text() else "-")
+}
+
 test "new labels follow the last one that was used, in whatever order those are given" {
-  var series = Series {}
-  for used in ["205/7", "205/2", "205", "206/40"] { series.use_through(label(used)) }
-  expect new_label(marked("105/1"), 205, edit series) == label("205/8")
-  expect new_label(marked("105/1"), 205, edit series) == label("205/9")
-  expect new_label(marked("105"), 300, edit series) == label("300/1")
+  finds = [marked("105/1", 205), marked("105/1", 205), marked("105", 300)]
+  expect planned(finds, ["205/7", "205/2", "205", "206/40"]) == ["205/8", "205/9", "300/1"]
 }
 
 test "a find that's held, or that has the right number, is left alone" {
-  var series = Series {}
-  expect new_label(marked("105/1", each(none, some("205/1"))), none, edit series) is none
-  expect new_label(marked("105/1", each(none, some("205/1"))), 105, edit series) is none
+  find = marked("105/1", each(none, some(105)), waiting: each(none, some("205/1")))
+  expect planned([find], []) == ["-"]
 }
 
 test "a waiting label is kept until the number changes again, or it's spoiled" {
-  var series = Series {}
-  series.use_through(label("205/1"))
-  waiting = marked("105/1", "205/1")
-  expect new_label(waiting, 205, edit series) == label("205/1")
-  expect new_label(waiting, 305, edit series) == label("305/1")
-
-  spoiled = Marking { ..waiting, is_waiting_spoiled: true }
-  expect new_label(spoiled, 205, edit series) == label("205/2")
+  expect planned([marked("105/1", 205, "205/1")], ["205/1"]) == ["205/1"]
+  expect planned([marked("105/1", 305, "205/1")], ["205/1"]) == ["305/1"]
+  expect planned([marked("105/1", 205, "205/1")], ["205/1"], registered: ["205/1"]) == ["205/2"]
 }
 
-test "a spoiled label is replaced even after it has been written" {
-  var series = Series {}
-  series.use_through(label("205/1"))
-  spoiled = Marking { ..marked("205/1"), is_written_spoiled: true }
-  expect new_label(spoiled, 205, edit series) == label("205/2")
+test "a spoiled label is replaced even after it has been written, but not on the bag that had it" {
+  relabeled = Marking { ..marked("105/1", 205), written: label("205/1") }
+  expect planned([relabeled, marked("205/1", 205)], ["205/1"], registered: ["205/1"])
+    == ["205/2", "-"]
 }
+
+expect planned([], []).is_empty()

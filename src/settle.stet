@@ -5,7 +5,7 @@ import time { Date }
 import server/db { Tx }
 import ./access { FindId, Finds, LayerId }
 import ./names { Label, Name, Number }
-import ./planning { Marking, Series }
+import ./planning { Marking }
 import ./sorting { Evidence, HoldReason, Usage }
 
 // A find can also spoil another's new label, by having had the same one first.
@@ -65,12 +65,16 @@ fn settle_batch(edit tx: Tx, batch: [Facts]) {
   usages = usages_of(edit tx, batch.map(find => find.first_label.number))
   layer_ids = usages.map(usage => usage.layer_id) + batch.filter_map(find => find.decided_layer_id)
   homes = homes_of(edit tx, layer_ids)
-  spoiled = spoiled_labels(edit tx, batch)
-  var series = series_of(edit tx, homes.map((_, home) => home.number)), issued = List<NewLabel>()
-  for find in batch {
-    placed = place(find, usages, homes)
-    new_label = planning.new_label(find.marking(spoiled), placed.correct_number, edit series)
-    tx.save(access.finds(), find.saved, Outcome { ..placed, new_label })
+  placed = batch.map(find => place(find, usages, homes))
+
+  markings = List.filled_by(batch.size, at => batch[at].marking(placed[at].correct_number))
+  highest = highest_labels(edit tx, markings.filter_map(marking => marking.correct))
+  new_labels = planning.new_labels(markings, highest, spoiled_labels(edit tx, batch))
+
+  var issued = List<NewLabel>()
+  for at, find in batch {
+    new_label = new_labels[at]
+    tx.save(access.finds(), find.saved, Outcome { ..placed[at], new_label })
     if new_label is some(text) and new_label != find.saved.new_label {
       issued.push(NewLabel { find_id: find.saved.id, text })
     }
@@ -132,32 +136,19 @@ fn spoiled_labels(edit tx: Tx, batch: [Facts]) -> List<Label> {
 
 fn Facts.issued_labels(self) -> List<Label> {
   var labels = List<Label>()
-  if @is_relabeled() { labels.push(@written_label) }
+  if @written_label != @first_label { labels.push(@written_label) }
   if @saved.new_label is some(label) { labels.push(label) }
   labels
 }
 
-fn Facts.is_relabeled(self) -> Bool { @written_label != @first_label }
-
-fn Facts.marking(self, spoiled: [Label]) -> Marking {
-  Marking {
-    written: @written_label,
-    is_written_spoiled: @is_relabeled() and spoiled.has(@written_label),
-    waiting: @saved.new_label,
-    is_waiting_spoiled: @saved.new_label is some(label) and spoiled.has(label),
-  }
+fn Facts.marking(self, correct: Number?) -> Marking {
+  Marking { first: @first_label, written: @written_label, waiting: @saved.new_label, correct }
 }
 
 // Labels that were replaced or withdrawn count as used too, so that each still leads to its find.
-fn series_of(edit tx: Tx, numbers: [Number]) -> Series {
-  var series = Series.new()
-  for number in Set.of(numbers) {
-    last = tx.one<Label>("""
-      select text from {access.labels()} where number = {number} and item is not null
-      order by item desc limit 1
-      """)
-    if last is some(label) { series.use_through(label) }
-  }
-
-  series
+fn highest_labels(edit tx: Tx, numbers: [Number]) -> List<Label> {
+  Set.of(numbers).filter_map(number => tx.one<Label>("""
+    select text from {access.labels()} where number = {number} and item is not null
+    order by item desc limit 1
+    """))
 }
