@@ -172,5 +172,63 @@ pub Migrations is db.Schema {
         """,
     ),
     db.step("strike_out_finds", "alter table find add struck_out_reason text"),
+    db_rules.always(
+      "placed_held_or_struck_out",
+      "find",
+      "num_nonnulls(find.layer_id, find.hold_reason, find.struck_out_reason) = 1",
+    ),
+    // This sorts each find a second time, from the saved rows, at any commit that could move it. It
+    // isn't one of db_rules, because those would make all registrations take turns, as no column
+    // ties a find to both `numbering` and `layer`. It relies on transactions being serializable.
+    db.step(
+      "find_is_where_it_belongs",
+      """
+        create view misplaced_find as
+          select id, first_number, decided_layer_id from find
+          where struck_out_reason is null and layer_id is distinct from case
+            when decided_layer_id is not null then (
+              select coalesce(merged_into, layer.id) from layer where layer.id = decided_layer_id)
+            else (
+              select min(coalesce(layer.merged_into, layer.id))
+              from numbering join layer on layer.id = numbering.layer_id
+              where numbering.number = first_number and after_find_id < find.id
+                and layer.trench = find.trench
+                and first_day <= found_on and (last_day is null or found_on <= last_day)
+              having count(distinct coalesce(layer.merged_into, layer.id)) = 1)
+          end;
+
+        create function refuse_misplaced_find() returns trigger language plpgsql
+        set enable_seqscan = off set jit = off as $$
+        begin
+          if tg_table_name = 'find' then
+            perform from misplaced_find where id = new.id;
+          elsif tg_table_name = 'numbering' then
+            perform from misplaced_find where first_number = new.number and id > new.after_find_id;
+          else
+            perform from misplaced_find where decided_layer_id = new.id
+              or first_number = any(array(select number from numbering where layer_id = new.id));
+          end if;
+          if found then
+            raise check_violation using constraint = 'find_is_where_it_belongs';
+          end if;
+          return null;
+        end $$;
+
+        create constraint trigger check_new_find after insert on find
+          initially deferred for each row execute function refuse_misplaced_find();
+        create constraint trigger check_changed_find after update on find
+          initially deferred for each row
+          when ((old.first_label, old.trench, old.found_on, old.decided_layer_id,
+              old.struck_out_reason, old.layer_id)
+            is distinct from (new.first_label, new.trench, new.found_on, new.decided_layer_id,
+              new.struck_out_reason, new.layer_id))
+          execute function refuse_misplaced_find();
+        create constraint trigger check_new_numbering after insert on numbering
+          initially deferred for each row execute function refuse_misplaced_find();
+        create constraint trigger check_changed_layer
+          after update of trench, first_day, last_day, merged_into on layer
+          initially deferred for each row execute function refuse_misplaced_find()
+        """,
+    ),
   ]
 }

@@ -58,3 +58,70 @@ test "the database refuses a write that would break a rule" {
     breaks("label_is_never_forgotten", ["delete from {labels} where text = '105/1'"])
   })
 }
+
+// Layers 1 and 2 are both 105, in trenches A and B, and layer 3 is 110. Find 1 is sorted into layer
+// 1, find 2 is held since it's from trench C, and find 3 is placed in layer 1 by hand.
+fn set_up_sorting() {
+  for (number, trench) in [(105, "A"), (105, "B"), (110, "A")] { _ = add_layer(number, trench) }
+  for trench in [some("A"), some("C"), none] { _ = add_bag("105", trench) }
+  _ = scenes.decide(scenes.registrar(), 3, 1)
+}
+
+test "the database refuses a find that's guessed into a layer, or that's nowhere" {
+  with_server(() => {
+    set_up_sorting()
+    rule = "find_is_where_it_belongs"
+    breaks(rule, ["update find set layer_id = 2 where id = 1"])
+    breaks(rule, ["update find set layer_id = 2 where id = 3"])
+    breaks(rule, [
+      "update find set layer_id = 1, correct_number = 105, hold_reason = null where id = 2",
+    ])
+    breaks(rule, [
+      "update find set layer_id = null, correct_number = null, hold_reason = 'no_layer' where id = 1",
+    ])
+    breaks(rule, [
+      """
+        insert into find (kind, description, box, first_label, written_label, layer_id, correct_number)
+        values ('bag', '', 'B1', '105', '105', 1, 105)
+        """,
+      "insert into label (find_id, text, is_issued) select max(id), '105', false from find",
+    ])
+
+    breaks("placed_held_or_struck_out", ["update find set hold_reason = null where id = 2"])
+    breaks("placed_held_or_struck_out", [
+      "update find set struck_out_reason = 'twice' where id = 1",
+    ])
+    breaks("placed_held_or_struck_out", [
+      "update find set struck_out_reason = 'twice' where id = 2",
+    ])
+  })
+}
+
+test "the database refuses a change that leaves the finds as they were sorted before it" {
+  with_server(() => {
+    set_up_sorting()
+    rule = "find_is_where_it_belongs"
+    breaks(rule, ["update find set trench = 'B' where id = 1"])
+    breaks(rule, ["update find set found_on = null where id = 1"])
+    breaks(rule, ["update find set decided_layer_id = 2 where id = 3"])
+
+    // Layer 1 would lose find 1, or share it with layer 2, and layer 2 would gain find 2.
+    breaks(rule, ["update layer set first_day = '2026-06-06' where id = 1"])
+    breaks(rule, ["update layer set last_day = '2026-06-04' where id = 1"])
+    breaks(rule, ["update layer set merged_into = 2 where id = 1"])
+    breaks(rule, ["update layer set trench = 'A' where id = 2"])
+    breaks(rule, ["update layer set trench = 'C' where id = 2"])
+    breaks(rule, [give_105_to_layer_3(after_find_id: 0)])
+
+    // These leave every find where it belongs.
+    expect refusal([give_105_to_layer_3(after_find_id: 1)]) is none
+    expect refusal(["update layer set first_day = '2026-06-05', last_day = '2026-06-05'"]) is none
+  })
+}
+
+fn give_105_to_layer_3(after_find_id: Int) -> sql.Statement {
+  """
+    insert into numbering (layer_id, number, cause, after_find_id, given_by)
+    values (3, 105, 'renumbered', {after_find_id}, 1)
+    """
+}

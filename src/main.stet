@@ -4,7 +4,8 @@
 // - A written label changes without a confirmation: only_confirming_relabels.
 // - A new label duplicates another: the claims in planning.stet, new_label_is_on_no_find and
 //   issued_once.
-// - A find is guessed into a layer: the claims in sorting.stet.
+// - A find is guessed into a layer: the claims in sorting.stet, and find_is_where_it_belongs.
+// - A find is neither placed nor up for review: placed_held_or_struck_out.
 // - A find with the wrong number is on no list: has_its_layers_number and new_label_is_correct.
 // - An old label is lost: written_label_is_kept and label_is_never_forgotten.
 // - An assistant changes a layer or places a find: those handlers take a Registrar, and main.tests

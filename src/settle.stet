@@ -71,16 +71,37 @@ fn settle_batch(edit tx: Tx, batch: [Facts]) {
   highest = highest_labels(edit tx, markings.filter_map(marking => marking.correct))
   new_labels = planning.new_labels(markings, highest, spoiled_labels(edit tx, batch))
 
-  var issued = List<NewLabel>()
+  var changed = List<Outcome>(), issued = List<NewLabel>()
   for at, find in batch {
-    new_label = new_labels[at]
-    tx.save(access.finds(), find.saved, Outcome { ..placed[at], new_label })
-    if new_label is some(text) and new_label != find.saved.new_label {
-      issued.push(NewLabel { find_id: find.saved.id, text })
+    outcome = Outcome { ..placed[at], new_label: new_labels[at] }
+    if outcome != find.saved { changed.push(outcome) }
+    if outcome.new_label is some(text) and outcome.new_label != find.saved.new_label {
+      issued.push(NewLabel { find_id: outcome.id, text })
     }
   }
 
+  save(edit tx, changed)
   _ = tx.insert_all(access.labels(), issued)
+}
+
+// This is one statement, because Postgres prepares each of the table's rules again for every one.
+fn save(edit tx: Tx, outcomes: [Outcome]) {
+  if outcomes.is_empty() { return }
+
+  ids = outcomes.map(outcome => outcome.id)
+  tx.execute("""
+    update {access.finds()} set (layer_id, correct_number, hold_reason, new_label) = (
+      select outcome.layer_id, outcome.correct_number, outcome.hold_reason, outcome.new_label
+      from unnest(
+        {ids}::bigint[],
+        {outcomes.map(outcome => outcome.layer_id)}::bigint[],
+        {outcomes.map(outcome => outcome.correct_number)}::bigint[],
+        {outcomes.map(outcome => outcome.hold_reason)}::text[],
+        {outcomes.map(outcome => outcome.new_label)}::text[]
+      ) as outcome (id, layer_id, correct_number, hold_reason, new_label)
+      where outcome.id = find.id)
+    where id = any({ids})
+    """)
 }
 
 // A merged layer's usages count for the layer that it's merged into.
