@@ -230,5 +230,56 @@ pub Migrations is db.Schema {
           initially deferred for each row execute function refuse_misplaced_find()
         """,
     ),
+    // These two are plain triggers too. As db_rules they'd look at every find that a correction
+    // saves, which slows it by more than half. This one looks once at each number's run of labels.
+    db.step(
+      "issued_label_is_next",
+      """
+        create function refuse_label_out_of_turn() returns trigger language plpgsql
+        set enable_seqscan = off set jit = off as $$
+        begin
+          perform from (
+            select number, min(item) as lowest, max(item) as highest, count(*) as size
+            from added where is_issued group by number) run
+          where highest - lowest + 1 is distinct from size
+            or size <> (select count(*) from label where number = run.number and item >= lowest)
+            or lowest > 1
+              and not exists (select from label where number = run.number and item = lowest - 1);
+          if found then raise check_violation using constraint = 'issued_label_is_next'; end if;
+          return null;
+        end $$;
+
+        create trigger check_issued_labels after insert on label referencing new table as added
+          for each statement execute function refuse_label_out_of_turn()
+        """,
+    ),
+    // If a bag turns up with a label that was issued to a placed find, and is written on it, that
+    // find has to get another. new_label_is_on_no_find covers a label that's still waiting.
+    db.step(
+      "duplicate_is_relabeled",
+      """
+        create function refuse_kept_duplicate() returns trigger language plpgsql
+        set enable_seqscan = off set jit = off as $$
+        declare
+          shared text;
+        begin
+          if tg_table_name = 'find' then shared = new.written_label; else shared = new.text; end if;
+          perform from label issued join find on find.id = issued.find_id
+          where issued.text = shared and issued.is_issued and find.written_label = shared
+            and find.layer_id is not null and find.new_label is null
+            and exists (select from label where text = shared and not is_issued);
+          if found then raise check_violation using constraint = 'duplicate_is_relabeled'; end if;
+          return null;
+        end $$;
+
+        create constraint trigger check_first_label after insert on label
+          initially deferred for each row when (not new.is_issued)
+          execute function refuse_kept_duplicate();
+        create constraint trigger check_relabeled_find after update on find
+          initially deferred for each row
+          when (new.written_label <> new.first_label and new.new_label is null)
+          execute function refuse_kept_duplicate()
+        """,
+    ),
   ]
 }

@@ -41,7 +41,7 @@ test "the database refuses a write that would break a rule" {
 
     // This one is on the third bag, and the next was issued to the second.
     breaks("new_label_is_on_no_find", [
-      "insert into {labels} (find_id, text, is_issued) values (1, '205/9', true)",
+      "insert into {labels} (find_id, text, is_issued) values (1, '205/9', false)",
       "update {first} set new_label = '205/9'",
     ])
     breaks("issued_once", [
@@ -124,4 +124,38 @@ fn give_105_to_layer_3(after_find_id: Int) -> sql.Statement {
     insert into numbering (layer_id, number, cause, after_find_id, given_by)
     values (3, 105, 'renumbered', {after_find_id}, 1)
     """
+}
+
+fn issue(labels: [Str]) -> sql.Statement {
+  "insert into label (find_id, text, is_issued) select 1, unnest({labels}::text[]), true"
+}
+
+test "the database only lets the next labels be issued" {
+  with_server(() => {
+    for label in ["105/1", "205/2", "205/7"] { _ = add_bag(label, "A") }
+    for label in ["205/1", "205/3", "205/7", "205/9", "205", "305/2"] {
+      breaks("issued_label_is_next", [issue([label])])
+    }
+
+    breaks("issued_label_is_next", [issue(["205/8", "205/10"])])
+    expect refusal([issue(["205/8", "305/1", "205/9"])]) is none
+  })
+}
+
+test "the database refuses to leave an issued label on one bag once another turns up with it" {
+  with_server(() => {
+    _ = scenes.renumber(add_layer(105, "A"), 205)
+    _ = scenes.confirm(scenes.registrar(), add_bag("105/1", "A"), "205/1")
+    breaks("duplicate_is_relabeled", [
+      """
+        with added as (
+          insert into find (kind, description, box, first_label, written_label, hold_reason)
+          values ('bag', '', 'B1', '205/1', '205/1', 'no_trench') returning id)
+        insert into label (find_id, text, is_issued) select id, '205/1', false from added
+        """,
+    ])
+
+    _ = add_bag("205/1", none)
+    breaks("duplicate_is_relabeled", ["update find set new_label = null where id = 1"])
+  })
 }

@@ -2,8 +2,8 @@
 //
 // What must never happen, and what stops it. The names are those of rules in database.stet.
 // - A written label changes without a confirmation: only_confirming_relabels.
-// - A new label duplicates another: the claims in planning.stet, new_label_is_on_no_find and
-//   issued_once.
+// - A new label duplicates another: the claims in planning.stet, new_label_is_on_no_find,
+//   issued_once, issued_label_is_next and duplicate_is_relabeled.
 // - A find is guessed into a layer: the claims in sorting.stet, and find_is_where_it_belongs.
 // - A find is neither placed nor up for review: placed_held_or_struck_out.
 // - A find with the wrong number is on no list: has_its_layers_number and new_label_is_correct.
