@@ -281,5 +281,27 @@ pub Migrations is db.Schema {
           execute function refuse_kept_duplicate()
         """,
     ),
+    // Old bags are sorted by the numbers that a layer used to have.
+    db_rules.on_delete("numbering_is_never_forgotten", "numbering", "false"),
+    db_rules.on_update("numbering_is_final", "numbering", "false"),
+    db_rules.always(
+      "layers_number_is_on_record",
+      "layer",
+      """
+        layer.number = (
+          select numbering.number from numbering where numbering.layer_id = layer.id
+          order by numbering.id desc limit 1)
+        """,
+    ),
+    db_rules.on_update(
+      "label_is_only_confirmed",
+      "label",
+      """
+        (new.find_id, new.text, new.is_issued) = (old.find_id, old.text, old.is_issued)
+          and old.is_issued and old.confirmed_by is null
+        """,
+    ),
+    db_rules.on_update("first_label_is_final", "find", "new.first_label = old.first_label"),
+    db_rules.on_insert("find_starts_as_written", "find", "new.written_label = new.first_label"),
   ]
 }

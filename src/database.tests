@@ -111,19 +111,22 @@ test "the database refuses a change that leaves the finds as they were sorted be
     breaks(rule, ["update layer set merged_into = 2 where id = 1"])
     breaks(rule, ["update layer set trench = 'A' where id = 2"])
     breaks(rule, ["update layer set trench = 'C' where id = 2"])
-    breaks(rule, [give_105_to_layer_3(after_find_id: 0)])
+    breaks(rule, give_105_to_layer_3(after_find_id: 0))
 
     // These leave every find where it belongs.
-    expect refusal([give_105_to_layer_3(after_find_id: 1)]) is none
+    expect refusal(give_105_to_layer_3(after_find_id: 1)) is none
     expect refusal(["update layer set first_day = '2026-06-05', last_day = '2026-06-05'"]) is none
   })
 }
 
-fn give_105_to_layer_3(after_find_id: Int) -> sql.Statement {
-  """
-    insert into numbering (layer_id, number, cause, after_find_id, given_by)
-    values (3, 105, 'renumbered', {after_find_id}, 1)
+fn give_105_to_layer_3(after_find_id: Int) -> List<sql.Statement> {
+  [
+    "update layer set number = 105 where id = 3",
     """
+      insert into numbering (layer_id, number, cause, after_find_id, given_by)
+      values (3, 105, 'renumbered', {after_find_id}, 1)
+      """,
+  ]
 }
 
 fn issue(labels: [Str]) -> sql.Statement {
@@ -157,5 +160,44 @@ test "the database refuses to leave an issued label on one bag once another turn
 
     _ = add_bag("205/1", none)
     breaks("duplicate_is_relabeled", ["update find set new_label = null where id = 1"])
+  })
+}
+
+test "the database keeps every number that a layer has had" {
+  with_server(() => {
+    _ = scenes.renumber(add_layer(105, "A"), 205)
+    breaks("numbering_is_never_forgotten", ["delete from numbering where number = 105"])
+    breaks("numbering_is_final", ["update numbering set number = 106 where number = 105"])
+    breaks("numbering_is_final", ["update numbering set after_find_id = 9 where number = 105"])
+
+    breaks("layers_number_is_on_record", ["update layer set number = 305"])
+    breaks("layers_number_is_on_record", ["update layer set number = 105"])
+    breaks("layers_number_is_on_record", [
+      "insert into layer (number, trench, first_day) values (305, 'A', '2026-06-01')",
+    ])
+  })
+}
+
+test "the database keeps each label as it was recorded, and who confirmed it" {
+  with_server(() => {
+    for label in ["105/1", "105/2"] { _ = add_bag(label, "A") }
+    _ = scenes.renumber(add_layer(105, "A"), 205)
+    _ = scenes.confirm(scenes.registrar(), 1, "205/1")
+
+    rule = "label_is_only_confirmed"
+    breaks(rule, ["update label set text = '105/3' where text = '105/1'"])
+    breaks(rule, ["update label set find_id = 2 where text = '105/1'"])
+    breaks(rule, ["update label set is_issued = false where text = '205/2'"])
+    breaks(rule, ["update label set confirmed_by = null where text = '205/1'"])
+
+    breaks("first_label_is_final", ["update find set first_label = '105/3' where id = 1"])
+    breaks("find_starts_as_written", [
+      """
+        with added as (
+          insert into find (kind, description, box, first_label, written_label, hold_reason)
+          values ('bag', '', 'B1', '105/3', '305/1', 'no_trench') returning id)
+        insert into label (find_id, text, is_issued) select id, '305/1', false from added
+        """,
+    ])
   })
 }

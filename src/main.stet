@@ -1,13 +1,17 @@
 // A dig's finds register, on Postgres. Any number of copies can share the database.
 //
 // What must never happen, and what stops it. The names are those of rules in database.stet.
-// - A written label changes without a confirmation: only_confirming_relabels.
+// - A written label changes without a confirmation: find_starts_as_written and
+//   only_confirming_relabels.
 // - A new label duplicates another: the claims in planning.stet, new_label_is_on_no_find,
 //   issued_once, issued_label_is_next and duplicate_is_relabeled.
 // - A find is guessed into a layer: the claims in sorting.stet, and find_is_where_it_belongs.
 // - A find is neither placed nor up for review: placed_held_or_struck_out.
 // - A find with the wrong number is on no list: has_its_layers_number and new_label_is_correct.
-// - An old label is lost: written_label_is_kept and label_is_never_forgotten.
+// - An old label is lost: written_label_is_kept, first_label_is_final, label_is_only_confirmed and
+//   label_is_never_forgotten.
+// - A layer's old number is lost: layers_number_is_on_record, numbering_is_final and
+//   numbering_is_never_forgotten.
 // - An assistant changes a layer or places a find: those handlers take a Registrar, and main.tests
 //   tries each.
 
