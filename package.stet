@@ -8,3 +8,6 @@ limits src/main.stet
   // One file says which rows a statement can reach. Plain SQL can reach any (stet doc POSTGRES).
   only src/access may use server/tables
   nobody may use db.unchecked
+
+  // Any other write to a find takes a Registrar.
+  only src/assisting, src/settle may use src/access.unguarded_finds

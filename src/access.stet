@@ -94,8 +94,12 @@ pub Finds is row_ids.Table {
   fn column() -> row_ids.Column { Finds.whole().ids_in("id") }
 }
 
-// Any worker may write these, since assistants register finds and confirm their labels.
-pub fn finds() -> sql.Writable<Finds, sql.Everyone> { Finds.rows() }
+pub fn finds() -> sql.Rows<Finds> { Finds.rows().read_only() }
+
+pub fn editable_finds(_: Registrar) -> sql.Writable<Finds, sql.Everyone> { Finds.rows() }
+
+// This asks for no role, so package.stet keeps it to two modules that have no handlers.
+pub fn unguarded_finds() -> sql.Writable<Finds, sql.Everyone> { Finds.rows() }
 
 pub type Labels {}
 

@@ -31,7 +31,7 @@ test "the database refuses a write that would break a rule" {
     for label in ["105/1", "105/2"] { _ = add_bag(label, "A") }
     _ = scenes.renumber(add_layer(105, "A"), 205)
     _ = add_bag("205/9", "A")
-    (finds, labels) = (access.finds(), access.labels())
+    (finds, labels) = (access.unguarded_finds(), access.labels())
     first = finds.where("id = 1")
     expect refusal(["update {first} set box = 'B2'"]) is none
 

@@ -5,9 +5,9 @@ import sql { Row }
 import time { Date }
 import server/db { Page, Tx }
 import server/http { Created }
-import server/row
 import server/verbs { Verbs }
-import ./access { FindId, Finds, LayerId, Worker }
+import ./access { FindId, LayerId, Worker }
+import ./assisting
 import ./layers { Paging }
 import ./names { Label, Name, Number }
 import ./settle
@@ -49,21 +49,12 @@ pub Find is Row
 
 pub fn load(edit tx: Tx, id: FindId) -> Find { error.found(tx.find<Find>(access.finds(), id)) }
 
-// Saves a change to what's known about a find, and returns the find as that leaves it.
-pub fn amend(edit tx: Tx, id: FindId, changes: sql.Assign<Finds, sql.Everyone>) -> Find {
-  first_label = error.found(tx.execute_one<Label>("""
-    update {access.finds()} set {changes} where id = {id} returning first_label
-    """))
-  settle.after_find_change(edit tx, id, first_label)
-  load(edit tx, id)
-}
-
-type Description = Text where it.char_count() <= 1000
+pub type Description = Text where it.char_count() <= 1000
 
 // The item numbers above these are left for new labels, so that there's always a next one.
-type FirstLabel = Label where (it.item else 1) <= 999_999_999, "has too large an item number"
+pub type FirstLabel = Label where (it.item else 1) <= 999_999_999, "has too large an item number"
 
-data NewFind is Json {
+pub data NewFind is Json {
   kind: Kind,
   label: FirstLabel,
   box: Name,
@@ -74,14 +65,7 @@ data NewFind is Json {
 
 // Another find may have the same label. The register records what's on the bag, right or wrong.
 fn register_find(_: Worker, edit tx: Tx, new: NewFind) -> Created<Find> {
-  id = row.required(tx.execute_one<FindId>("""
-    insert into {access.finds()}
-      (kind, description, box, trench, found_on, first_label, written_label)
-    values
-      ({new.kind}, {new.description}, {new.box}, {new.trench}, {new.found_on}, {new.label},
-       {new.label})
-    returning id
-    """))
+  id = assisting.add_find(edit tx, new)
   tx.execute("""
     insert into {access.labels()} (find_id, text, is_issued) values ({id}, {new.label}, false)
     """)
@@ -92,13 +76,14 @@ fn register_find(_: Worker, edit tx: Tx, new: NewFind) -> Created<Find> {
 data Move is Json { box: Name }
 
 fn move_find(_: Worker, edit tx: Tx, id: FindId, move: Move) -> Find {
-  amend(edit tx, id, "box = {move.box}")
+  assisting.set_box(edit tx, id, move.box)
+  load(edit tx, id)
 }
 
 data Filter is http.Query { box: Name?, trench: Name?, layer_id: LayerId? }
 
 fn list_finds(_: Worker, filter: Filter, paging: Paging) -> Page<Find> {
-  var rows = access.finds().read_only()
+  var rows = access.finds()
   if filter.box is some(box) { rows = rows.where("box = {box}") }
   if filter.trench is some(trench) { rows = rows.where("trench = {trench}") }
   if filter.layer_id is some(layer_id) { rows = rows.where("layer_id = {layer_id}") }

@@ -12,8 +12,7 @@
 //   label_is_never_forgotten.
 // - A layer's old number is lost: layers_number_is_on_record, numbering_is_final and
 //   numbering_is_never_forgotten.
-// - An assistant changes a layer or places a find: those handlers take a Registrar, and main.tests
-//   tries each.
+// - An assistant changes a layer or places a find: those writes take a Registrar (access.stet).
 
 import cores
 import keys

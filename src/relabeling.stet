@@ -6,6 +6,7 @@ import server/db { Page, Tx }
 import server/http
 import server/verbs { Verbs }
 import ./access { FindId, Finds, Worker }
+import ./assisting
 import ./finds { Find }
 import ./layers { Paging }
 import ./names { Item, Label, Name, Number }
@@ -18,7 +19,7 @@ pub fn add_routes(edit router: http.Router<Text>) {
   router.read("GET /labels/:number/:item", look_up_label)
 }
 
-fn to_relabel() -> sql.Rows<Finds> { access.finds().read_only().where("new_label is not null") }
+fn to_relabel() -> sql.Rows<Finds> { access.finds().where("new_label is not null") }
 
 data BoxOfWork is Json, Row { box: Name, to_relabel: Int }
 
@@ -52,7 +53,7 @@ fn confirm_label(worker: Worker, edit tx: Tx, id: FindId, written: Confirmation)
     )
   }
 
-  tx.save(access.finds(), find, Find { ..find, written_label: label, new_label: none })
+  assisting.write_new_label(edit tx, id)
   tx.must_change("""
     update {access.labels()}
     set confirmed_by = {access.account_id(worker.id)}, confirmed_at = now()

@@ -129,5 +129,6 @@ test "a find's work goes with it to another box" {
     expect add_assistant("ann").put("/finds/{id}/box", `{"box":"B9"}`).status() == 200
     expect listed("/relabeling/boxes", "box") == ["B9"]
     expect listed("/relabeling?box=B9", "new_label") == ["205/1"]
+    expect registrar().put("/finds/9/box", `{"box":"B9"}`).status() == 404
   })
 }

@@ -1,14 +1,17 @@
 // The finds that are held, and what a registrar can do about them.
+import error
 import json { Json }
+import sql
 import time { Date }
 import server/db { Page, Tx }
 import server/http
 import server/verbs { Verbs }
-import ./access { FindId, LayerId, Registrar, Worker }
+import ./access { FindId, Finds, LayerId, Registrar, Worker }
 import ./corrections { Reason }
 import ./finds { Find }
 import ./layers { Paging }
-import ./names { Name }
+import ./names { Label, Name }
+import ./settle
 
 pub fn add_routes(edit router: http.Router<Text>) {
   router.read("GET /review", list_held)
@@ -23,11 +26,25 @@ fn list_held(_: Worker, paging: Paging) -> Page<Find> {
   db.page<Find>(access.finds().where("hold_reason is not null"), "id", paging.page())
 }
 
+// Saves a change to what's known about a find, and returns the find as that leaves it.
+fn amend(
+  registrar: Registrar,
+  edit tx: Tx,
+  id: FindId,
+  changes: sql.Assign<Finds, sql.Everyone>,
+) -> Find {
+  first_label = error.found(tx.execute_one<Label>("""
+    update {access.editable_finds(registrar)} set {changes} where id = {id} returning first_label
+    """))
+  settle.after_find_change(edit tx, id, first_label)
+  finds.load(edit tx, id)
+}
+
 // This replaces both, so one that's left out becomes unknown.
 data Origin is Json { trench: Name?, found_on: Date? }
 
-fn correct_origin(_: Registrar, edit tx: Tx, id: FindId, origin: Origin) -> Find {
-  finds.amend(edit tx, id, "trench = {origin.trench}, found_on = {origin.found_on}")
+fn correct_origin(registrar: Registrar, edit tx: Tx, id: FindId, origin: Origin) -> Find {
+  amend(registrar, edit tx, id, "trench = {origin.trench}, found_on = {origin.found_on}")
 }
 
 data Decision is Json { layer_id: LayerId, reason: Reason }
@@ -35,24 +52,29 @@ data Decision is Json { layer_id: LayerId, reason: Reason }
 // This outranks the sorting, so it also serves for a bag that was given the wrong number on site.
 fn place_by_hand(registrar: Registrar, edit tx: Tx, id: FindId, decision: Decision) -> Find {
   layer = layers.load(edit tx, decision.layer_id)
-  finds.amend(edit tx, id, """
+  amend(registrar, edit tx, id, """
     decided_layer_id = {layer.id}, decision_reason = {decision.reason},
     decided_by = {access.account_id(registrar.id)}
     """)
 }
 
-fn withdraw_decision(_: Registrar, edit tx: Tx, id: FindId) -> Find {
-  finds.amend(edit tx, id, "decided_layer_id = null, decision_reason = null, decided_by = null")
+fn withdraw_decision(registrar: Registrar, edit tx: Tx, id: FindId) -> Find {
+  amend(
+    registrar,
+    edit tx,
+    id,
+    "decided_layer_id = null, decision_reason = null, decided_by = null",
+  )
 }
 
 data Mistake is Json { reason: Reason }
 
 // For a find that was entered twice, or under a mistyped label. It leaves the work and the review,
 // but it isn't deleted, since someone may already have written its new label on a real bag.
-fn strike_out(_: Registrar, edit tx: Tx, id: FindId, mistake: Mistake) -> Find {
-  finds.amend(edit tx, id, "struck_out_reason = {mistake.reason}")
+fn strike_out(registrar: Registrar, edit tx: Tx, id: FindId, mistake: Mistake) -> Find {
+  amend(registrar, edit tx, id, "struck_out_reason = {mistake.reason}")
 }
 
-fn restore(_: Registrar, edit tx: Tx, id: FindId) -> Find {
-  finds.amend(edit tx, id, "struck_out_reason = null")
+fn restore(registrar: Registrar, edit tx: Tx, id: FindId) -> Find {
+  amend(registrar, edit tx, id, "struck_out_reason = null")
 }

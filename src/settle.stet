@@ -90,7 +90,7 @@ fn save(edit tx: Tx, outcomes: [Outcome]) {
 
   ids = outcomes.map(outcome => outcome.id)
   tx.execute("""
-    update {access.finds()} set (layer_id, correct_number, hold_reason, new_label) = (
+    update {access.unguarded_finds()} set (layer_id, correct_number, hold_reason, new_label) = (
       select outcome.layer_id, outcome.correct_number, outcome.hold_reason, outcome.new_label
       from unnest(
         {ids}::bigint[],

@@ -1,0 +1,29 @@
+// All that an assistant may write to a find. Nothing here sets a find's decision or strike-out, or
+// changes its origin, and package.stet keeps other modules from doing so without a Registrar.
+import server/db { Tx }
+import server/row
+import ./access { FindId }
+import ./finds { NewFind }
+import ./names { Name }
+
+pub fn add_find(edit tx: Tx, new: NewFind) -> FindId {
+  row.required(tx.execute_one<FindId>("""
+    insert into {access.unguarded_finds()}
+      (kind, description, box, trench, found_on, first_label, written_label)
+    values
+      ({new.kind}, {new.description}, {new.box}, {new.trench}, {new.found_on}, {new.label},
+       {new.label})
+    returning id
+    """))
+}
+
+pub fn set_box(edit tx: Tx, id: FindId, box: Name) {
+  tx.must_change("update {access.unguarded_finds()} set box = {box} where id = {id}")
+}
+
+pub fn write_new_label(edit tx: Tx, id: FindId) {
+  tx.must_change("""
+    update {access.unguarded_finds()} set written_label = new_label, new_label = null
+    where id = {id}
+    """)
+}
