@@ -12,7 +12,8 @@
 //   label_is_never_forgotten.
 // - A layer's old number is lost: layers_number_is_on_record, numbering_is_final and
 //   numbering_is_never_forgotten.
-// - An assistant changes a layer or places a find: those writes take a Registrar (access.stet).
+// - An assistant changes a layer or places a find: those writes take a Registrar (access.stet),
+//   and the claims on add_routes cover every route.
 
 import cores
 import keys
@@ -30,7 +31,22 @@ import ./layers
 import ./relabeling
 import ./review
 
+// What an assistant may change.
+spec fn is_assistants_work(route: Str) -> Bool {
+  route == "POST /finds" or route == "PUT /finds/:id/box" or route == "POST /finds/:id/confirm"
+}
+
 fn add_routes(edit router: http.Router<Text>) {
+  // Every other route that changes anything is for registrars.
+  claim before http.Router.adds(_, route, _) {
+    if route.writes { (route.entry is :staff) != is_assistants_work(route.text) }
+  }
+
+  // A stranger can only ask whether the server is up.
+  claim before http.Router.adds(_, route, _) {
+    route.entry is :staff | :credential or route.text == "GET /healthz"
+  }
+
   accounts.add_routes(edit router)
   layers.add_routes(edit router)
   finds.add_routes(edit router)

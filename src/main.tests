@@ -3,6 +3,7 @@ import tasks
 import server/access_test { Customer }
 import server/request_search
 import server/scenarios { anonymous, kill, start }
+import server/test_db
 import ./scenes {
   add_assistant, add_bag, add_layer, bag, confirm, listed, registrar, renumber, show_find,
   with_server,
@@ -90,7 +91,41 @@ fn set_up_dig(name: Str) -> Customer {
   _ = scenes.separate(layer, 300 + layer)
   _ = renumber(other, 400 + other)
   _ = scenes.decide(registrar(), held, other)
-  Customer { people: [registrar(), add_assistant(name)] }
+
+  assistant = add_assistant(name)
+  Customer {
+    people: [registrar(), assistant],
+    refused: [
+      (assistant, "POST PUT PATCH DELETE /* except /finds /finds/:id/box /finds/:id/confirm"),
+    ],
+    never_changes: [
+      ([assistant], "select id, name, role, token_hash::text from account"),
+      ([assistant], "select * from layer"),
+      ([assistant], "select * from numbering"),
+      (
+        [assistant],
+        """
+          select id, trench, found_on, layer_id, hold_reason, decided_layer_id, decision_reason,
+            decided_by, struck_out_reason
+          from find where id in ({id}, {held})
+          """,
+      ),
+    ],
+  }
+}
+
+// This finds the routes by itself, so it also tries any that are added later.
+test "no route lets an assistant change a layer or where a find belongs" {
+  set_time_limit(5m)
+
+  // It can't make up a label to confirm or a number that's free. The model compares every find
+  // after a confirmation, and a scene above tries renumbering as an assistant.
+  access_test.run(
+    with_server,
+    set_up_dig,
+    [:shared("/*"), :untested("POST /finds/:id/confirm"), :untested("POST /layers/:id/renumber")],
+    read_rows: test_db.rows,
+  )
 }
 
 test "no request breaks one of the database's rules, or gets a 500" (seed: request_search.Seed) {
