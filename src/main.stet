@@ -74,6 +74,10 @@ fn main() {
   // Transactions behave as if they ran one at a time, across all copies of the server. So what a
   // handler has checked is still true when it commits.
   var opened = db.open_from_settings(db.all_serializable())
+
+  // A correction conflicts with every find that's registered while it runs, so a large one can only
+  // finish if other writes wait for it. They wait for up to half of a request's 30 seconds.
+  opened.max_write_pause = 15s
   opened.migrate<database.Migrations>()
 
   // Up to four cores serve requests. They share what's created above, and the database's

@@ -6,6 +6,7 @@ from concurrent.futures import ThreadPoolExecutor
 TOKEN = "the registrar's token for this script"
 PORTS = [int(os.environ["PORT"]), int(os.environ["PORT"]) + 1]
 BAGS = int(os.environ.get("BAGS", 1200))  # By default, a correction takes a few batches.
+LOADED_BAGS = int(os.environ.get("LOADED_BAGS", 12_000))  # Enough that one takes a few seconds.
 PEOPLE = 12
 own = threading.local()
 
@@ -85,6 +86,34 @@ def work(people):
     assert labels == sorted(f"105/{total + n + 1}" for n in range(total))
 
 
+def load_bags(layer):
+    """Saves what registering the bags would have, in a fraction of the time."""
+    subprocess.run(["psql", os.environ["DATABASE_URL"], "--quiet", "--command", f"""
+        with added as (
+          insert into find (kind, description, box, trench, found_on, first_label, written_label,
+            layer_id, correct_number)
+          select 'bag', '', 'C' || n / 40, 'C', '2026-06-05', '700/' || n, '700/' || n, {layer}, 700
+          from generate_series(1, {LOADED_BAGS}) n returning id, first_label)
+        insert into label (find_id, text, is_issued) select id, first_label, false from added;
+        analyze find, label"""], check=True)
+
+
+def correct_while_bags_keep_coming(people):
+    """Each registration conflicts with a correction, which mustn't lose to them every time."""
+    layer = call("POST", "/layers", {"number": 700, "trench": "C", "first_day": "2026-06-01"}, 201)["id"]
+    load_bags(layer)
+    correction = people.submit(timed, "renumbering a loaded layer", lambda: call(
+        "POST", f"/layers/{layer}/renumber", {"number": 800, "reason": "clash"}))
+    while not correction.done():
+        bag = {"kind": "bag", "label": "105", "box": "B0", "trench": "A", "found_on": "2026-06-05"}
+        call("POST", "/finds", bag, 201, copy=1)
+        time.sleep(0.2)
+    correction.result()
+
+    labels = [match["label"] for match in every("/labels/800") if match["state"] == "waiting"]
+    assert labels == [f"800/{n + 1}" for n in range(LOADED_BAGS)]
+
+
 servers = []
 try:
     for port in PORTS:
@@ -94,6 +123,7 @@ try:
         wait_until_up(port)
     with ThreadPoolExecutor(PEOPLE) as people:
         work(people)
+        correct_while_bags_keep_coming(people)
 finally:
     for server in servers:
         server.kill()
