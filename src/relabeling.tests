@@ -132,3 +132,21 @@ test "a find's work goes with it to another box" {
     expect registrar().put("/finds/9/box", `{"box":"B9"}`).status() == 404
   })
 }
+
+test "a bag may turn up with a label just as that label is being confirmed on another" {
+  with_server(() => {
+    id = add_bag("105/1", "A")
+    _ = renumber(add_layer(105, "A"), 205)
+    statuses = simulate(only: [], () => tasks.map_index(3, i => match i {
+      0 => confirm(registrar(), id, "205/1").status()
+      1 => registrar().post("/finds", scenes.bag("205/1", "A", 5)).status()
+      else => registrar().post("/finds", scenes.bag("105/2", "A", 5)).status()
+    }))
+
+    // In any order, the bag that came with 205/1 keeps it, and the other two get the next two.
+    written = show_find(id).text_at("written_label")
+    expect statuses == if written == "205/1" { [200, 201, 201] } else { [409, 201, 201] }
+    expect listed("/relabeling", "first_label") == ["105/1", "105/2"]
+    expect listed("/relabeling", "new_label").sorted() == ["205/2", "205/3"]
+  })
+}
