@@ -29,10 +29,11 @@
 - Finds are sorted again whenever a layer or a find changes, so a placed find can become held. Its
   waiting label is then withdrawn.
 - A number that a layer got by a correction only counts for finds registered after that correction.
-- A layer can't take a number that's written on a find that isn't placed in it, even a held one. If
-  bags came in with the new number before the correction, place them by hand, or record a layer with
-  that number and merge the old one into it.
-- A layer may go back to a number that it once had, if no other has it now.
+- A layer can't take a number that's written on a find that isn't placed in it, even a held one. A
+  struck-out find doesn't count, and a merge isn't held to this. So if bags came in with the new number
+  before the correction, place them by hand, or record a layer with that number and merge the old one
+  into it.
+- A layer may go back to a number that it once had, even while merged, if no other has it now.
 - A layer can't be merged into one whose number is still used twice, unless it has that number too.
 - Separating takes out one layer, with its own finds. Any that were merged into it earlier stay behind.
 - A registrar's decision outranks the sorting until it's withdrawn. Only the latest one is kept.
@@ -40,7 +41,8 @@
   takes the next after the highest ever recorded, in the order that the finds were registered.
 - A drawing has one context number. Register one that shows several layers once for each.
 - If a find is registered with a label that was issued to another, that other gets a new label, even if
-  it had been confirmed, and even if the newcomer is then struck out.
+  it had been confirmed, and even if the newcomer is then struck out. If that other is held, it gets
+  the new label once it's placed.
 - Nothing is deleted. A struck-out find is on no box's list and isn't held, but can still be looked up.
 - Names of trenches and boxes are kept in capitals, and have up to 60 characters. A context number, or
   a first label's item number, is at most 999,999,999. A reason or a description has up to 1,000

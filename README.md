@@ -63,25 +63,46 @@ A list has up to 200 `items`. If it has a `next`, pass that as `after` for the r
 correction or confirmation gets 409, with a `code`. To retry a write safely, send an `Idempotency-Key`.
 
 ## What's proved, checked and tested
-**Proved,** of the two functions that decide:
+**Proved:**
 - Among the layers that it's given, the sorting places a find only in one that fits its number, trench
   and date, and only if no other fits. Otherwise it gives a reason that's true.
-- A find gets a new label exactly when it's placed, and its written label has the wrong number or was
-  found to be a duplicate. The new label has the right number. It's either the one that the find was
-  already waiting for, or one that's past all the labels known to be used.
+- A find gets a new label exactly when it's placed, and its written label has the wrong number, or is
+  an issued one that another bag came with. The new label has the right number, and is never one that
+  a bag came with. It's the one that the find was waiting for, if that's still good. Otherwise it's the
+  next after the highest, counting those just given to earlier finds.
+- Every route that changes anything is marked as for registrars, except for registering a find, moving
+  it and confirming its label. Every route but `/healthz` is marked as needing a token.
 
-Loading those layers and labels, spotting duplicates and saving the answers are only tested.
+The first two stop at the layers and labels that the deciding functions are handed. Loading those,
+applying a decision or a strike-out, and saving the answers aren't proved, but the database checks
+what's saved. The third stops at the marks. That a token gets the right role is only tested.
 
-**Checked by the database** at every commit:
-- A written label only changes to the find's new label, with a record of who confirmed it.
-- No waiting label is written on any registered find, and no label is issued twice.
+**Checked by the compiler:** only code that's given a registrar can write a layer or an account, or
+change a find's origin, decision or strike-out. The exceptions are src/assisting.stet and
+src/settle.stet, which could write any column of a find. That they don't is only tested.
+
+**Checked by the database,** at run time, on whatever a transaction changes:
+- A find starts with its first label written on it. That only changes to the find's new label, with a
+  record of who confirmed it.
+- No waiting label is written on any registered find. Each issued label is the next after the highest
+  on record, so none is issued twice. A placed find can't keep one that another bag came with.
+- A find is placed, held or struck out, and only one of those. Unless it's struck out, it's in the layer
+  that a registrar chose, or else in the only one that fits it, or else it's held.
 - A placed find has its layer's number, and has a new label if its written one differs. A held find has
   no new label.
-- No label is ever deleted.
+- No label is deleted or rewritten, and nor is any number that a layer has had.
 
-**Only tested:** the rest, including who may do what, which corrections are refused, the lists and the
-lookups. The server is compared with a plain model on generated work, and run under races and crashes.
-test/busy_dig.py runs two copies of it with twelve people at once.
+The checks on where a find belongs, on the next label and on keeping a duplicate don't look back at
+rows from before they were added. They also rely on serializable transactions, so another program
+that writes at the same time as the server could get past them.
 
-A correction is one transaction, which has to finish within a request's 30 seconds. Renumbering a layer
-of 40,000 finds took 7 seconds on a four-core machine.
+**Only tested:** the rest, including which corrections are refused, the hold reason that's saved, the
+lists and the lookups. The server is compared with a plain model on generated work, which uses every
+route that changes a layer or a find. It's also run under races and crashes. test/busy_dig.py, which
+needs `psql`, runs two copies of it with twelve people at once.
+
+## Large layers
+A correction is one transaction. If finds are being registered meanwhile, other writes wait for it, for
+up to 15 seconds. One that needs longer gets 503 and changes nothing, as may a second large one soon
+after the first. Send it again when the dig is quiet, and it has a request's full 30 seconds.
+Renumbering a layer of 40,000 finds took 12 seconds on a four-core machine, with bags still arriving.
