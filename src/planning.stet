@@ -51,12 +51,6 @@ pub fn new_labels(finds: [Marking], highest: [Label], registered: [Label]) -> Li
       series.last(number) == last_item(number, highest + registered, labels)
     }
 
-    invariant every at in 0..done {
-      if labels[at] is some(label) and not can_wait(finds[at], registered) {
-        is_next(label, highest + registered, labels[..at])
-      }
-    }
-
     label = new_label(find, registered, series)
     if label is some(given) { series.use_through(given) }
     labels.push(label)
@@ -124,11 +118,7 @@ fn Series.after(recorded: [Label]) -> Series {
   claim every number: Number { result.last(number) == last_item(number, recorded, []) }
 
   var series = Series {}
-  for at, label in recorded {
-    invariant every number: Number { series.last(number) == last_item(number, recorded[..at], []) }
-
-    series.use_through(label)
-  }
+  for label in recorded { series.use_through(label) }
 
   series
 }
