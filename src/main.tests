@@ -21,6 +21,14 @@ test "only a registrar hands out tokens, and a new token ends the last one" {
   })
 }
 
+test "the admin's token is a setting, so no request can replace it or get a second one" {
+  with_server(() => {
+    reply = registrar().post("/accounts/1/token", "")
+    expect reply.status() == 409 and reply.text_at("code") == "token_is_a_setting"
+    expect registrar().get("/layers").status() == 200
+  })
+}
+
 test "only a registrar changes the records, and a stranger can't even read them" {
   with_server(() => {
     ann = add_assistant("ann")
