@@ -1,0 +1,48 @@
+import json
+import keys
+import server/scenarios { start }
+import ./scenes { with_server, with_token }
+
+with scenarios, Keys, keys.KeyChecks = scenes.fake_keys()
+
+type Pick = Int where 0 <= it <= 3
+
+type Step = add_account | replace_token(Pick) | change_admin_token
+type Steps = List<Step> where it.size <= 8
+
+test "of all the tokens that an account has been given, only the latest works" (steps: Steps) {
+  set_time_limit(2m)
+  with_server(() => {
+    // Each account's tokens, in order. Its id is its position plus 1.
+    var given: List<List<Text>> = [[scenes.admin_token]], admin = scenes.registrar()
+    for at, step in steps {
+      match step {
+        :add_account => {
+          body = json.object().text("name", "ann").text("role", "registrar").finish()
+          expect admin.post("/accounts", body).int_at("id") == given.size + 1
+          given.push([])
+        }
+        :replace_token(pick) => {
+          account = pick % given.size
+          reply = admin.post("/accounts/{account + 1}/token", "")
+          if account == 0 and reply.status() == 409 { continue }
+          given[account].push(reply.text_at("token"))
+        }
+        :change_admin_token => {
+          token = "the admin's token from step {at}"
+          Keys.put("ADMIN_TOKEN", token)
+          start([])
+          admin = with_token("admin", token)
+          given[0].push(token)
+        }
+      }
+    }
+
+    for tokens in given {
+      for at, token in tokens {
+        status = with_token("someone", token).get("/layers").status()
+        expect status == if at == tokens.size - 1 { 200 } else { 401 }
+      }
+    }
+  })
+}
