@@ -57,7 +57,7 @@ Every route but `/healthz` takes a bearer token. A field marked `?` may be left 
 | `PUT`, `DELETE /finds/:id/decision` | Place a find by hand (`layer_id`, `reason`), or withdraw that |
 | `PUT`, `DELETE /finds/:id/strike-out` | Strike out a find that was entered by mistake (`reason`), or restore it |
 | `POST /accounts` | Add a person: `name`, `role` (`assistant` or `registrar`) |
-| `POST /accounts/:id/token` | Get their token, which ends their last one |
+| `POST /accounts/:id/token` | Get their token, which ends their last one. Account 1's is `ADMIN_TOKEN`, so it gets 409: change the setting, and restart |
 
 A list has up to 200 `items`. If it has a `next`, pass that as `after` for the rest. A refused
 correction or confirmation gets 409, with a `code`. To retry a write safely, send an `Idempotency-Key`.

@@ -25,7 +25,7 @@ pub Role is Json
 pub Role is Row
 
 // The first migration adds this account, which is a registrar's.
-const admin_id: Str = "1"
+pub const admin_id: Str = "1"
 
 data TokenOwner is Row { id: Int, role: Role }
 

@@ -1,4 +1,5 @@
 // A registrar adds accounts, and hands out their tokens.
+import error
 import json { Json }
 import sql { Row }
 import server/auth
@@ -29,6 +30,13 @@ fn add_account(registrar: Registrar, edit tx: Tx, new: NewAccount) -> Created<Ad
 
 // The account's last token stops working. `must_change` fails with 404 if no row matches.
 fn replace_token(registrar: Registrar, edit tx: Tx, id: Int) -> http.Response {
+  if id == access.account_id(access.admin_id) {
+    fail error.conflict(
+      "That account's token is the ADMIN_TOKEN setting. Change that, and restart the server.",
+      code: "token_is_a_setting",
+    )
+  }
+
   token = auth.new_token()
   tx.must_change(
     "update {access.accounts(registrar)} set token_hash = {token.hash} where id = {id}"

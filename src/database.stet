@@ -303,5 +303,14 @@ pub Migrations is db.Schema {
     ),
     db_rules.on_update("first_label_is_final", "find", "new.first_label = old.first_label"),
     db_rules.on_insert("find_starts_as_written", "find", "new.written_label = new.first_label"),
+    // The admin's token is a setting, and a stored one would outlive a change to that.
+    db.step(
+      "admin_has_no_stored_token",
+      """
+        update account set token_hash = null where id = 1;
+        alter table account
+          add constraint admin_has_no_stored_token check (id <> 1 or token_hash is null)
+        """,
+    ),
   ]
 }

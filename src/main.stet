@@ -14,6 +14,8 @@
 //   numbering_is_never_forgotten.
 // - An assistant changes a layer or places a find: those writes take a Registrar (access.stet),
 //   and the claims on add_routes cover every route.
+// - A token works after it has been replaced: an account has one token_hash, and
+//   admin_has_no_stored_token.
 
 import cores
 import keys
