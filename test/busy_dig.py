@@ -7,6 +7,7 @@ TOKEN = "the registrar's token for this script"
 PORTS = [int(os.environ["PORT"]), int(os.environ["PORT"]) + 1]
 BAGS = int(os.environ.get("BAGS", 1200))  # By default, a correction takes a few batches.
 LOADED_BAGS = int(os.environ.get("LOADED_BAGS", 12_000))  # Enough that one takes a few seconds.
+PARTS, MERGED_BAGS = 150, 3000  # The layers that are merged into one, and the bags in them all.
 PEOPLE = 12
 own = threading.local()
 
@@ -86,22 +87,31 @@ def work(people):
     assert labels == sorted(f"105/{total + n + 1}" for n in range(total))
 
 
-def load_bags(layer):
+def record(number, trench):
+    return call("POST", "/layers", {"number": number, "trench": trench, "first_day": "2026-06-01"}, 201)["id"]
+
+
+def correct(layer, how, **fields):
+    return call("POST", f"/layers/{layer}/{how}", {"reason": "the diary says so", **fields})
+
+
+def load_bags(layer, number, trenches, count):
     """Saves what registering the bags would have, in a fraction of the time."""
     subprocess.run(["psql", os.environ["DATABASE_URL"], "--quiet", "--command", f"""
         with added as (
           insert into find (kind, description, box, trench, found_on, first_label, written_label,
             layer_id, correct_number)
-          select 'bag', '', 'C' || n / 40, 'C', '2026-06-05', '700/' || n, '700/' || n, {layer}, 700
-          from generate_series(1, {LOADED_BAGS}) n returning id, first_label)
+          select 'bag', '', 'C' || n / 40, (array{trenches})[n % {len(trenches)} + 1], '2026-06-05',
+            '{number}/' || n, '{number}/' || n, {layer}, {number}
+          from generate_series(1, {count}) n returning id, first_label)
         insert into label (find_id, text, is_issued) select id, first_label, false from added;
         analyze find, label"""], check=True)
 
 
 def correct_while_bags_keep_coming(people):
     """Each registration conflicts with a correction, which mustn't lose to them every time."""
-    layer = call("POST", "/layers", {"number": 700, "trench": "C", "first_day": "2026-06-01"}, 201)["id"]
-    load_bags(layer)
+    layer = record(700, "C")
+    load_bags(layer, 700, ["C"], LOADED_BAGS)
     correction = people.submit(timed, "renumbering a loaded layer", lambda: call(
         "POST", f"/layers/{layer}/renumber", {"number": 800, "reason": "clash"}))
     while not correction.done():
@@ -114,6 +124,18 @@ def correct_while_bags_keep_coming(people):
     assert labels == [f"800/{n + 1}" for n in range(LOADED_BAGS)]
 
 
+def merge_the_topsoil_of_many_pits():
+    """Every test pit calls its topsoil 1. Those are merged, and later turn out to be another layer."""
+    pits = [f"PIT {n}" for n in range(PARTS)]
+    topsoil, *others = [record(1, pit) for pit in pits]
+    for other in others:
+        correct(other, "merge", into=topsoil)
+    load_bags(topsoil, 1, pits, MERGED_BAGS)
+
+    timed("merging a merged layer", lambda: correct(topsoil, "merge", into=record(2, "D")))
+    assert [match["label"] for match in every("/labels/2")] == [f"2/{n + 1}" for n in range(MERGED_BAGS)]
+
+
 servers = []
 try:
     for port in PORTS:
@@ -124,6 +146,7 @@ try:
     with ThreadPoolExecutor(PEOPLE) as people:
         work(people)
         correct_while_bags_keep_coming(people)
+    merge_the_topsoil_of_many_pits()
 finally:
     for server in servers:
         server.kill()
