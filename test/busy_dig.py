@@ -7,7 +7,8 @@ TOKEN = "the registrar's token for this script"
 PORTS = [int(os.environ["PORT"]), int(os.environ["PORT"]) + 1]
 BAGS = int(os.environ.get("BAGS", 1200))  # By default, a correction takes a few batches.
 LOADED_BAGS = int(os.environ.get("LOADED_BAGS", 12_000))  # Enough that one takes a few seconds.
-PARTS, MERGED_BAGS = 150, 3000  # The layers that are merged into one, and the bags in them all.
+PARTS, MERGED_BAGS = 100, 3000  # The layers that are merged into one, and the bags in them all.
+WRITE_PAUSE = 15  # Seconds. A correction that needs longer can't be made while bags are arriving.
 PEOPLE = 12
 own = threading.local()
 
@@ -124,16 +125,42 @@ def correct_while_bags_keep_coming(people):
     assert labels == [f"800/{n + 1}" for n in range(LOADED_BAGS)]
 
 
-def merge_the_topsoil_of_many_pits():
-    """Every test pit calls its topsoil 1. Those are merged, and later turn out to be another layer."""
-    pits = [f"PIT {n}" for n in range(PARTS)]
-    topsoil, *others = [record(1, pit) for pit in pits]
+def merge_parts(parts, into_newest):
+    """Records a layer for each number and trench, merges them one by one, and returns the survivor."""
+    whole, *others = [record(number, trench) for number, trench in parts]
     for other in others:
-        correct(other, "merge", into=topsoil)
-    load_bags(topsoil, 1, pits, MERGED_BAGS)
+        merged, whole = (whole, other) if into_newest else (other, whole)
+        correct(merged, "merge", into=whole)
+    return whole
 
-    timed("merging a merged layer", lambda: correct(topsoil, "merge", into=record(2, "D")))
-    assert [match["label"] for match in every("/labels/2")] == [f"2/{n + 1}" for n in range(MERGED_BAGS)]
+
+def correct_a_layer_of_many_parts(what, parts, into_newest=False):
+    """However a layer was put together, each correction has to fit in the time that others wait for it."""
+    whole = merge_parts(parts, into_newest)
+    number = call("GET", f"/layers/{whole}")["number"]
+    load_bags(whole, number, [trench for _, trench in parts], MERGED_BAGS)
+    part = next(layer for layer in every("/layers") if layer["merged_into"] == whole)
+    extent = {"trench": part["trench"], "first_day": "2026-06-02"}
+
+    def promptly(step, correction):
+        began = time.monotonic()
+        timed(f"{step} {what}", correction)
+        assert time.monotonic() - began < WRITE_PAUSE, (step, what)
+
+    promptly("renumbering", lambda: correct(whole, "renumber", number=number + 500))
+    promptly("merging", lambda: correct(whole, "merge", into=record(number + 501, "D")))
+    labels = [match["label"] for match in every(f"/labels/{number + 501}")]
+    assert labels == [f"{number + 501}/{n + 1}" for n in range(MERGED_BAGS)]
+
+    promptly("redating part of", lambda: call("PUT", f"/layers/{part['id']}/extent", extent))
+    promptly("separating part of", lambda: correct(part["id"], "separate", number=number + 502))
+
+
+def correct_layers_of_many_parts():
+    correct_a_layer_of_many_parts("the topsoil of many pits", [(1, f"PIT {n}") for n in range(PARTS)])
+    correct_a_layer_of_many_parts("one trench's spits", [(1000 + n, "E") for n in range(PARTS)])
+    correct_a_layer_of_many_parts(
+        "a layer that was merged again and again", [(2000, f"PIT {n}") for n in range(PARTS)], into_newest=True)
 
 
 servers = []
@@ -146,7 +173,7 @@ try:
     with ThreadPoolExecutor(PEOPLE) as people:
         work(people)
         correct_while_bags_keep_coming(people)
-    merge_the_topsoil_of_many_pits()
+    correct_layers_of_many_parts()
 finally:
     for server in servers:
         server.kill()
