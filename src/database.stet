@@ -312,5 +312,86 @@ pub Migrations is db.Schema {
           add constraint admin_has_no_stored_token check (id <> 1 or token_hash is null)
         """,
     ),
+    // A merge changes every part of a layer, and they all share a number. So
+    // find_is_where_it_belongs notes the numbers that a transaction touches, and sorts each
+    // number's finds once at the commit.
+    db.step(
+      "check_each_number_once",
+      """
+        create table number_to_check (number bigint primary key);
+
+        create function note_numbers_to_check() returns trigger language plpgsql
+        set enable_seqscan = off set jit = off as $$
+        begin
+          insert into number_to_check select number from numbering where layer_id = new.id
+            on conflict do nothing;
+          return null;
+        end $$;
+
+        create or replace function refuse_misplaced_find() returns trigger language plpgsql
+        set enable_seqscan = off set jit = off as $$
+        begin
+          if tg_table_name = 'find' then
+            perform from misplaced_find where id = new.id;
+          elsif tg_table_name = 'numbering' then
+            perform from misplaced_find where first_number = new.number and id > new.after_find_id;
+          elsif tg_table_name = 'layer' then
+            perform from misplaced_find where decided_layer_id = new.id;
+          else
+            delete from number_to_check where number = new.number;
+            perform from misplaced_find where first_number = new.number;
+          end if;
+          if found then
+            raise check_violation using constraint = 'find_is_where_it_belongs';
+          end if;
+          return null;
+        end $$;
+
+        create trigger note_changed_layer
+          after update of trench, first_day, last_day, merged_into on layer
+          for each row execute function note_numbers_to_check();
+        create constraint trigger check_noted_number after insert on number_to_check
+          initially deferred for each row execute function refuse_misplaced_find()
+        """,
+    ),
+    db.step(
+      "index_numbering_by_number_and_layer",
+      """
+        create index concurrently if not exists numbering_by_number_and_layer
+          on numbering (number, layer_id, after_find_id)
+        """,
+    ),
+    db.step("drop_numbering_by_number", "drop index concurrently if exists numbering_by_number"),
+    // A part is given its number again by each later merge, but only the first time matters to the
+    // sorting. So this skips through the index from one layer to the next.
+    db.step(
+      "check_each_layer_once",
+      """
+        create function first_numberings(wanted bigint)
+        returns table (layer_id bigint, after_find_id bigint) language sql stable as $$
+          with recursive found as (
+            (select layer_id, after_find_id from numbering where number = wanted
+              order by layer_id, after_find_id limit 1)
+            union all
+            select following.* from found, lateral (
+              select layer_id, after_find_id from numbering
+              where number = wanted and layer_id > found.layer_id
+              order by layer_id, after_find_id limit 1) following)
+          select * from found $$;
+
+        create or replace view misplaced_find as
+          select id, first_number, decided_layer_id from find
+          where struck_out_reason is null and layer_id is distinct from case
+            when decided_layer_id is not null then (
+              select coalesce(merged_into, layer.id) from layer where layer.id = decided_layer_id)
+            else (
+              select min(coalesce(layer.merged_into, layer.id))
+              from first_numberings(first_number) given join layer on layer.id = given.layer_id
+              where after_find_id < find.id and layer.trench = find.trench
+                and first_day <= found_on and (last_day is null or found_on <= last_day)
+              having count(distinct coalesce(layer.merged_into, layer.id)) = 1)
+          end
+        """,
+    ),
   ]
 }

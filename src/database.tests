@@ -119,6 +119,24 @@ test "the database refuses a change that leaves the finds as they were sorted be
   })
 }
 
+test "the database checks a layer's finds again at each change, and by each number that it has had" {
+  with_server(() => {
+    _ = (scenes.renumber(add_layer(105, "A"), 205), add_bag("105", "A"))
+    for _ in 0..2 {
+      expect refusal(["update layer set first_day = '2026-06-02'"]) is none
+      breaks("find_is_where_it_belongs", ["update layer set first_day = '2026-06-06'"])
+    }
+  })
+}
+
+test "the database checks a find that was placed by hand when its layer is merged" {
+  with_server(() => {
+    (layer, _) = (add_layer(105, "A"), add_layer(105, "B"))
+    _ = scenes.decide(scenes.registrar(), add_bag("300", none), layer)
+    breaks("find_is_where_it_belongs", ["update layer set merged_into = 2 where id = 1"])
+  })
+}
+
 fn give_105_to_layer_3(after_find_id: Int) -> List<sql.Statement> {
   [
     "update layer set number = 105 where id = 3",
