@@ -58,3 +58,10 @@ test "a retry doesn't register a bag twice, even if a reply is lost" {
     expect listed("/finds", "id").size == 1
   })
 }
+
+test "an invisible mark in a trench's name doesn't hide one of the layers that a find fits" {
+  with_server(() => {
+    for trench in ["A", "A\u{200b}"] { _ = add_layer(105, trench) }
+    expect scenes.show_find(add_bag("105/1", "A")).json_at("hold_reason") == `"several_layers"`
+  })
+}

@@ -26,6 +26,15 @@ test "the work is listed box by box, without the finds that are held or already 
   })
 }
 
+test "a box's list has all of its bags, even if its name was pasted with invisible marks" {
+  with_server(() => {
+    _ = renumber(add_layer(105, "A"), 205)
+    for box in ["Box 7", "\u{feff}Box 7", "Box\u{a0}7"] { _ = add_bag("105", "A", box: box) }
+    expect listed("/relabeling?box=Box+7", "id") == ["1", "2", "3"]
+    expect listed("/relabeling/boxes", "box") == ["BOX 7"]
+  })
+}
+
 test "a second correction withdraws the waiting labels, and they're never used again" {
   with_server(() => {
     layer = add_layer(105, "A")
