@@ -70,3 +70,19 @@ test "so does one with any letter that has a case, or any accent" {
     }
   }
 }
+
+test "no character that can't be seen makes a name, or tells two apart" {
+  for code in 0..=0x10ffff {
+    mark = Char.of(u32(code)) else continue
+    if not (mark.is_space() or unicode.is_default_ignorable(mark)) { continue }
+
+    expect Name.read("{mark}") is none
+    inside = if mark.is_space() { "Tomé{mark}7" } else { "Tome{mark}\u{301} 7" }
+    for text in ["{mark}Tomé 7", "Tomé 7 {mark}", "Tomé {mark} 7", inside] {
+      spelling = Name.read(text)?.spelling
+      expect spelling == "TOMÉ 7" or (spelling is none and mark.is_unsafe_to_print())
+    }
+  }
+
+  expect Name.read("B 17") != Name.read("B1 7")
+}
