@@ -44,6 +44,8 @@
   it had been confirmed, and even if the newcomer is then struck out. If that other is held, it gets
   the new label once it's placed.
 - Nothing is deleted. A struck-out find is on no box's list and isn't held, but can still be looked up.
-- Names of trenches and boxes are kept in capitals, and have up to 60 characters. A context number, or
-  a first label's item number, is at most 999,999,999. A reason or a description has up to 1,000
-  characters.
+- Names of trenches and boxes are kept in capitals, with single spaces and no invisible characters, and
+  have up to 60 characters. One that's already stored in another form is a different name until it's
+  entered again.
+- A context number, or a first label's item number, is at most 999,999,999. A reason or a description
+  has up to 1,000 characters.

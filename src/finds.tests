@@ -1,5 +1,8 @@
 import keys
 import server/scenarios
+import server/test_db
+import ./database
+import ./main
 import ./scenes { add_assistant, add_bag, add_layer, bag, listed, registrar, with_server }
 
 with scenarios, Keys, keys.KeyChecks = scenes.fake_keys()
@@ -63,5 +66,29 @@ test "an invisible mark in a trench's name doesn't hide one of the layers that a
   with_server(() => {
     for trench in ["A", "A\u{200b}"] { _ = add_layer(105, trench) }
     expect scenes.show_find(add_bag("105/1", "A")).json_at("hold_reason") == `"several_layers"`
+  })
+}
+
+test "names that were stored with invisible marks are still listed and sorted, and can be put right" {
+  inserts: List<Sql> = [
+    """
+      with added as (
+        insert into find (kind, description, box, trench, found_on, first_label, written_label, hold_reason)
+        select 'bag', '', box, 'A' || chr(8203), '2026-06-05', '105', '105', 'no_layer'
+        from unnest(array[chr(8203), 'B  1' || chr(8203), 'B2']) box returning id)
+      insert into label (find_id, text, is_issued) select id, '105', false from added
+      """,
+  ]
+
+  test_db.run(main.main, database.Migrations.steps, inserts: inserts, () => {
+    layer = add_layer(205, "A")
+    _ = add_layer(105, "A")
+    expect listed("/review", "box") == ["\u{200b}", "B  1\u{200b}", "B2"]
+    expect scenes.correct_origin(3, "A\u{200b}", 5).int_at("correct_number") == 105
+
+    for id in 1..=3 { _ = scenes.decide(registrar(), id, layer) }
+    next = registrar().get("/relabeling?limit=1").text_at("next")
+    expect listed("/relabeling?after={next}", "id") == ["3", "1"]
+    expect registrar().put("/finds/2/box", `{"box":"B1"}`).text_at("box") == "B1"
   })
 }

@@ -27,7 +27,8 @@ pub Label is FromText {
   }
 }
 
-// The name of a trench or a box. It's trimmed and kept in capitals, so " b2" and "B2" are one box.
+// The name of a trench or a box. It's kept in capitals, with single spaces and nothing invisible,
+// so " box  2" and "BOX 2" are one box.
 pub type Name { spelling: Text }
 pub Name is Equal
 
@@ -39,11 +40,24 @@ pub Name is FromText {
   misfit = "must be a name of 1 to 60 printable characters"
 
   fn read(text: Str) -> Name? {
-    spelling = unicode.nfc(unicode.upper(unicode.name_key(text)))
-    if not (1 <= spelling.char_count() <= 60) { return none }
-    if spelling.char_list().any(c => c.is_unsafe_to_print()) { return none }
-    Name { spelling }
+    var visible = ""
+    for c in unicode.trim(text).chars {
+      if c.is_unsafe_to_print() { return none }
+      if not unicode.is_default_ignorable(c) { visible.push_char(c) }
+    }
+
+    in_capitals(unicode.words(visible).join(" "))
   }
+
+  // A stored name keeps its spaces and invisible characters, since the database compares those too.
+  fn read_saved(text: Str) -> Name? { in_capitals(text) }
+}
+
+fn in_capitals(text: Str) -> Name? {
+  spelling = unicode.nfc(unicode.upper(unicode.name_key(text)))
+  if not (1 <= spelling.char_count() <= 60) { return none }
+  if spelling.char_list().any(c => c.is_unsafe_to_print()) { return none }
+  Name { spelling }
 }
 
 expect Label.read("0105/03") == Label { number: 105, item: 3 }
