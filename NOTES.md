@@ -8,9 +8,29 @@
   reading. It needs both, even if only one layer is known to have its number, since another may not
   have been recorded yet. This makes for more reviews.
 - **May a number that one layer gave up go to another?** Taken as no, since diaries and photographs
-  still use it. So two layers can't swap numbers. Give each a new one.
+  still use it. So two layers can't swap numbers. Give each a new one. Only corrections are held to
+  this. A new layer may be recorded with any number, since that's what happened on site.
 - **Should two old labels that are alike be told apart?** Taken as no. If two layers numbered 105 are
   merged and each has a bag `105/1`, both are right, and neither is relabeled.
+- **Should a correction that was undone stop counting?** Taken as no, since a bag may have been labeled
+  meanwhile. So if 110 is merged into 105 and separated again, every later 105 bag that fits both layers'
+  trench and days is held. And if a layer is renumbered 250 by mistake for 205, a later 250 bag from its
+  trench and days is placed in it and relabeled, unless a layer 250 that fits has been recorded. The
+  alternative is to let the registrar say that a number was never used.
+- **Should a held bag stop a layer from getting its own number back?** Taken as yes. So 110 can't be
+  separated as 110 until each held 110 bag is placed in it or struck out, which may push the registrar
+  to guess. The alternative is to allow it, and leave those bags held.
+- **Should striking out a mistyped label free its item number?** Taken as no. After a slip such as
+  `205/3333` for `205/33`, new labels go on from `205/3334` for good.
+- **What if a label was withdrawn after someone wrote it, but before they confirmed it?** They get 409,
+  and are told to write what the register says. Nothing records the attempt. So if the find is now held,
+  or its old label is right again, the bag is on no list. The alternative is to accept the confirmation,
+  and list the bag again.
+- **May two bags have one issued label while one of them is held?** Taken as yes, since a held find has
+  no number to be relabeled with. A lookup shows both, but no list points out the duplicate.
+- **Are registrars trusted with each other's accounts?** Taken as yes. Any registrar can get a token for
+  any account but the admin's, and act in its name. No route lists accounts or closes one, so the
+  records show people by id, and the only way to shut someone out is to replace their token.
 
 ## What must always hold
 1. The register says what's written on a bag. A correction changes the bag's correct number, and only
@@ -22,6 +42,7 @@
    right one. A held find is on no list.
 5. Any label that a bag has ever had still leads to that bag.
 6. Only a registrar changes a layer, or decides where a find belongs.
+7. Only an account's latest token works.
 
 ## Other rules
 - A find is sorted by the number on its first label, however often it has been relabeled since.

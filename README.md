@@ -65,7 +65,8 @@ correction or confirmation gets 409, with a `code`. To retry a write safely, sen
 ## What's proved, checked and tested
 **Proved:**
 - Among the layers that it's given, the sorting places a find only in one that fits its number, trench
-  and date, and only if no other fits. Otherwise it gives a reason that's true.
+  and date, and only if no other fits. Otherwise it gives a reason that's true. A number that a layer
+  got by a correction doesn't count for a find that was registered before it.
 - A find gets a new label exactly when it's placed, and its written label has the wrong number, or is
   an issued one that another bag came with. The new label has the right number, and is never one that
   a bag came with. It's the one that the find was waiting for, if that's still good. Otherwise it's the
@@ -75,7 +76,8 @@ correction or confirmation gets 409, with a `code`. To retry a write safely, sen
 
 The first two stop at the layers and labels that the deciding functions are handed. Loading those,
 applying a decision or a strike-out, and saving the answers aren't proved, but the database checks
-what's saved. The third stops at the marks. That a token gets the right role is only tested.
+what's saved. The third stops at the marks. That a token gets the right role, and stops working once
+it's replaced, is only tested.
 
 **Checked by the compiler:** only code that's given a registrar can write a layer or an account, or
 change a find's origin, decision or strike-out. The exceptions are src/assisting.stet and
@@ -103,6 +105,10 @@ needs `psql`, runs two copies of it with twelve people at once.
 
 ## Large layers
 A correction is one transaction. If finds are being registered meanwhile, other writes wait for it, for
-up to 15 seconds. One that needs longer gets 503 and changes nothing, as may a second large one soon
-after the first. Send it again when the dig is quiet, and it has a request's full 30 seconds.
+up to 15 seconds. One that needs longer gets 503, as may a second large one soon after the first, or one
+of many that are sent for the same layers at once. Send it again when the dig is quiet, and it has a
+request's full 30 seconds. A 503 changes nothing, unless it says that it may have been done. Then the
+time ran out while the correction was being saved, so look at the layer first.
+
 Renumbering a layer of 40,000 finds took 12 seconds on a four-core machine, with bags still arriving.
+Merging a layer that was made of 100 others, and had 3,000 finds, took 3 seconds.
