@@ -1,17 +1,6 @@
 # Notes
 
 ## Open questions for the owner
-- **What is a whole label?** The brief has every bag of a layer carry the layer's number, and also
-  says that no new label duplicates one on another bag. So a new label is a context number and an
-  item number, as in `205/3`. An old label may be a context number alone.
-- **May a find be placed by its trench alone, or by its date alone?** Taken as no, which is the safer
-  reading. It needs both, even if only one layer is known to have its number, since another may not
-  have been recorded yet. This makes for more reviews.
-- **May a number that one layer gave up go to another?** Taken as no, since diaries and photographs
-  still use it. So two layers can't swap numbers. Give each a new one. Only corrections are held to
-  this. A new layer may be recorded with any number, since that's what happened on site.
-- **Should two old labels that are alike be told apart?** Taken as no. If two layers numbered 105 are
-  merged and each has a bag `105/1`, both are right, and neither is relabeled.
 - **Should a correction that was undone stop counting?** Taken as no, since a bag may have been labeled
   meanwhile. So if 110 is merged into 105 and separated again, every later 105 bag that fits both layers'
   trench and days is held. And if a layer is renumbered 250 by mistake for 205, a later 250 bag from its
@@ -20,17 +9,10 @@
 - **Should a held bag stop a layer from getting its own number back?** Taken as yes. So 110 can't be
   separated as 110 until each held 110 bag is placed in it or struck out, which may push the registrar
   to guess. The alternative is to allow it, and leave those bags held.
-- **Should striking out a mistyped label free its item number?** Taken as no. After a slip such as
-  `205/3333` for `205/33`, new labels go on from `205/3334` for good.
 - **What if a label was withdrawn after someone wrote it, but before they confirmed it?** They get 409,
   and are told to write what the register says. Nothing records the attempt. So if the find is now held,
   or its old label is right again, the bag is on no list. The alternative is to accept the confirmation,
   and list the bag again.
-- **May two bags have one issued label while one of them is held?** Taken as yes, since a held find has
-  no number to be relabeled with. A lookup shows both, but no list points out the duplicate.
-- **Are registrars trusted with each other's accounts?** Taken as yes. Any registrar can get a token for
-  any account but the admin's, and act in its name. No route lists accounts or closes one, so the
-  records show people by id, and the only way to shut someone out is to replace their token.
 
 ## What must always hold
 1. The register says what's written on a bag. A correction changes the bag's correct number, and only
@@ -45,6 +27,11 @@
 7. Only an account's latest token works.
 
 ## Other rules
+- A new label is a context number and an item number, as in `205/3`. An old label may be a context
+  number alone.
+- Two old labels may be alike. If two layers numbered 105 are merged and each has a bag `105/1`, both
+  are right, and neither is relabeled.
+- Sorting needs both a trench and a date, even if only one layer is known to have the find's number.
 - A find is sorted by the number on its first label, however often it has been relabeled since.
 - A layer's first and last days both count. A layer with no last day fits any later date.
 - Finds are sorted again whenever a layer or a find changes, so a placed find can become held. Its
@@ -54,17 +41,23 @@
   struck-out find doesn't count, and a merge isn't held to this. So if bags came in with the new number
   before the correction, place them by hand, or record a layer with that number and merge the old one
   into it.
+- No correction gives a layer a number that only others have had and given up, so two layers can't swap
+  numbers. A new layer may be recorded with any number.
 - A layer may go back to a number that it once had, even while merged, if no other has it now.
 - A layer can't be merged into one whose number is still used twice, unless it has that number too.
 - Separating takes out one layer, with its own finds. Any that were merged into it earlier stay behind.
 - A registrar's decision outranks the sorting until it's withdrawn. Only the latest one is kept.
 - Bags, samples and drawings share one series of item numbers for each context number. A new label
   takes the next after the highest ever recorded, in the order that the finds were registered.
+- Striking out a mistyped label doesn't free its item number. After `205/3333` for `205/33`, new labels
+  go on from `205/3334`.
 - A drawing has one context number. Register one that shows several layers once for each.
 - If a find is registered with a label that was issued to another, that other gets a new label, even if
   it had been confirmed, and even if the newcomer is then struck out. If that other is held, it gets
-  the new label once it's placed.
+  the new label once it's placed. Until then the two share a label, and only a lookup shows that.
 - Nothing is deleted. A struck-out find is on no box's list and isn't held, but can still be looked up.
+- Registrars are trusted. Any of them can get a token for any account but the admin's, and act in its
+  name. No route lists accounts or closes one, so to shut someone out, replace their token.
 - Names of trenches and boxes are kept in capitals, with single spaces and no invisible characters, and
   have up to 60 characters. One that's already stored in another form is a different name until it's
   entered again.
