@@ -159,3 +159,78 @@ test "a bag may turn up with a label just as that label is being confirmed on an
     expect listed("/relabeling", "new_label").sorted() == ["205/2", "205/3"]
   })
 }
+
+// Records layer 105 and bag 105/1, which both get id 1, and gives the layer each of these numbers.
+fn renumber_a_bag(numbers: [Int]) {
+  _ = (add_layer(105, "A", last: none), add_bag("105/1", "A"))
+  for number in numbers { expect renumber(1, number).status() == 200 }
+}
+
+test "a label that was written before its correction was undone can still be confirmed" {
+  with_server(() => {
+    renumber_a_bag([205, 105])
+    reply = confirm(add_assistant("ann"), 1, "205/1")
+    expect reply.status() == 200
+    expect reply.text_at("written_label") == "205/1" and reply.text_at("new_label") == "105/2"
+    expect listed("/relabeling?box=B1", "id") == ["1"]
+    expect listed("/labels/105/1", "state") == ["replaced"]
+    expect listed("/labels/205/1", "state") == ["written"]
+    expect listed("/labels/205/1", "confirmed_by") == ["2"]
+    expect registrar().get("/labels/205/1").json_at("items.0.confirmed_at") != "null"
+  })
+}
+
+test "confirming a withdrawn label keeps a waiting one that's still needed" {
+  with_server(() => {
+    renumber_a_bag([205, 305])
+    expect confirm(registrar(), 1, "205/1").text_at("new_label") == "305/1"
+    expect confirm(registrar(), 1, "305/1").json_at("new_label") == "null"
+    for label in ["205/1", "105/1", "305/9"] {
+      reply = confirm(registrar(), 1, label)
+      expect reply.status() == 409 and reply.text_at("code") == "not_its_new_label"
+    }
+  })
+}
+
+test "a held bag's withdrawn label can be confirmed, and will do once it's placed again" {
+  with_server(() => {
+    renumber_a_bag([205])
+    _ = scenes.correct_origin(1, "A", none)
+    reply = confirm(registrar(), 1, "205/1")
+    expect reply.text_at("written_label") == "205/1" and reply.text_at("hold_reason") == "no_date"
+    expect listed("/relabeling", "id").is_empty()
+
+    placed = scenes.correct_origin(1, "A", 5)
+    expect placed.int_at("layer_id") == 1 and placed.json_at("new_label") == "null"
+  })
+}
+
+test "confirming a withdrawn label that will do withdraws the waiting one" {
+  with_server(() => {
+    renumber_a_bag([205])
+    _ = scenes.correct_origin(1, "A", none)
+    expect scenes.correct_origin(1, "A", 5).text_at("new_label") == "205/2"
+    expect confirm(registrar(), 1, "205/1").json_at("new_label") == "null"
+    expect listed("/labels/205/2", "state") == ["withdrawn"]
+  })
+}
+
+test "a bag stays on its list if the label that's confirmed is one that another came with" {
+  with_server(() => {
+    renumber_a_bag([205])
+    _ = add_bag("205/1", "A")
+    expect confirm(registrar(), 1, "205/1").text_at("written_label") == "205/1"
+    expect listed("/relabeling?box=B1", "new_label") == ["205/2"]
+    expect listed("/labels/205/1", "state") == ["written", "written"]
+  })
+}
+
+test "a struck-out bag's withdrawn label can be confirmed, and it's listed once it's restored" {
+  with_server(() => {
+    renumber_a_bag([205, 105])
+    _ = registrar().put("/finds/1/strike-out", `{"reason":"entered twice"}`)
+    expect confirm(registrar(), 1, "205/1").text_at("written_label") == "205/1"
+    expect listed("/relabeling", "id").is_empty()
+    expect registrar().delete("/finds/1/strike-out").text_at("new_label") == "105/2"
+  })
+}
