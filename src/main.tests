@@ -68,9 +68,8 @@ test "a confirmation, a correction and a new bag can come at once" {
       else => ann.post("/finds", bag("105/2", "A", 5)).status()
     }))
 
-    // The confirmation counts if it came before the correction, and is refused if it came after.
-    written = show_find(id).text_at("written_label")
-    expect statuses == if written == "205/1" { [200, 200, 201] } else { [409, 200, 201] }
+    // The confirmation counts whether it came before the correction or after.
+    expect statuses == [200, 200, 201] and show_find(id).text_at("written_label") == "205/1"
     expect listed("/relabeling", "new_label").sorted() == ["305/1", "305/2"]
   })
 }

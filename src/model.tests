@@ -39,6 +39,7 @@ type Step =
   | strike_out(Pick)
   | restore(Pick)
   | confirm(Pick)
+  | confirm_withdrawn(Pick)
   | confirm_recorded(Pick)   // This may be a bag's old label, or one that has been withdrawn.
   | confirm_any(Pick, Pick)  // This may also be another bag's.
 
@@ -201,10 +202,14 @@ fn Dig.separate(edit self, layer: Int, number: Int) {
   @take_number(layer, number)
 }
 
-fn Bag.confirm(edit self, label: Label) {
-  if @written() == label { fail Refusal.already_written }
-  if @waiting != label { fail Refusal.not_its_new_label }
-  @labels.push(label)
+// Any label that a bag was told to get may have been written on it, whatever has happened since.
+fn Dig.write(edit self, at: Int, label: Label) {
+  if @bags[at].written() == label { fail Refusal.already_written }
+  if not @recorded.has((label, at)) or @bags[at].labels.has(label) {
+    fail Refusal.not_its_new_label
+  }
+
+  @bags[at].labels.push(label)
 }
 
 // The server has to agree on whether the change is refused, and why. If it is, nothing changes.
@@ -228,7 +233,7 @@ fn Dig.register(edit self, label: Label, trench: Trench?, day: Day?) {
 }
 
 fn Dig.confirm(edit self, at: Int, label: Label) {
-  @attempt(scenes.confirm(registrar(), at + 1, label.text()), dig => dig.bags[at].confirm(label))
+  @attempt(scenes.confirm(registrar(), at + 1, label.text()), dig => dig.write(at, label))
 }
 
 // Counts from the end, since a generated pick is often small, and the latest labels matter most.
@@ -300,6 +305,13 @@ fn Dig.run(edit self, step: Step) {
     :confirm(pick) => {
       at = @pick_bag(pick, bag => bag.waiting is not none)
       @confirm(at, @bags[at].waiting else @bags[at].written())
+    }
+    :confirm_withdrawn(pick) => {
+      withdrawn = @recorded.filter(((label, at)) => @match_for(label, at).state == "withdrawn")
+      if not withdrawn.is_empty() {
+        (label, at) = withdrawn[pick % withdrawn.size]
+        @confirm(at, label)
+      }
     }
     :confirm_recorded(pick) => {
       (label, at) = @pick_recorded(pick)
@@ -441,6 +453,17 @@ const under_way: List<Step> = [
   :confirm(0),
 ]
 
+// Here a slip to 3 for 4 and a wrong merge have been undone, and each has left a withdrawn label.
+// Since then one bag has been placed by the slip, and another is held because of the merge.
+const undone: List<Step> = [
+  :renumber(1, 3),
+  :renumber(1, 4),
+  :merge(2, 0),
+  :separate(2, 2),
+  :register(3, 2, :b, 2),
+  :register(1, 3, :a, 2),
+]
+
 fn play(steps: [Step]) {
   with_server(() => {
     var dig = Dig {}
@@ -466,4 +489,9 @@ test "the server agrees with a plain model of the dig" (steps: Steps) {
 test "the server agrees with a plain model once relabeling is under way" (steps: Steps) {
   set_time_limit(5m)
   play(under_way + steps)
+}
+
+test "the server agrees with a plain model after corrections have been undone" (steps: Steps) {
+  set_time_limit(5m)
+  play(undone + steps)
 }

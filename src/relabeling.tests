@@ -153,8 +153,7 @@ test "a bag may turn up with a label just as that label is being confirmed on an
     }))
 
     // In any order, the bag that came with 205/1 keeps it, and the other two get the next two.
-    written = show_find(id).text_at("written_label")
-    expect statuses == if written == "205/1" { [200, 201, 201] } else { [409, 201, 201] }
+    expect statuses == [200, 201, 201] and show_find(id).text_at("written_label") == "205/1"
     expect listed("/relabeling", "first_label") == ["105/1", "105/2"]
     expect listed("/relabeling", "new_label").sorted() == ["205/2", "205/3"]
   })
