@@ -9,10 +9,6 @@
 - **Should a held bag stop a layer from getting its own number back?** Taken as yes. So 110 can't be
   separated as 110 until each held 110 bag is placed in it or struck out, which may push the registrar
   to guess. The alternative is to allow it, and leave those bags held.
-- **What if a label was withdrawn after someone wrote it, but before they confirmed it?** They get 409,
-  and are told to write what the register says. Nothing records the attempt. So if the find is now held,
-  or its old label is right again, the bag is on no list. The alternative is to accept the confirmation,
-  and list the bag again.
 
 ## What must always hold
 1. The register says what's written on a bag. A correction changes the bag's correct number, and only
@@ -25,6 +21,8 @@
 5. Any label that a bag has ever had still leads to that bag.
 6. Only a registrar changes a layer, or decides where a find belongs.
 7. Only an account's latest token works.
+8. Once someone confirms a label that was issued to a bag, the register says that it's on that bag, and
+   a placed bag is on its box's list if that label won't do.
 
 ## Other rules
 - A new label is a context number and an item number, as in `205/3`. An old label may be a context
@@ -55,6 +53,8 @@
 - If a find is registered with a label that was issued to another, that other gets a new label, even if
   it had been confirmed, and even if the newcomer is then struck out. If that other is held, it gets
   the new label once it's placed. Until then the two share a label, and only a lookup shows that.
+- A withdrawn label can be confirmed, even on a find that's held or struck out. A waiting label then
+  stays if it's still needed and good. One that's been replaced can't be confirmed again.
 - Nothing is deleted. A struck-out find is on no box's list and isn't held, but can still be looked up.
 - Registrars are trusted. Any of them can get a token for any account but the admin's, and act in its
   name. No route lists accounts or closes one, so to shut someone out, replace their token.

@@ -7,7 +7,7 @@ A registrar records each layer's context number, trench and days. Each bag, samp
 registered with what's written on it, such as `105` or `105/3`. It's placed in the one layer that fits
 its number, trench and date, or else it's held for review. When a layer is renumbered or merged, its
 finds get new labels, which are listed box by box. A find keeps its `written_label` until someone
-confirms its `new_label`. NOTES.md has the finer rules, and some questions for the owner.
+confirms that they wrote another. NOTES.md has the finer rules, and some questions for the owner.
 
 ## Running it
 Postgres 14 or later has to be installed.
@@ -39,7 +39,7 @@ Every route but `/healthz` takes a bearer token. A field marked `?` may be left 
 | `PUT /finds/:id/box` | Move one to another `box` |
 | `GET /relabeling/boxes` | The boxes that have work, and how much |
 | `GET /relabeling` | The finds to relabel, in order of box, or those of one `box?` |
-| `POST /finds/:id/confirm` | Confirm the `label` that you wrote. One that's out of date gets 409 |
+| `POST /finds/:id/confirm` | Confirm the `label` that you wrote, even if it has since been withdrawn. One that was replaced, or was never this find's, gets 409 |
 | `GET /labels/105/3`, `/labels/105` | Look up a label, or all with one number. Each is `written`, `replaced`, `waiting` or `withdrawn` |
 | `GET /review` | The held finds. Each has a `hold_reason`: `no_trench`, `no_date`, `no_layer` or `several_layers` |
 | `GET /layers`, `/layers/:id` | Layers, by `trench?` and any `number?` that they have had |
@@ -84,8 +84,8 @@ change a find's origin, decision or strike-out. The exceptions are src/assisting
 src/settle.stet, which could write any column of a find. That they don't is only tested.
 
 **Checked by the database,** at run time, on whatever a transaction changes:
-- A find starts with its first label written on it. That only changes to the find's new label, with a
-  record of who confirmed it.
+- A find starts with its first label written on it. That changes exactly when a label that was issued
+  to the find is confirmed, with a record of who did it. No label is confirmed twice.
 - No waiting label is written on any registered find. Each issued label is the next after the highest
   on record, so none is issued twice. A placed find can't keep one that another bag came with.
 - A find is placed, held or struck out, and only one of those. Unless it's struck out, it's in the layer

@@ -4,7 +4,7 @@ import server/db { Tx }
 import server/row
 import ./access { FindId }
 import ./finds { NewFind }
-import ./names { Name }
+import ./names { Label, Name }
 
 pub fn add_find(edit tx: Tx, new: NewFind) -> FindId {
   row.required(tx.execute_one<FindId>("""
@@ -24,6 +24,17 @@ pub fn set_box(edit tx: Tx, id: FindId, box: Name) {
 pub fn write_new_label(edit tx: Tx, id: FindId) {
   tx.must_change("""
     update {access.unguarded_finds()} set written_label = new_label, new_label = null
+    where id = {id}
+    """)
+}
+
+// This label may not do, so settle the find afterwards. Until then, one with no new label has no
+// correct number either, since new_label_is_correct doesn't wait for the commit.
+pub fn write_withdrawn_label(edit tx: Tx, id: FindId, label: Label) {
+  tx.must_change("""
+    update {access.unguarded_finds()}
+    set written_label = {label},
+      correct_number = case when new_label is not null then correct_number end
     where id = {id}
     """)
 }

@@ -393,5 +393,22 @@ pub Migrations is db.Schema {
           end
         """,
     ),
+    // A label that was withdrawn may be confirmed too, but a find can't go back to an earlier one.
+    db_rules.on_update(
+      "relabeling_is_confirmed",
+      "find",
+      """
+        new.written_label = old.written_label or exists (
+          select 1 from label
+          where label.find_id = new.id and label.text = new.written_label and label.is_issued
+            and label.confirmed_by is not null and label.confirmed_at = now())
+        """,
+    ),
+    db_rules.drop("only_confirming_relabels"),
+    db_rules.on_update(
+      "confirmed_label_is_written",
+      "label",
+      "exists (select 1 from find where find.id = new.find_id and find.written_label = new.text)",
+    ),
   ]
 }

@@ -35,7 +35,7 @@ test "the database refuses a write that would break a rule" {
     first = finds.where("id = 1")
     expect refusal(["update {first} set box = 'B2'"]) is none
 
-    breaks("only_confirming_relabels", [
+    breaks("relabeling_is_confirmed", [
       "update {first} set written_label = new_label, new_label = null",
     ])
 
@@ -217,5 +217,25 @@ test "the database keeps each label as it was recorded, and who confirmed it" {
         insert into label (find_id, text, is_issued) select id, '305/1', false from added
         """,
     ])
+  })
+}
+
+test "the database only changes a written label together with a confirmation of that label" {
+  with_server(() => {
+    (layer, id) = (add_layer(105, "A"), add_bag("105/1", "A"))
+    for number in [205, 305, 405] { _ = scenes.renumber(layer, number) }
+    for label in ["205/1", "305/1"] { _ = scenes.confirm(scenes.registrar(), id, label) }
+    _ = scenes.correct_origin(id, "A", none)
+    scenarios.wait(1s)
+
+    // The first two were replaced, and the last is withdrawn.
+    for label in ["105/1", "205/1", "405/1"] {
+      breaks("relabeling_is_confirmed", ["update find set written_label = {label}"])
+    }
+
+    confirmation: sql.Statement =
+      "update label set confirmed_by = 1, confirmed_at = now() where text = '405/1'"
+    breaks("confirmed_label_is_written", [confirmation])
+    expect refusal([confirmation, "update find set written_label = '405/1'"]) is none
   })
 }

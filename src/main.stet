@@ -2,7 +2,8 @@
 //
 // What must never happen, and what stops it. The names are those of rules in database.stet.
 // - A written label changes without a confirmation: find_starts_as_written and
-//   only_confirming_relabels.
+//   relabeling_is_confirmed.
+// - A label is confirmed, but the register has another on the find: confirmed_label_is_written.
 // - A new label duplicates another: the claims in planning.stet, new_label_is_on_no_find,
 //   issued_once, issued_label_is_next and duplicate_is_relabeled.
 // - A find is guessed into a layer: the claims in sorting.stet, and find_is_where_it_belongs.

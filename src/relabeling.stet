@@ -10,6 +10,7 @@ import ./assisting
 import ./finds { Find }
 import ./layers { Paging }
 import ./names { Item, Label, Name, Number }
+import ./settle
 
 pub fn add_routes(edit router: http.Router<Text>) {
   router.read("GET /relabeling/boxes", list_boxes)
@@ -46,20 +47,30 @@ fn confirm_label(worker: Worker, edit tx: Tx, id: FindId, written: Confirmation)
     fail error.conflict("The register has that label on it already.", code: "already_written")
   }
 
-  if find.new_label != label {
+  if find.new_label == label {
+    assisting.write_new_label(edit tx, id)
+  } else if is_withdrawn(edit tx, id, label) {
+    // It's on the bag now, even though it was called off.
+    assisting.write_withdrawn_label(edit tx, id, label)
+    settle.after_find_change(edit tx, id, find.first_label)
+  } else {
     fail error.conflict(
       "That isn't its new label. Look the find up again, and write what the register says.",
       code: "not_its_new_label",
     )
   }
 
-  assisting.write_new_label(edit tx, id)
   tx.must_change("""
     update {access.labels()}
     set confirmed_by = {access.account_id(worker.id)}, confirmed_at = now()
     where find_id = {id} and text = {label}
     """)
   finds.load(edit tx, id)
+}
+
+fn is_withdrawn(edit tx: Tx, id: FindId, label: Label) -> Bool {
+  own = labels_with(label.number).where("label = {label} and id = {id}")
+  tx.one<LabelState>("select state from {own}") == :withdrawn
 }
 
 type LabelState =

@@ -77,11 +77,11 @@ test "confirming a label takes the find off its box's list, and records who did 
   })
 }
 
-test "a label from an old list, or from another bag's line, can't be confirmed" {
+test "a label from another bag's line, on an old list or a new one, can't be confirmed" {
   with_server(() => {
     (layer, id, _) = (add_layer(105, "A"), add_bag("105/1", "A"), add_bag("105/2", "A"))
     for number in [205, 305] { _ = renumber(layer, number) }
-    for label in ["205/1", "305/2", "305"] {
+    for label in ["205/2", "305/2", "305"] {
       expect confirm(registrar(), id, label).text_at("code") == "not_its_new_label"
     }
 

@@ -28,7 +28,7 @@ test "a find is sorted again when its trench or date is corrected" {
 
     expect registrar().put("/finds/{id}/origin", `{"trench":"B"}`).text_at("hold_reason")
       == "no_date"
-    expect scenes.confirm(registrar(), id, "205/1").status() == 409
+    expect listed("/labels/205/1", "state") == ["withdrawn"]
   })
 }
 

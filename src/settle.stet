@@ -23,7 +23,7 @@ pub fn after_layer_change(edit tx: Tx, ids: [LayerId]) {
   settle(edit tx, "(first_number = any({numbers}) or decided_layer_id = any({ids}))")
 }
 
-// The columns that this module works out. Only a confirmation also writes one, to clear new_label.
+// The columns that this module works out. Only a confirmation also writes any, to clear them.
 data Outcome is Row {
   id: FindId,
   layer_id: LayerId? = none,
