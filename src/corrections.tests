@@ -148,3 +148,31 @@ test "a wrong merge can be undone, even after some of its bags have been relabel
     expect listed("/relabeling", "new_label") == ["110/3"]
   })
 }
+
+test "a held bag doesn't stop a layer from being separated under its own number" {
+  with_server(() => {
+    (kept, merged) = (add_layer(105, "A", last: none), add_layer(110, "A", last: none))
+    (dated, undated) = (add_bag("110/1", "A"), add_bag("110/2", "A", none))
+    _ = merge(merged, into: kept)
+    _ = scenes.decide(scenes.registrar(), undated, kept)
+    expect separate(merged, 110).text_at("code") == "number_on_other_finds"
+
+    _ = scenes.registrar().delete("/finds/{undated}/decision")
+    expect separate(merged, 110).status() == 200
+    expect show_find(dated).int_at("layer_id") == merged and listed("/relabeling", "id").is_empty()
+    expect show_find(undated).text_at("hold_reason") == "no_date"
+
+    expect show_find(add_bag("600/1", "A")).text_at("hold_reason") == "no_layer"
+    expect renumber(merged, 600).text_at("code") == "number_on_other_finds"
+  })
+}
+
+test "a held bag doesn't stop a layer from going back to its own number, or to a part's" {
+  with_server(() => {
+    (kept, merged) = (add_layer(105, "A"), add_layer(110, "A"))
+    for label in ["105/1", "110/1"] { _ = add_bag(label, none) }
+    _ = merge(merged, into: kept)
+    for number in [110, 105] { expect renumber(kept, number).status() == 200 }
+    expect listed("/review", "hold_reason") == ["no_trench", "no_trench"]
+  })
+}
