@@ -30,6 +30,7 @@ type Step =
   | renumber(Pick, Number)
   | merge(Pick, Pick)
   | separate(Pick, Number)
+  | go_back(Pick, Pick)  // Renumbers or separates a layer, to a number that it has had.
   | register(Number, Item?, Trench?, Day?)
   | register_recorded(Pick, Trench, Day)  // A bag turns up with a label that the register knows.
   | move(Pick, Crate)
@@ -170,6 +171,8 @@ fn Dig.take_number(edit self, layer: Int, number: Int) {
 
   if is_used and not is_own { fail Refusal.number_retired }
   for at, bag in @bags {
+    if is_own and @hold_reason(at) is not none { continue }
+
     is_anothers = not bag.is_struck_out and @layer_of(at) != layer
     if is_anothers and bag.written().number == number { fail Refusal.number_on_other_finds }
   }
@@ -241,6 +244,12 @@ fn Dig.pick_recorded(self, pick: Pick) -> (Label, Int) {
   @recorded[@recorded.size - 1 - pick % @recorded.size]
 }
 
+// Picks a number that the layer has had, counting back from the one that it last gave up.
+fn Dig.pick_number(self, layer: Int, pick: Pick) -> Number {
+  given = @layers[layer].given
+  given[(given.size - 2 - pick).floor_mod(given.size)].0
+}
+
 // Picks a bag that a step would change, or any bag if there's none.
 fn Dig.pick_bag(self, pick: Pick, suits: fn(Bag) -> Bool) -> Int {
   suitable = List.filled_by(@bags.size, at => at).filter(at => suits(@bags[at]))
@@ -269,6 +278,11 @@ fn Dig.run(edit self, step: Step) {
     :separate(pick, number) => {
       layer = pick % @layers.size
       @attempt(scenes.separate(layer + 1, number), dig => dig.separate(layer, number))
+    }
+    :go_back(pick, other) => {
+      layer = pick % @layers.size
+      number = @pick_number(layer, other)
+      @run(if @home(layer) == layer { :renumber(pick, number) } else { :separate(pick, number) })
     }
     :register(number, item, trench, day) => @register(Label { number, item }, trench, day)
     :register_recorded(pick, trench, day) => @register(@pick_recorded(pick).0, trench, day)
@@ -454,7 +468,7 @@ const under_way: List<Step> = [
 ]
 
 // Here a slip to 3 for 4 and a wrong merge have been undone, and each has left a withdrawn label.
-// Since then one bag has been placed by the slip, and another is held because of the merge.
+// Of the bags since, one is placed by the slip, one is held by the merge, and one has no date.
 const undone: List<Step> = [
   :renumber(1, 3),
   :renumber(1, 4),
@@ -462,6 +476,7 @@ const undone: List<Step> = [
   :separate(2, 2),
   :register(3, 2, :b, 2),
   :register(1, 3, :a, 2),
+  :register(2, 2, :a, none),
 ]
 
 fn play(steps: [Step]) {
