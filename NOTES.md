@@ -6,9 +6,6 @@
   trench and days is held. And if a layer is renumbered 250 by mistake for 205, a later 250 bag from its
   trench and days is placed in it and relabeled, unless a layer 250 that fits has been recorded. The
   alternative is to let the registrar say that a number was never used.
-- **Should a held bag stop a layer from getting its own number back?** Taken as yes. So 110 can't be
-  separated as 110 until each held 110 bag is placed in it or struck out, which may push the registrar
-  to guess. The alternative is to allow it, and leave those bags held.
 
 ## What must always hold
 1. The register says what's written on a bag. A correction changes the bag's correct number, and only
@@ -35,13 +32,14 @@
 - Finds are sorted again whenever a layer or a find changes, so a placed find can become held. Its
   waiting label is then withdrawn.
 - A number that a layer got by a correction only counts for finds registered after that correction.
-- A layer can't take a number that's written on a find that isn't placed in it, even a held one. A
-  struck-out find doesn't count, and a merge isn't held to this. So if bags came in with the new number
-  before the correction, place them by hand, or record a layer with that number and merge the old one
-  into it.
+- A layer can't take a number that's written on a find that's placed in another layer, or on a held
+  one if the number is new to the layer. A struck-out find doesn't count, and a merge isn't held to
+  this. So if bags came in with the new number before the correction, place them by hand, or record a
+  layer with that number and merge the old one into it.
 - No correction gives a layer a number that only others have had and given up, so two layers can't swap
   numbers. A new layer may be recorded with any number.
-- A layer may go back to a number that it once had, even while merged, if no other has it now.
+- A layer may go back to a number that it once had, even while merged, if no other has it now. Held
+  finds with that number stay held.
 - A layer can't be merged into one whose number is still used twice, unless it has that number too.
 - Separating takes out one layer, with its own finds. Any that were merged into it earlier stay behind.
 - A registrar's decision outranks the sorting until it's withdrawn. Only the latest one is kept.

@@ -26,9 +26,9 @@ fn renumber_layer(registrar: Registrar, edit tx: Tx, id: LayerId, new: NewNumber
   }
 
   parts = parts_of(edit tx, id)
-  check_not_another_layers(edit tx, parts, new.number)
+  past = check_not_another_layers(edit tx, parts, new.number)
   give_number(registrar, edit tx, parts, new.number, :renumbered, new.reason)
-  check_not_on_other_finds(edit tx, id, new.number)
+  check_not_on_other_finds(edit tx, id, new.number, past)
   layers.load(edit tx, id)
 }
 
@@ -63,12 +63,12 @@ fn separate_layer(registrar: Registrar, edit tx: Tx, id: LayerId, new: NewNumber
     fail error.conflict("That layer isn't merged into another.", code: "not_merged")
   }
 
-  check_not_another_layers(edit tx, [id], new.number)
+  past = check_not_another_layers(edit tx, [id], new.number)
   tx.must_change(
     "update {access.editable_layers(registrar)} set merged_into = null where id = {id}"
   )
   give_number(registrar, edit tx, [id], new.number, :separated, new.reason)
-  check_not_on_other_finds(edit tx, id, new.number)
+  check_not_on_other_finds(edit tx, id, new.number, past)
   layers.load(edit tx, id)
 }
 
@@ -119,7 +119,9 @@ fn give_number(
 }
 
 // A layer may take a number that no layer has ever had, or go back to one of its own that's free.
-fn check_not_another_layers(edit tx: Tx, parts: [LayerId], number: Number) {
+type NumberPast = never_given | its_own
+
+fn check_not_another_layers(edit tx: Tx, parts: [LayerId], number: Number) -> NumberPast {
   if not layers_numbered(edit tx, number).is_empty() {
     fail error.conflict(
       "Another layer has that number. If they're one layer, merge them.",
@@ -128,17 +130,19 @@ fn check_not_another_layers(edit tx: Tx, parts: [LayerId], number: Number) {
   }
 
   earlier = tx.all<LayerId>("select layer_id from {access.numberings()} where number = {number}")
-  if not earlier.is_empty() and not parts.any(part => earlier.has(part)) {
-    fail error.conflict("Another layer once had that number.", code: "number_retired")
-  }
+  if earlier.is_empty() { return :never_given }
+  if parts.any(part => earlier.has(part)) { return :its_own }
+
+  fail error.conflict("Another layer once had that number.", code: "number_retired")
 }
 
 // Call this once the finds are settled, since it asks which of them are the layer's own.
-fn check_not_on_other_finds(edit tx: Tx, id: LayerId, number: Number) {
+// A held find only stands in the way of a number that's new to the layer.
+fn check_not_on_other_finds(edit tx: Tx, id: LayerId, number: Number, past: NumberPast) {
   other = tx.one<FindId>("""
     select id from {access.finds()}
     where written_number = {number} and layer_id is distinct from {id}
-      and struck_out_reason is null
+      and struck_out_reason is null and (hold_reason is null or {past == :never_given})
     limit 1
     """)
   if other is not none {
