@@ -97,3 +97,11 @@ pub fn decide(client: TestClient, id: Int, layer: Int) -> Reply {
   body = json.object().int("layer_id", layer).text("reason", "the diary says so").finish()
   client.put("/finds/{id}/decision", body)
 }
+
+pub fn call_unused(client: TestClient, layer: Int, number: Int) -> Reply {
+  client.put("/layers/{layer}/unused/{number}", `{"reason":"a slip"}`)
+}
+
+pub fn take_back_unused(layer: Int, number: Int) -> Reply {
+  registrar().delete("/layers/{layer}/unused/{number}")
+}
