@@ -40,6 +40,8 @@ test "only a registrar changes the records, and a stranger can't even read them"
       ("POST", "/layers/1/renumber"),
       ("POST", "/layers/1/merge"),
       ("POST", "/layers/1/separate"),
+      ("PUT", "/layers/1/unused/105"),
+      ("DELETE", "/layers/1/unused/105"),
       ("PUT", "/finds/1/origin"),
       ("PUT", "/finds/1/decision"),
       ("DELETE", "/finds/1/decision"),
@@ -97,6 +99,7 @@ fn set_up_dig(name: Str) -> Customer {
   _ = confirm(registrar(), id, show_find(id).text_at("new_label"))
   _ = scenes.separate(layer, 300 + layer)
   _ = renumber(other, 400 + other)
+  _ = scenes.call_unused(registrar(), layer, 110)
   _ = scenes.decide(registrar(), held, other)
 
   assistant = add_assistant(name)

@@ -31,6 +31,9 @@ type Step =
   | merge(Pick, Pick)
   | separate(Pick, Number)
   | go_back(Pick, Pick)  // Renumbers or separates a layer, to a number that it has had.
+  | call_unused(Pick, Pick)
+  | call_any_unused(Pick, Number)  // The layer may never have had this one.
+  | take_back_unused(Pick, Pick)
   | register(Number, Item?, Trench?, Day?)
   | register_recorded(Pick, Trench, Day)  // A bag turns up with a label that the register knows.
   | move(Pick, Crate)
@@ -49,6 +52,19 @@ data Layer {
   extent: Extent,
   merged_into: Int? = none,
   given: List<(Int, Int)>,  // Each number that it has had, and the first find that it counts for.
+  unused: Map<Int, Int> = Map(),  // Each number that's called unused, and the size of `given` then.
+}
+
+fn Layer.has_had(self, number: Int) -> Bool { @given.any(((had, _)) => had == number) }
+fn Layer.is_unused(self, entry: Int) -> Bool { entry < (@unused.get(@given[entry].0) else 0) }
+
+// Whether the bag at this position could have meant this layer by that number.
+fn Layer.is_known_as(self, number: Int, at: Int) -> Bool {
+  for entry, (had, from) in @given {
+    if had == number and at >= from and not @is_unused(entry) { return true }
+  }
+
+  false
 }
 
 data Label { number: Int, item: Int? }
@@ -86,7 +102,7 @@ fn Dig.fitting_homes(self, at: Int) -> List<Int> {
   day = bag.day else return []
   var homes = List<Int>()
   for index, layer in @layers {
-    is_known_so = layer.given.any(((number, from)) => number == bag.first().number and at >= from)
+    is_known_so = layer.is_known_as(bag.first().number, at)
     if is_known_so and bag.trench == layer.extent.trench and layer.extent.has(day) {
       homes.push_unique(@home(index))
     }
@@ -147,6 +163,7 @@ type Refusal =
   | number_in_use
   | number_retired
   | number_on_other_finds
+  | not_given_up
   | already_written
   | not_its_new_label
 
@@ -161,7 +178,7 @@ fn Dig.take_number(edit self, layer: Int, number: Int) {
 
   var is_used = false, is_own = false
   for index in 0..@layers.size {
-    if @layers[index].given.any(((had, _)) => had == number) {
+    if @layers[index].has_had(number) {
       is_used = true
       if @home(index) == layer { is_own = true }
     }
@@ -205,6 +222,21 @@ fn Dig.separate(edit self, layer: Int, number: Int) {
   @take_number(layer, number)
 }
 
+fn Dig.set_unused(edit self, layer: Int, number: Int, is_unused: Bool) {
+  if @home(layer) != layer { fail Refusal.merged }
+
+  parts = List.filled_by(@layers.size, index => index).filter(index => @home(index) == layer)
+  is_given_up = parts.any(part => @layers[part].has_had(number))
+    and @layers[layer].number != number
+    and parts.all(part => @layers[part].given[0].0 != number)
+  if is_unused and not is_given_up { fail Refusal.not_given_up }
+
+  for index in parts {
+    edit part = @layers[index]
+    part.unused[number] = if is_unused { part.given.size } else { 0 }
+  }
+}
+
 // Any label that a bag was told to get may have been written on it, whatever has happened since.
 fn Dig.write(edit self, at: Int, label: Label) {
   if @bags[at].written() == label { fail Refusal.already_written }
@@ -237,6 +269,18 @@ fn Dig.register(edit self, label: Label, trench: Trench?, day: Day?) {
 
 fn Dig.confirm(edit self, at: Int, label: Label) {
   @attempt(scenes.confirm(registrar(), at + 1, label.text()), dig => dig.write(at, label))
+}
+
+fn Dig.call_unused(edit self, layer: Int, number: Int) {
+  reply = scenes.call_unused(registrar(), layer + 1, number)
+  @attempt(reply, dig => dig.set_unused(layer, number, true))
+  if reply.status() != 200 { return }
+
+  // Whatever the model's own rules say, only a decision now keeps a bag with that number there.
+  for find in items_at<Find>("/finds?layer_id={layer + 1}") {
+    bag = @bags[find.id - 1]
+    expect bag.first().number != number or bag.decided is not none
+  }
 }
 
 // Counts from the end, since a generated pick is often small, and the latest labels matter most.
@@ -283,6 +327,17 @@ fn Dig.run(edit self, step: Step) {
       layer = pick % @layers.size
       number = @pick_number(layer, other)
       @run(if @home(layer) == layer { :renumber(pick, number) } else { :separate(pick, number) })
+    }
+    :call_unused(pick, other) => {
+      layer = pick % @layers.size
+      @call_unused(layer, @pick_number(layer, other))
+    }
+    :call_any_unused(pick, number) => @call_unused(pick % @layers.size, number)
+    :take_back_unused(pick, other) => {
+      layer = pick % @layers.size
+      number = @pick_number(layer, other)
+      reply = scenes.take_back_unused(layer + 1, number)
+      @attempt(reply, dig => dig.set_unused(layer, number, false))
     }
     :register(number, item, trench, day) => @register(Label { number, item }, trench, day)
     :register_recorded(pick, trench, day) => @register(@pick_recorded(pick).0, trench, day)
@@ -433,14 +488,15 @@ fn Dig.compare_lists(self) {
     == @finds().filter(find => find.hold_reason is not none)
 }
 
-data Numbering is Json { number: Int }
+data Numbering is Json { number: Int, unused_by: Int? }
 data Clash is Json { number: Int, layer_ids: List<Int> }
 
 fn Dig.compare_layers(self) {
   var standing = Map<Int, List<Int>>()
   for index, layer in @layers {
     history = items_at<Numbering>("/layers/{index + 1}/history")
-    expect history == layer.given.map(((number, _)) => Numbering { number })
+    expect history.map(entry => entry.number) == layer.given.map(((number, _)) => number)
+    for at, entry in history { expect (entry.unused_by is not none) == layer.is_unused(at) }
     if layer.merged_into is none { standing.get_or_insert(layer.number, []).push(index + 1) }
   }
 
@@ -509,4 +565,9 @@ test "the server agrees with a plain model once relabeling is under way" (steps:
 test "the server agrees with a plain model after corrections have been undone" (steps: Steps) {
   set_time_limit(5m)
   play(undone + steps)
+}
+
+test "the server agrees with a plain model once their numbers are called unused" (steps: Steps) {
+  set_time_limit(5m)
+  play(undone + [:call_any_unused(1, 3), :call_any_unused(2, 1)] + steps)
 }
