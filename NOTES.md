@@ -1,11 +1,13 @@
 # Notes
 
 ## Open questions for the owner
-- **Should a correction that was undone stop counting?** Taken as no, since a bag may have been labeled
-  meanwhile. So if 110 is merged into 105 and separated again, every later 105 bag that fits both layers'
-  trench and days is held. And if a layer is renumbered 250 by mistake for 205, a later 250 bag from its
-  trench and days is placed in it and relabeled, unless a layer 250 that fits has been recorded. The
-  alternative is to let the registrar say that a number was never used.
+- **Has a layer "had" a number that only one merged into it had?** Taken as yes, as it already was for
+  going back to a number. So if 110 became 420 by a slip and was then merged into 105, 420 can be called
+  unused for 105, and a held 420 bag doesn't stop 105 from becoming 420. Otherwise that slip could only
+  be mended by separating the two.
+- **Should an unused number cover a layer that's merged in later?** Taken as no. So if 420 is called
+  unused for a layer, and a real 420 is then merged into it, the real one's bags come too. If the later
+  layer also got 420 by a slip, call it unused again.
 
 ## What must always hold
 1. The register says what's written on a bag. A correction changes the bag's correct number, and only
@@ -20,6 +22,8 @@
 7. Only an account's latest token works.
 8. Once someone confirms a label that was issued to a bag, the register says that it's on that bag, and
    a placed bag is on its box's list if that label won't do.
+9. Calling a number unused changes no written label. That number places no find in that layer until
+   it's given again, and only a registrar can call one so.
 
 ## Other rules
 - A new label is a context number and an item number, as in `205/3`. An old label may be a context
@@ -32,6 +36,12 @@
 - Finds are sorted again whenever a layer or a find changes, so a placed find can become held. Its
   waiting label is then withdrawn.
 - A number that a layer got by a correction only counts for finds registered after that correction.
+- A number can be called unused for a layer that has given it up, unless that layer, or one merged into
+  it, was recorded with it. It covers the layers now merged into it, and stays with each if it's
+  separated. For everything but the sorting, it's still a number that the layer once had.
+- If an unused number is given again, it counts for finds registered after that.
+- Calling a number unused again replaces the reason and the registrar. Taking it back erases both, for
+  the layer and those now merged into it, and gets 200 even if there was nothing to take back.
 - A layer can't take a number that's written on a find that's placed in another layer, or on a held
   one if the number is new to the layer. A struck-out find doesn't count, and a merge isn't held to
   this. So if bags came in with the new number before the correction, place them by hand, or record a

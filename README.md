@@ -43,7 +43,7 @@ Every route but `/healthz` takes a bearer token. A field marked `?` may be left 
 | `GET /labels/105/3`, `/labels/105` | Look up a label, or all with one number. Each is `written`, `replaced`, `waiting` or `withdrawn` |
 | `GET /review` | The held finds. Each has a `hold_reason`: `no_trench`, `no_date`, `no_layer` or `several_layers` |
 | `GET /layers`, `/layers/:id` | Layers, by `trench?` and any `number?` that they have had |
-| `GET /layers/:id/history` | A layer's numbers, with who gave each and why |
+| `GET /layers/:id/history` | A layer's numbers, with who gave each and why. One that's called unused has `unused_reason` and `unused_by` |
 | `GET /clashes` | The numbers that several layers have |
 
 | Registrars only | |
@@ -53,6 +53,7 @@ Every route but `/healthz` takes a bearer token. A field marked `?` may be left 
 | `POST /layers/:id/renumber` | Give it another `number`, for a `reason` |
 | `POST /layers/:id/merge` | Merge it `into` the layer with that id, for a `reason` |
 | `POST /layers/:id/separate` | Undo its merge: `number`, `reason` |
+| `PUT`, `DELETE /layers/:id/unused/:number` | Say that a number which it has given up was never used for it on site (`reason`), so that it places no finds there, or take that back |
 | `PUT /finds/:id/origin` | Replace a find's `trench?` and `found_on?` |
 | `PUT`, `DELETE /finds/:id/decision` | Place a find by hand (`layer_id`, `reason`), or withdraw that |
 | `PUT`, `DELETE /finds/:id/strike-out` | Strike out a find that was entered by mistake (`reason`), or restore it |
@@ -66,7 +67,8 @@ correction or confirmation gets 409, with a `code`. To retry a write safely, sen
 **Proved:**
 - Among the layers that it's given, the sorting places a find only in one that fits its number, trench
   and date, and only if no other fits. Otherwise it gives a reason that's true. A number that a layer
-  got by a correction doesn't count for a find that was registered before it.
+  got by a correction doesn't count for a find that was registered before it, and one that's marked
+  as unused doesn't count at all.
 - A find gets a new label exactly when it's placed, and its written label has the wrong number, or is
   an issued one that another bag came with. The new label has the right number, and is never one that
   a bag came with. It's the one that the find was waiting for, if that's still good. Otherwise it's the
@@ -89,19 +91,22 @@ src/settle.stet, which could write any column of a find. That they don't is only
 - No waiting label is written on any registered find. Each issued label is the next after the highest
   on record, so none is issued twice. A placed find can't keep one that another bag came with.
 - A find is placed, held or struck out, and only one of those. Unless it's struck out, it's in the layer
-  that a registrar chose, or else in the only one that fits it, or else it's held.
+  that a registrar chose, or else in the only one that fits it, or else it's held. A number that's
+  marked as unused makes no layer fit.
 - A placed find has its layer's number, and has a new label if its written one differs. A held find has
   no new label.
-- No label is deleted or rewritten, and nor is any number that a layer has had.
+- No label is deleted or rewritten, and nor is any number that a layer has had. A number can only be
+  marked as unused, and never the one that the layer was recorded with.
 
 The checks on where a find belongs, on the next label and on keeping a duplicate don't look back at
 rows from before they were added. They also rely on serializable transactions, so another program
 that writes at the same time as the server could get past them.
 
-**Only tested:** the rest, including which corrections are refused, the hold reason that's saved, the
-lists and the lookups. The server is compared with a plain model on generated work, which uses every
-route that changes a layer or a find. It's also run under races and crashes. test/busy_dig.py, which
-needs `psql`, runs two copies of it with twelve people at once.
+**Only tested:** the rest, including which corrections and confirmations are refused, which entries in
+a history get marked as unused, the hold reason that's saved, the lists and the lookups. The server is
+compared with a plain model on generated work, which uses every route that changes a layer or a find.
+It's also run under races and crashes. test/busy_dig.py, which needs `psql`, runs two copies of it with
+twelve people at once.
 
 ## Large layers
 A correction is one transaction. If finds are being registered meanwhile, other writes wait for it, for

@@ -72,7 +72,7 @@ fn separate_layer(registrar: Registrar, edit tx: Tx, id: LayerId, new: NewNumber
   layers.load(edit tx, id)
 }
 
-fn load_unmerged(edit tx: Tx, id: LayerId) -> Layer {
+pub fn load_unmerged(edit tx: Tx, id: LayerId) -> Layer {
   layer = layers.load(edit tx, id)
   if layer.merged_into is not none {
     fail error.conflict("That layer has been merged. Use the one that it's in.", code: "merged")
@@ -82,7 +82,7 @@ fn load_unmerged(edit tx: Tx, id: LayerId) -> Layer {
 }
 
 // Returns this layer, and those that have been merged into it.
-fn parts_of(edit tx: Tx, id: LayerId) -> List<LayerId> {
+pub fn parts_of(edit tx: Tx, id: LayerId) -> List<LayerId> {
   tx.all<LayerId>("select id from {access.layers()} where id = {id} or merged_into = {id}")
 }
 

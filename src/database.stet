@@ -410,5 +410,49 @@ pub Migrations is db.Schema {
       "label",
       "exists (select 1 from find where find.id = new.find_id and find.written_label = new.text)",
     ),
+    // find_is_where_it_belongs now passes over a number that's called unused.
+    db.step(
+      "call_numbers_unused",
+      """
+        alter table numbering
+          add unused_reason text,
+          add unused_by bigint references account,
+          add constraint unused_mark_is_whole check (num_nulls(unused_reason, unused_by) in (0, 2)),
+          add constraint recorded_number_was_used check (cause <> 'recorded' or unused_by is null);
+
+        create or replace function first_numberings(wanted bigint)
+        returns table (layer_id bigint, after_find_id bigint) language sql stable as $$
+          with recursive found as (
+            (select layer_id, after_find_id from numbering
+              where number = wanted and unused_by is null
+              order by layer_id, after_find_id limit 1)
+            union all
+            select following.* from found, lateral (
+              select layer_id, after_find_id from numbering
+              where number = wanted and unused_by is null and layer_id > found.layer_id
+              order by layer_id, after_find_id limit 1) following)
+          select * from found $$;
+
+        create function note_marked_number() returns trigger language plpgsql as $$
+        begin
+          insert into number_to_check values (new.number) on conflict do nothing;
+          return null;
+        end $$;
+
+        create trigger note_marked_numbering after update of unused_by on numbering
+          for each row execute function note_marked_number()
+        """,
+    ),
+    db_rules.on_update(
+      "numbering_is_only_marked",
+      "numbering",
+      """
+        (new.id, new.layer_id, new.number, new.cause, new.merged_into, new.reason,
+            new.after_find_id, new.given_by, new.given_at)
+          is not distinct from (old.id, old.layer_id, old.number, old.cause, old.merged_into,
+            old.reason, old.after_find_id, old.given_by, old.given_at)
+        """,
+    ),
+    db_rules.drop("numbering_is_final"),
   ]
 }

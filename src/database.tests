@@ -185,8 +185,10 @@ test "the database keeps every number that a layer has had" {
   with_server(() => {
     _ = scenes.renumber(add_layer(105, "A"), 205)
     breaks("numbering_is_never_forgotten", ["delete from numbering where number = 105"])
-    breaks("numbering_is_final", ["update numbering set number = 106 where number = 105"])
-    breaks("numbering_is_final", ["update numbering set after_find_id = 9 where number = 105"])
+    breaks("numbering_is_only_marked", ["update numbering set number = 106 where number = 105"])
+    breaks("numbering_is_only_marked", [
+      "update numbering set after_find_id = 9 where number = 105",
+    ])
 
     breaks("layers_number_is_on_record", ["update layer set number = 305"])
     breaks("layers_number_is_on_record", ["update layer set number = 105"])
@@ -237,5 +239,26 @@ test "the database only changes a written label together with a confirmation of 
       "update label set confirmed_by = 1, confirmed_at = now() where text = '405/1'"
     breaks("confirmed_label_is_written", [confirmation])
     expect refusal([confirmation, "update find set written_label = '405/1'"]) is none
+  })
+}
+
+test "the database checks the finds again when a number is called unused, or that's taken back" {
+  with_server(() => {
+    layer = add_layer(140, "A")
+    _ = (scenes.renumber(layer, 420), scenes.renumber(layer, 240), add_bag("420/7", "A"))
+    for (rule, number) in [("find_is_where_it_belongs", 420), ("recorded_number_was_used", 140)] {
+      breaks(rule, [
+        "update numbering set unused_reason = 'a slip', unused_by = 1 where number = {number}",
+      ])
+    }
+
+    _ = scenes.call_unused(scenes.registrar(), layer, 420)
+    breaks("unused_mark_is_whole", ["update numbering set unused_reason = null"])
+    breaks("find_is_where_it_belongs", [
+      "update numbering set unused_reason = null, unused_by = null",
+    ])
+    breaks("find_is_where_it_belongs", [
+      "update find set layer_id = 1, correct_number = 240, hold_reason = null, new_label = '240/1'",
+    ])
   })
 }

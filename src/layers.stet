@@ -108,6 +108,9 @@ data Numbering is Json, Row {
   reason: Text?,
   given_by: Int,
   given_at: Moment,
+  // These are set if a registrar has said that the number was never used on site.
+  unused_reason: Text?,
+  unused_by: Int?,
 }
 
 fn show_history(_: Worker, edit tx: Tx, id: LayerId, paging: Paging) -> Page<Numbering> {

@@ -7,12 +7,13 @@
 // - A new label duplicates another: the claims in planning.stet, new_label_is_on_no_find,
 //   issued_once, issued_label_is_next and duplicate_is_relabeled.
 // - A find is guessed into a layer: the claims in sorting.stet, and find_is_where_it_belongs.
+// - A number that's called unused places a find: the same two.
 // - A find is neither placed nor up for review: placed_held_or_struck_out.
 // - A find with the wrong number is on no list: has_its_layers_number and new_label_is_correct.
 // - An old label is lost: written_label_is_kept, first_label_is_final, label_is_only_confirmed and
 //   label_is_never_forgotten.
-// - A layer's old number is lost: layers_number_is_on_record, numbering_is_final and
-//   numbering_is_never_forgotten.
+// - A layer's old number is lost: layers_number_is_on_record, numbering_is_only_marked,
+//   recorded_number_was_used and numbering_is_never_forgotten.
 // - An assistant changes a layer or places a find: those writes take a Registrar (access.stet),
 //   and the claims on add_routes cover every route.
 // - A token works after it has been replaced: an account has one token_hash, and
@@ -33,6 +34,7 @@ import ./finds
 import ./layers
 import ./relabeling
 import ./review
+import ./unused
 
 // What an assistant may change.
 spec fn is_assistants_work(route: Str) -> Bool {
@@ -54,6 +56,7 @@ fn add_routes(edit router: http.Router<Text>) {
   layers.add_routes(edit router)
   finds.add_routes(edit router)
   corrections.add_routes(edit router)
+  unused.add_routes(edit router)
   relabeling.add_routes(edit router)
   review.add_routes(edit router)
   router.health("/healthz", () => true)

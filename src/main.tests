@@ -98,9 +98,11 @@ fn set_up_dig(name: Str) -> Customer {
   _ = scenes.merge(layer, into: other)
   _ = confirm(registrar(), id, show_find(id).text_at("new_label"))
   _ = scenes.separate(layer, 300 + layer)
-  _ = renumber(other, 400 + other)
-  _ = scenes.call_unused(registrar(), layer, 110)
+  for number in [400 + other, 500 + other] { _ = renumber(other, number) }
+  _ = scenes.take_back_unused(other, 400 + other)
+  _ = scenes.call_unused(registrar(), other, 400 + other)
   _ = scenes.decide(registrar(), held, other)
+  _ = scenes.merge(layer, into: other)  // so that there's one to separate
 
   assistant = add_assistant(name)
   Customer {

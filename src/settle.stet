@@ -23,6 +23,11 @@ pub fn after_layer_change(edit tx: Tx, ids: [LayerId]) {
   settle(edit tx, "(first_number = any({numbers}) or decided_layer_id = any({ids}))")
 }
 
+// Calling a number unused, or taking that back, only moves the finds that came with it.
+pub fn after_usage_change(edit tx: Tx, number: Number) {
+  settle(edit tx, "first_number = {number}")
+}
+
 // The columns that this module works out. Only a confirmation also writes any, to clear them.
 data Outcome is Row {
   id: FindId,
@@ -108,7 +113,7 @@ fn save(edit tx: Tx, outcomes: [Outcome]) {
 fn usages_of(edit tx: Tx, numbers: [Number]) -> List<Usage> {
   tx.all<Usage>("""
     select coalesce(layer.merged_into, layer.id) as layer_id, numbering.number,
-      trench, first_day, last_day, after_find_id
+      trench, first_day, last_day, after_find_id, unused_by is not null as is_unused
     from {access.numberings()} join {access.layers()} on layer.id = layer_id
     where numbering.number = any({numbers})
     """)

@@ -18,6 +18,7 @@ pub data Usage is Row {
   // The last find that was registered before the layer got this number. That one and those before
   // it can't have meant this layer by it. It's 0 for the number that the layer had on site.
   after_find_id: FindId,
+  is_unused: Bool,  // A registrar has said that the number was never used for it on site.
 }
 
 pub type HoldReason = no_trench | no_date | no_layer | several_layers
@@ -31,13 +32,14 @@ fn fits(usage: Usage, find: Evidence) -> Bool {
 
   day = find.found_on else return false
   if usage.number != find.number or find.trench != usage.trench { return false }
-  if find.id <= usage.after_find_id { return false }
+  if usage.is_unused or find.id <= usage.after_find_id { return false }
   if usage.last_day is some(last) and day > last { return false }
   day >= usage.first_day
 }
 
 spec fn could_come_from(find: Evidence, usage: Usage) -> Bool {
   find.number == usage.number
+    and not usage.is_unused
     and find.id > usage.after_find_id
     and find.trench is some(trench)
     and trench == usage.trench
@@ -59,6 +61,16 @@ pub fn place(find: Evidence, usages: [Usage]) -> Placement {
   claim if result is :placed(layer_id) {
     any usage in usages {
       usage.layer_id == layer_id and find.trench == some(usage.trench)
+    }
+  }
+
+  // Nor in one for which its number is called unused, unless that was given again before it came.
+  claim if result is :placed(layer_id) {
+    any usage in usages {
+      usage.layer_id == layer_id
+        and usage.number == find.number
+        and not usage.is_unused
+        and usage.after_find_id < find.id
     }
   }
 

@@ -9,6 +9,7 @@ fn dug(layer: Int, trench: Str, first: Int, last: Int?) -> Usage {
     first_day: june(first),
     last_day: last.map(day => june(day)),
     after_find_id: FindId(0),
+    is_unused: false,
   }
 }
 
@@ -45,6 +46,12 @@ test "a number that a layer got later only counts for finds that were registered
   usage = dug(1, "A", 1, 10)
   expect place(found("A", 5), [Usage { ..usage, after_find_id: FindId(6) }]) == :placed(LayerId(1))
   expect place(found("A", 5), [Usage { ..usage, after_find_id: FindId(7) }]) == :held(:no_layer)
+}
+
+test "a number that's called unused neither places a find nor gets it held" {
+  unused = Usage { ..dug(1, "A", 1, 10), is_unused: true }
+  expect place(found("A", 5), [unused]) == :held(:no_layer)
+  expect place(found("A", 5), [unused, dug(2, "A", 1, 10)]) == :placed(LayerId(2))
 }
 
 expect place(found("A", 5), []) == :held(:no_layer)
