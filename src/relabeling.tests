@@ -233,3 +233,16 @@ test "a struck-out bag's withdrawn label can be confirmed, and it's listed once 
     expect registrar().delete("/finds/1/strike-out").text_at("new_label") == "105/2"
   })
 }
+
+test "withdrawn labels that are confirmed at once each get a new label of their own" {
+  with_server(() => {
+    _ = add_bag("105/2", "A")
+    renumber_a_bag([205, 105])
+    statuses = simulate(only: [], () => {
+      tasks.map_index(2, i => confirm(registrar(), i + 1, "205/{i + 1}").status())
+    })
+
+    expect statuses == [200, 200]
+    expect listed("/relabeling", "new_label").sorted() == ["105/3", "105/4"]
+  })
+}

@@ -54,6 +54,12 @@ def timed(what, work):
     return result
 
 
+def promptly(what, correction):
+    began = time.monotonic()
+    timed(what, correction)
+    assert time.monotonic() - began < WRITE_PAUSE, what
+
+
 def register(n):
     bag = {"kind": "bag", "label": f"105/{n + 1}", "box": f"B{n // 40}", "trench": "B",
            "found_on": "2026-06-05", "description": "\U0001f3fa" * 1000}
@@ -142,18 +148,13 @@ def correct_a_layer_of_many_parts(what, parts, into_newest=False):
     part = next(layer for layer in every("/layers") if layer["merged_into"] == whole)
     extent = {"trench": part["trench"], "first_day": "2026-06-02"}
 
-    def promptly(step, correction):
-        began = time.monotonic()
-        timed(f"{step} {what}", correction)
-        assert time.monotonic() - began < WRITE_PAUSE, (step, what)
-
-    promptly("renumbering", lambda: correct(whole, "renumber", number=number + 500))
-    promptly("merging", lambda: correct(whole, "merge", into=record(number + 501, "D")))
+    promptly(f"renumbering {what}", lambda: correct(whole, "renumber", number=number + 500))
+    promptly(f"merging {what}", lambda: correct(whole, "merge", into=record(number + 501, "D")))
     labels = [match["label"] for match in every(f"/labels/{number + 501}")]
     assert labels == [f"{number + 501}/{n + 1}" for n in range(MERGED_BAGS)]
 
-    promptly("redating part of", lambda: call("PUT", f"/layers/{part['id']}/extent", extent))
-    promptly("separating part of", lambda: correct(part["id"], "separate", number=number + 502))
+    promptly(f"redating part of {what}", lambda: call("PUT", f"/layers/{part['id']}/extent", extent))
+    promptly(f"separating part of {what}", lambda: correct(part["id"], "separate", number=number + 502))
 
 
 def correct_layers_of_many_parts():
@@ -161,6 +162,21 @@ def correct_layers_of_many_parts():
     correct_a_layer_of_many_parts("one trench's spits", [(1000 + n, "E") for n in range(PARTS)])
     correct_a_layer_of_many_parts(
         "a layer that was merged again and again", [(2000, f"PIT {n}") for n in range(PARTS)], into_newest=True)
+
+
+def call_a_large_layers_number_unused():
+    parts = [(3000, f"PIT {n}") for n in range(PARTS)]
+    whole = merge_parts(parts, into_newest=False)
+    correct(whole, "renumber", number=3420)
+    load_bags(whole, 3420, [trench for _, trench in parts], MERGED_BAGS)
+    correct(whole, "renumber", number=3240)
+
+    path = f"/layers/{whole}/unused/3420"
+    promptly("calling a number unused", lambda: call("PUT", path, {"reason": "a slip"}))
+    assert [match["find"]["hold_reason"] for match in every("/labels/3420")] == ["no_layer"] * MERGED_BAGS
+    promptly("taking that back", lambda: call("DELETE", path))
+    states = [match["state"] for match in every("/labels/3240")]
+    assert states == ["withdrawn"] * MERGED_BAGS + ["waiting"] * MERGED_BAGS
 
 
 servers = []
@@ -174,6 +190,7 @@ try:
         work(people)
         correct_while_bags_keep_coming(people)
     correct_layers_of_many_parts()
+    call_a_large_layers_number_unused()
 finally:
     for server in servers:
         server.kill()
