@@ -454,5 +454,13 @@ pub Migrations is db.Schema {
         """,
     ),
     db_rules.drop("numbering_is_final"),
+    // This is the index that first_numberings now skips through.
+    db.step(
+      "index_used_numbering",
+      """
+        create index concurrently if not exists used_numbering
+          on numbering (number, layer_id, after_find_id) where unused_by is null
+        """,
+    ),
   ]
 }
