@@ -8,6 +8,7 @@ PORTS = [int(os.environ["PORT"]), int(os.environ["PORT"]) + 1]
 BAGS = int(os.environ.get("BAGS", 1200))  # By default, a correction takes a few batches.
 LOADED_BAGS = int(os.environ.get("LOADED_BAGS", 12_000))  # Enough that one takes a few seconds.
 PARTS, MERGED_BAGS = 100, 3000  # The layers that are merged into one, and the bags in them all.
+RACED_BAGS = 500  # Enough that some requests overlap at just the wrong moment.
 WRITE_PAUSE = 15  # Seconds. A correction that needs longer can't be made while bags are arriving.
 PEOPLE = 12
 own = threading.local()
@@ -131,6 +132,18 @@ def correct_while_bags_keep_coming(people):
     assert labels == [f"800/{n + 1}" for n in range(LOADED_BAGS)]
 
 
+def issue_many_labels_at_once(people):
+    """Requests that overlap all pick the same next label, and none may be refused for that."""
+    layer = record(900, "F")
+    load_bags(layer, 900, ["F"], RACED_BAGS)
+    correct(layer, "renumber", number=901)
+    printed = [match["find"] for match in every("/labels/901")]
+    correct(layer, "renumber", number=900)
+
+    list(people.map(confirm, printed))
+    assert sum(match["state"] == "waiting" for match in every("/labels/900")) == RACED_BAGS
+
+
 def merge_parts(parts, into_newest):
     """Records a layer for each number and trench, merges them one by one, and returns the survivor."""
     whole, *others = [record(number, trench) for number, trench in parts]
@@ -189,6 +202,7 @@ try:
     with ThreadPoolExecutor(PEOPLE) as people:
         work(people)
         correct_while_bags_keep_coming(people)
+        issue_many_labels_at_once(people)
     correct_layers_of_many_parts()
     call_a_large_layers_number_unused()
 finally:
