@@ -8,7 +8,7 @@ PORTS = [int(os.environ["PORT"]), int(os.environ["PORT"]) + 1]
 BAGS = int(os.environ.get("BAGS", 1200))  # By default, a correction takes a few batches.
 LOADED_BAGS = int(os.environ.get("LOADED_BAGS", 12_000))  # Enough that one takes a few seconds.
 PARTS, MERGED_BAGS = 100, 3000  # The layers that are merged into one, and the bags in them all.
-RACED_BAGS = 500  # Enough that some requests overlap at just the wrong moment.
+RACED_BAGS = 600  # Enough that some requests overlap at just the wrong moment.
 WRITE_PAUSE = 15  # Seconds. A correction that needs longer can't be made while bags are arriving.
 PEOPLE = 12
 own = threading.local()
@@ -140,8 +140,26 @@ def issue_many_labels_at_once(people):
     printed = [match["find"] for match in every("/labels/901")]
     correct(layer, "renumber", number=900)
 
+    def check_all_wait():
+        assert sum(match["state"] == "waiting" for match in every("/labels/900")) == RACED_BAGS
+
     list(people.map(confirm, printed))
-    assert sum(match["state"] == "waiting" for match in every("/labels/900")) == RACED_BAGS
+    check_all_wait()
+
+    # Each pair of requests withdraws a bag's new label, and then has another issued.
+    pairs = [
+        ("origin", {"trench": "F"}, "PUT", {"trench": "F", "found_on": "2026-06-05"}),
+        ("strike-out", {"reason": "entered twice"}, "DELETE", None),
+        ("decision", {"layer_id": record(901, "G"), "reason": "the diary says so"}, "DELETE", None),
+    ]
+
+    def change_and_undo(find):
+        what, change, method, undoing = pairs[find["id"] % len(pairs)]
+        call("PUT", f"/finds/{find['id']}/{what}", change, copy=find["id"])
+        call(method, f"/finds/{find['id']}/{what}", undoing, copy=find["id"])
+
+    list(people.map(change_and_undo, printed))
+    check_all_wait()
 
 
 def merge_parts(parts, into_newest):
