@@ -113,7 +113,8 @@ A correction is one transaction. If finds are being registered meanwhile, other 
 up to 15 seconds. One that needs longer gets 503, as may a second large one soon after the first, or one
 of many that are sent for the same layers at once. Send it again when the dig is quiet, and it has a
 request's full 30 seconds. A 503 changes nothing, unless it says that it may have been done. Then the
-time ran out while the correction was being saved, so look at the layer first.
+time ran out while the correction was being saved, so look at the layer first. A change to one find can
+get 503 too, if many of its layer's finds need new labels at the same moment. Send it again.
 
 Renumbering a layer of 40,000 finds took 12 seconds on a four-core machine, with bags still arriving.
 Merging a layer that was made of 100 others, and had 3,000 finds, took 3 seconds.

@@ -85,8 +85,16 @@ fn settle_batch(edit tx: Tx, batch: [Facts]) {
     }
   }
 
+  issue(edit tx, issued)
   save(edit tx, changed)
-  _ = tx.insert_all(access.labels(), issued)
+}
+
+// An overlapping transaction may have just taken one of these labels. With `on conflict`, Postgres
+// has this one run again, where it would otherwise refuse it as a duplicate. So call this before
+// any find is saved with its new label.
+fn issue(edit tx: Tx, labels: [NewLabel]) {
+  added = tx.insert_all(access.labels(), labels, on_conflict: "do nothing")
+  if added != labels.size { panic("each new label comes after all that are on record") }
 }
 
 // This is one statement, because Postgres prepares each of the table's rules again for every one.

@@ -14,7 +14,7 @@ PEOPLE = 12
 own = threading.local()
 
 
-def call(method, path, body=None, status=200, copy=0):
+def call(method, path, body=None, status=200, copy=0, resends=0):
     if not hasattr(own, "connections"):
         own.connections = [http.client.HTTPConnection("127.0.0.1", p, timeout=90) for p in PORTS]
     connection = own.connections[copy % 2]
@@ -22,6 +22,8 @@ def call(method, path, body=None, status=200, copy=0):
     connection.request(method, path, body and json.dumps(body), headers)
     reply = connection.getresponse()
     text = reply.read()
+    if resends and reply.status == 503 and json.loads(text)["error"] == "it can't be done now":
+        return call(method, path, body, status, copy, resends - 1)
     assert reply.status == status, (method, path, reply.status, text)
     return json.loads(text)
 
@@ -133,17 +135,23 @@ def correct_while_bags_keep_coming(people):
 
 
 def issue_many_labels_at_once(people):
-    """Requests that overlap all pick the same next label, and none may be refused for that."""
+    """Requests that overlap all pick the same next label, and none may be refused for that.
+
+    One that loses every try gets 503, and is sent again, as README.md says.
+    """
     layer = record(900, "F")
     load_bags(layer, 900, ["F"], RACED_BAGS)
     correct(layer, "renumber", number=901)
     printed = [match["find"] for match in every("/labels/901")]
     correct(layer, "renumber", number=900)
 
+    def send(method, find, what, body):
+        call(method, f"/finds/{find['id']}/{what}", body, copy=find["id"], resends=3)
+
     def check_all_wait():
         assert sum(match["state"] == "waiting" for match in every("/labels/900")) == RACED_BAGS
 
-    list(people.map(confirm, printed))
+    list(people.map(lambda find: send("POST", find, "confirm", {"label": find["new_label"]}), printed))
     check_all_wait()
 
     # Each pair of requests withdraws a bag's new label, and then has another issued.
@@ -155,8 +163,8 @@ def issue_many_labels_at_once(people):
 
     def change_and_undo(find):
         what, change, method, undoing = pairs[find["id"] % len(pairs)]
-        call("PUT", f"/finds/{find['id']}/{what}", change, copy=find["id"])
-        call(method, f"/finds/{find['id']}/{what}", undoing, copy=find["id"])
+        send("PUT", find, what, change)
+        send(method, find, what, undoing)
 
     list(people.map(change_and_undo, printed))
     check_all_wait()
