@@ -67,8 +67,8 @@ correction or confirmation gets 409, with a `code`. To retry a write safely, sen
 **Proved:**
 - Among the layers that it's given, the sorting places a find only in one that fits its number, trench
   and date, and only if no other fits. Otherwise it gives a reason that's true. A number that a layer
-  got by a correction doesn't count for a find that was registered before it, and one that's marked
-  as unused doesn't count at all.
+  got by a correction doesn't count for a find that was registered before it, and an entry in its
+  history that's marked as unused counts for no find.
 - A find gets a new label exactly when it's placed, and its written label has the wrong number, or is
   an issued one that another bag came with. The new label has the right number, and is never one that
   a bag came with. It's the one that the find was waiting for, if that's still good. Otherwise it's the
@@ -91,8 +91,8 @@ src/settle.stet, which could write any column of a find. That they don't is only
 - No waiting label is written on any registered find. Each issued label is the next after the highest
   on record, so none is issued twice. A placed find can't keep one that another bag came with.
 - A find is placed, held or struck out, and only one of those. Unless it's struck out, it's in the layer
-  that a registrar chose, or else in the only one that fits it, or else it's held. A number that's
-  marked as unused makes no layer fit.
+  that a registrar chose, or else in the only one that fits it, or else it's held. An entry in a
+  layer's history that's marked as unused doesn't make it fit.
 - A placed find has its layer's number, and has a new label if its written one differs. A held find has
   no new label.
 - No label is deleted or rewritten, and nor is any number that a layer has had. A number can only be
@@ -118,3 +118,4 @@ get 503 too, if many of its layer's finds need new labels at the same moment. Se
 
 Renumbering a layer of 40,000 finds took 12 seconds on a four-core machine, with bags still arriving.
 Merging a layer that was made of 100 others, and had 3,000 finds, took 3 seconds.
+Calling a number unused took 4 seconds for 40,000 finds on a quiet dig, and taking that back took 6.
