@@ -1,27 +1,27 @@
 # Notes
 
 ## Open questions for the owner
-- **Has a layer "had" a number that only one merged into it had?** Taken as yes, as it already was for
-  going back to a number. So if 110 became 420 by a slip and was then merged into 105, 420 can be called
-  unused for 105, and a held 420 bag doesn't stop 105 from becoming 420. Otherwise that slip could only
-  be mended by separating the two.
-- **Should an unused number cover a layer that's merged in later?** Taken as no. So if 420 is called
-  unused for a layer, and a real 420 is then merged into it, the real one's bags come too. If the later
-  layer also got 420 by a slip, call it unused again.
+- **A stray label is in doubt unless its number was on one issued "earlier". Earlier than what?** Taken
+  as the check that last made it the written label. So a label that's issued while the stray one is on
+  the bag doesn't end the doubt, and nor does seeing it `unchanged`. But if the bag has another label in
+  between, the stray one is judged afresh when it's seen again.
 
 ## What must always hold
 1. The register says what's written on a bag. A correction changes the bag's correct number, and only
-   someone's confirmation changes its written label.
-2. No new label duplicates one that's still on another bag, and none is handed out twice.
+   someone's confirmation or check changes its written label. After a check, it says just what was seen.
+2. No new label duplicates one that's still on another bag, and none is handed out twice. Nobody is
+   left being told to write a label that a check saw on another bag.
 3. A find is never guessed into a layer. Unless its number, trench and date fit exactly one, it's held
    until the registrar decides.
-4. Every placed find whose label has the wrong number is on its box's list, with a label that has the
-   right one. A held find is on no list.
+4. Every placed find whose label won't do has a new one with the right number, and is on its box's list
+   or among the missing. A held find is on no box's list.
 5. Any label that a bag has ever had still leads to that bag.
-6. Only a registrar changes a layer, or decides where a find belongs.
+6. Only a registrar changes a layer, or decides where a find belongs. A check can get a find held, or
+   end that, but never moves it from one layer to another.
 7. Only an account's latest token works.
 8. Once someone confirms a label that was issued to a bag, the register says that it's on that bag, and
-   a placed bag is on its box's list if that label won't do.
+   a placed bag is on its box's list if that label won't do. That stands until another label is
+   confirmed, or a check sees another or misses the bag.
 9. Calling a number unused changes no written label. That number places no find in that layer until
    it's given again, and only a registrar can call one so.
 
@@ -36,9 +36,13 @@
 - Finds are sorted again whenever a layer or a find changes, so a placed find can become held. Its
   waiting label is then withdrawn.
 - A number that a layer got by a correction only counts for finds registered after that correction.
+- A layer has "had" any number that one merged into it had. So if 110 became 420 by a slip and was then
+  merged into 105, 420 can be called unused for 105, and a held 420 bag doesn't stop 105 becoming 420.
 - A number can be called unused for a layer that has given it up, unless that layer, or one merged into
   it, was recorded with it. It covers the layers now merged into it, and stays with each if it's
   separated. For everything but the sorting, it's still a number that the layer once had.
+- An unused number doesn't cover a layer that's merged in later, so that layer's bags come with it. If
+  it too got the number by a slip, call it unused again.
 - If an unused number is given again, it counts for finds registered after that.
 - Calling a number unused again replaces the reason and the registrar. Taking it back erases both, for
   the layer and those now merged into it, and gets 200 even if there was nothing to take back.
@@ -62,7 +66,26 @@
   it had been confirmed, and even if the newcomer is then struck out. If that other is held, it gets
   the new label once it's placed. Until then the two share a label, and only a lookup shows that.
 - A withdrawn label can be confirmed, even on a find that's held or struck out. A waiting label then
-  stays if it's still needed and good. One that's been replaced can't be confirmed again.
+  stays if it's still needed and good. One that's been replaced can't be confirmed again, but a
+  check can see it.
+- A check records all of its entries, even for finds that are held or struck out, before any find is
+  sorted or given a new label. So their order doesn't matter. An `unchanged` entry leaves who confirmed
+  the label as it was, and any other replaces that.
+- A check has to have `seen`, even if it's empty. An unknown find gets 404 ahead of the 400 for a stray
+  label's item number, and after any other 400. A refused check changes nothing.
+- A stray label is one that a check saw, and is neither the find's first nor one issued to it. It has a
+  first label's limits, can be looked up, and counts towards the highest item number.
+- If a stray label's context number is on neither the find's first label nor any issued to it earlier,
+  the find is held as `label_in_doubt` while it's written, ahead of any other reason. A decision by hand
+  outranks that, even one from before the check.
+- A stray label with the right context number will do, unless it has an item number and is on record for
+  another find, in any state, now or later. So two bags with the same stray `205/7` both get new ones.
+- A stray label doesn't spoil a first or issued one that's written on another find, even if that's only
+  confirmed afterwards. A find that's still waiting for it gets another.
+- A complete check marks as missing every find of its box that's neither seen nor struck out. A missing
+  find keeps its box, and is treated as usual but for being left off the relabeling lists. It stops being
+  missing when any check sees it, or a request to move it (even to the same box), confirm it or strike
+  it out succeeds.
 - Nothing is deleted. A struck-out find is on no box's list and isn't held, but can still be looked up.
 - Registrars are trusted. Any of them can get a token for any account but the admin's, and act in its
   name. No route lists accounts or closes one, so to shut someone out, replace their token.
