@@ -109,3 +109,19 @@ Labels is tables.Shared {
 }
 
 pub fn labels() -> sql.Writable<Labels, sql.Everyone> { Labels.rows() }
+
+pub type BoxChecks {}
+pub type BoxCheckId = Id<BoxChecks>
+BoxChecks is tables.Shared { name = "box_check" }
+
+pub BoxChecks is row_ids.Table {
+  Key = Int
+  fn column() -> row_ids.Column { BoxChecks.whole().ids_in("id") }
+}
+
+pub fn box_checks() -> sql.Writable<BoxChecks, sql.Everyone> { BoxChecks.rows() }
+
+pub type Sightings {}
+Sightings is tables.Shared { name = "sighting" }
+
+pub fn sightings() -> sql.Writable<Sightings, sql.Everyone> { Sightings.rows() }

@@ -3,6 +3,7 @@
 import server/db { Tx }
 import server/row
 import ./access { FindId }
+import ./checks { Sighting }
 import ./finds { NewFind }
 import ./names { Label, Name }
 
@@ -21,6 +22,12 @@ pub fn set_box(edit tx: Tx, id: FindId, box: Name) {
   tx.must_change("update {access.unguarded_finds()} set box = {box} where id = {id}")
 }
 
+pub fn put_in_box(edit tx: Tx, ids: [FindId], box: Name) {
+  tx.execute("""
+    update {access.unguarded_finds()} set box = {box} where id = any({ids}) and box <> {box}
+    """)
+}
+
 pub fn write_new_label(edit tx: Tx, id: FindId) {
   tx.must_change("""
     update {access.unguarded_finds()} set written_label = new_label, new_label = null
@@ -36,5 +43,22 @@ pub fn write_withdrawn_label(edit tx: Tx, id: FindId, label: Label) {
     set written_label = {label},
       correct_number = case when new_label is not null then correct_number end
     where id = {id}
+    """)
+}
+
+// Settle these finds afterwards too, for the same reason.
+pub fn write_seen_labels(edit tx: Tx, sightings: [Sighting]) {
+  ids = sightings.map(sighting => sighting.find_id)
+  tx.execute("""
+    update {access.unguarded_finds()}
+    set correct_number = case when new_label is not null then correct_number end,
+      written_label = (
+        select seen.label
+        from unnest(
+          {ids}::bigint[],
+          {sightings.map(sighting => sighting.label)}::text[]
+        ) as seen (id, label)
+        where seen.id = find.id)
+    where id = any({ids})
     """)
 }

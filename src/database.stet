@@ -462,5 +462,75 @@ pub Migrations is db.Schema {
           on numbering (number, layer_id, after_find_id) where unused_by is null
         """,
     ),
+    db.step(
+      "record_box_checks",
+      """
+        create table box_check (
+          id bigserial primary key,
+          box text not null,
+          complete boolean not null,
+          checked_by bigint not null references account,
+          checked_at timestamptz not null default now());
+        create index box_check_by_box on box_check (box, id);
+
+        -- Each entry of a check, as it was answered.
+        create table sighting (
+          check_id bigint not null references box_check,
+          position bigint not null,
+          find_id bigint not null references find,
+          label text not null,
+          result text not null,
+          was text not null,
+          moved_from text,
+          new_label text,
+          hold_reason text,
+          primary key (check_id, position),
+          unique (find_id, check_id))
+        """,
+    ),
+    db.step(
+      "index_label_by_find",
+      "create index concurrently if not exists label_by_find on label (find_id)",
+    ),
+    db_rules.on_update("box_check_is_final", "box_check", "false"),
+    db_rules.on_update("sighting_is_final", "sighting", "false"),
+    db_rules.on_insert(
+      "register_says_what_was_seen",
+      "sighting",
+      """
+        exists (
+          select 1 from find
+          where find.id = new.find_id and find.written_label = new.label
+            and find.box = (select box from box_check where box_check.id = new.check_id))
+        """,
+    ),
+    // Only a check can put a find back on an earlier label, or on one that wasn't issued to it.
+    db_rules.on_update(
+      "relabeling_is_confirmed_or_seen",
+      "find",
+      """
+        new.written_label = old.written_label or exists (
+          select 1 from label
+          where label.find_id = new.id and label.text = new.written_label
+            and label.confirmed_by is not null and label.confirmed_at = now()
+            and (label.is_issued or exists (
+              select 1 from sighting
+              where sighting.find_id = new.id and sighting.label = new.written_label)))
+        """,
+    ),
+    db_rules.drop("relabeling_is_confirmed"),
+    db_rules.on_update(
+      "label_is_only_confirmed_or_seen",
+      "label",
+      """
+        (new.find_id, new.text, new.is_issued) = (old.find_id, old.text, old.is_issued)
+          and (old.is_issued and old.confirmed_by is null or exists (
+            select 1 from sighting join box_check on box_check.id = sighting.check_id
+            where sighting.find_id = new.find_id and sighting.label = new.text
+              and box_check.checked_by = new.confirmed_by
+              and box_check.checked_at = new.confirmed_at and new.confirmed_at = now()))
+        """,
+    ),
+    db_rules.drop("label_is_only_confirmed"),
   ]
 }

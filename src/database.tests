@@ -35,7 +35,7 @@ test "the database refuses a write that would break a rule" {
     first = finds.where("id = 1")
     expect refusal(["update {first} set box = 'B2'"]) is none
 
-    breaks("relabeling_is_confirmed", [
+    breaks("relabeling_is_confirmed_or_seen", [
       "update {first} set written_label = new_label, new_label = null",
     ])
 
@@ -204,11 +204,28 @@ test "the database keeps each label as it was recorded, and who confirmed it" {
     _ = scenes.renumber(add_layer(105, "A"), 205)
     _ = scenes.confirm(scenes.registrar(), 1, "205/1")
 
-    rule = "label_is_only_confirmed"
+    // Each of these also breaks label_is_only_confirmed_or_seen, which is checked later.
+    rule = "confirmed_label_is_written"
     breaks(rule, ["update label set text = '105/3' where text = '105/1'"])
     breaks(rule, ["update label set find_id = 2 where text = '105/1'"])
     breaks(rule, ["update label set is_issued = false where text = '205/2'"])
-    breaks(rule, ["update label set confirmed_by = null where text = '205/1'"])
+
+    // These leave the label on its bag, and all but the first come with a confirmation.
+    later_rule = "label_is_only_confirmed_or_seen"
+    breaks(later_rule, ["update label set confirmed_by = null where text = '205/1'"])
+    for (id, text, is_issued) in [(2, "205/3", true), (1, "205/2", true), (2, "205/2", false)] {
+      breaks(later_rule, [
+        """
+          update label set find_id = {id}, text = {text}, is_issued = {is_issued},
+            confirmed_by = 1, confirmed_at = now()
+          where text = '205/2'
+          """,
+        "update find set written_label = {text}, new_label = null where id = {id}",
+        "insert into label (find_id, text, is_issued) select 2, '205/3', true where {id} = 1",
+        "update find set new_label = '205/3' where new_label = '205/2'",
+        record_sighting("B1", text, id),
+      ])
+    }
 
     breaks("first_label_is_final", ["update find set first_label = '105/3' where id = 1"])
     breaks("find_starts_as_written", [
@@ -232,7 +249,7 @@ test "the database only changes a written label together with a confirmation of 
 
     // The first two were replaced, and the last is withdrawn.
     for label in ["105/1", "205/1", "405/1"] {
-      breaks("relabeling_is_confirmed", ["update find set written_label = {label}"])
+      breaks("relabeling_is_confirmed_or_seen", ["update find set written_label = {label}"])
     }
 
     confirmation: sql.Statement =
@@ -261,4 +278,34 @@ test "the database checks the finds again when a number is called unused, or tha
       "update find set layer_id = 1, correct_number = 240, hold_reason = null, new_label = '240/1'",
     ])
   })
+}
+
+test "the database only puts a find back on an earlier label together with a check that saw it" {
+  with_server(() => {
+    _ = (scenes.renumber(add_layer(105, "A"), 205), add_bag("105/1", "A"))
+    for label in ["105/1", "205/1"] { _ = scenes.see(scenes.registrar(), [(1, label)]) }
+    scenarios.wait(1s)
+
+    breaks("label_is_only_confirmed_or_seen", [
+      "update label set confirmed_by = 1, confirmed_at = now() where text = '205/1'",
+    ])
+    _ = scenes.correct_origin(1, "A", none)
+    breaks("relabeling_is_confirmed_or_seen", ["update find set written_label = '105/1'"])
+
+    breaks("register_says_what_was_seen", [record_sighting("B1", "105/1")])
+    breaks("register_says_what_was_seen", [record_sighting("B2", "205/1")])
+    expect refusal([record_sighting("B1", "205/1")]) is none
+
+    breaks("box_check_is_final", ["update box_check set complete = true"])
+    breaks("sighting_is_final", ["update sighting set new_label = null"])
+  })
+}
+
+fn record_sighting(box: Str, label: Str, find_id: Int = 1) -> sql.Statement {
+  """
+    with added as (
+      insert into box_check (box, complete, checked_by) values ({box}, false, 1) returning id)
+    insert into sighting (check_id, position, find_id, label, result, was)
+    select id, 0, {find_id}, {label}, 'unchanged', {label} from added
+    """
 }

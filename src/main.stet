@@ -1,8 +1,10 @@
 // A dig's finds register, on Postgres. Any number of copies can share the database.
 //
 // What must never happen, and what stops it. The names are those of rules in database.stet.
-// - A written label changes without a confirmation: find_starts_as_written and
-//   relabeling_is_confirmed.
+// - A written label changes without a confirmation or a check: find_starts_as_written and
+//   relabeling_is_confirmed_or_seen.
+// - A check leaves the register saying something else: register_says_what_was_seen.
+// - A check's answer is rewritten: box_check_is_final and sighting_is_final.
 // - A label is confirmed, but the register has another on the find: confirmed_label_is_written.
 // - A new label duplicates another: the claims in planning.stet, new_label_is_on_no_find,
 //   issued_once, issued_label_is_next and duplicate_is_relabeled.
@@ -10,8 +12,8 @@
 // - A number that's called unused places a find: the same two.
 // - A find is neither placed nor up for review: placed_held_or_struck_out.
 // - A find with the wrong number is on no list: has_its_layers_number and new_label_is_correct.
-// - An old label is lost: written_label_is_kept, first_label_is_final, label_is_only_confirmed and
-//   label_is_never_forgotten.
+// - An old label is lost: written_label_is_kept, first_label_is_final,
+//   label_is_only_confirmed_or_seen and label_is_never_forgotten.
 // - A layer's old number is lost: layers_number_is_on_record, numbering_is_only_marked,
 //   recorded_number_was_used and numbering_is_never_forgotten.
 // - An assistant changes a layer or places a find: those writes take a Registrar (access.stet),
@@ -28,6 +30,7 @@ import server/db { Db, Tx }
 import server/http
 import ./access { Role }
 import ./accounts
+import ./checks
 import ./corrections
 import ./database
 import ./finds
@@ -38,7 +41,10 @@ import ./unused
 
 // What an assistant may change.
 spec fn is_assistants_work(route: Str) -> Bool {
-  route == "POST /finds" or route == "PUT /finds/:id/box" or route == "POST /finds/:id/confirm"
+  route == "POST /finds"
+    or route == "PUT /finds/:id/box"
+    or route == "POST /finds/:id/confirm"
+    or route == "POST /box-checks"
 }
 
 fn add_routes(edit router: http.Router<Text>) {
@@ -58,6 +64,7 @@ fn add_routes(edit router: http.Router<Text>) {
   corrections.add_routes(edit router)
   unused.add_routes(edit router)
   relabeling.add_routes(edit router)
+  checks.add_routes(edit router)
   review.add_routes(edit router)
   router.health("/healthz", () => true)
 }

@@ -32,7 +32,7 @@ test "the admin's token is a setting, so no request can replace it or get a seco
 test "only a registrar changes the records, and a stranger can't even read them" {
   with_server(() => {
     ann = add_assistant("ann")
-    _ = (add_layer(105, "A"), add_bag("105/1", "A"))
+    _ = (add_layer(105, "A"), add_bag("105/1", "A"), scenes.see(registrar(), []))
     for (method, path) in [
       ("POST", "/accounts"),
       ("POST", "/layers"),
@@ -53,7 +53,8 @@ test "only a registrar changes the records, and a stranger can't even read them"
 
     for path in [
       "/layers", "/layers/1", "/layers/1/history", "/clashes", "/finds", "/finds/1", "/review",
-      "/relabeling", "/relabeling/boxes", "/labels/105", "/labels/105/1",
+      "/relabeling", "/relabeling/boxes", "/labels/105", "/labels/105/1", "/box-checks",
+      "/box-checks/1",
     ] {
       expect anonymous().get(path).status() == 401 and ann.get(path).status() == 200
     }
@@ -105,10 +106,14 @@ fn set_up_dig(name: Str) -> Customer {
   _ = scenes.merge(layer, into: other)  // so that there's one to separate
 
   assistant = add_assistant(name)
+  _ = scenes.see(assistant, [(id, "105/1"), (held, "110/1")])
   Customer {
     people: [registrar(), assistant],
     refused: [
-      (assistant, "POST PUT PATCH DELETE /* except /finds /finds/:id/box /finds/:id/confirm"),
+      (
+        assistant,
+        "POST PUT PATCH DELETE /* except /finds /finds/:id/box /finds/:id/confirm /box-checks",
+      ),
     ],
     never_changes: [
       ([assistant], "select id, name, role, token_hash::text from account"),

@@ -23,6 +23,14 @@ fn Extent.first(self) -> Int { min(@one, @other else @one) }
 fn Extent.last(self) -> Int? { @other.map(other => max(@one, other)) }
 fn Extent.has(self, day: Int) -> Bool { @first() <= day <= (@last() else day) }
 
+// What a check sees on a bag.
+type Writing =
+  | as_registered
+  | as_listed
+  | its_own(Pick)  // Any label that's on record for it.
+
+type Entries = List<(Pick, Writing)> where it.size <= 4
+
 // There's a step for each route that changes a layer or a find.
 type Step =
   | record(Number, Extent)
@@ -46,6 +54,7 @@ type Step =
   | confirm_withdrawn(Pick)
   | confirm_recorded(Pick)   // This may be a bag's old label, or one that has been withdrawn.
   | confirm_any(Pick, Pick)  // This may also be another bag's.
+  | check_box(Crate, Bool, Entries)
 
 data Layer {
   number: Int,
@@ -91,6 +100,7 @@ data Dig {
   layers: List<Layer> = [],
   bags: List<Bag> = [],
   recorded: List<(Label, Int)> = [],  // Each label that a bag came with or was told to get.
+  answers: List<Text> = [],           // What the server said to each check.
 }
 
 fn Dig.home(self, layer: Int) -> Int { @layers[layer].merged_into else layer }
@@ -247,6 +257,19 @@ fn Dig.write(edit self, at: Int, label: Label) {
   @bags[at].labels.push(label)
 }
 
+// Writes down what a check saw, and returns the entry's result.
+fn Dig.see(edit self, at: Int, label: Label, box: Crate) -> Text {
+  @bags[at].box = box
+  @write(at, label) catch refusal {
+    if refusal == :already_written { return "unchanged" }
+
+    @bags[at].labels.push(label)
+    return "corrected"
+  }
+
+  "confirmed"
+}
+
 // The server has to agree on whether the change is refused, and why. If it is, nothing changes.
 fn Dig.attempt(edit self, reply: scenarios.Reply, change: fn(edit Dig) fails Refusal) {
   var after = copy self
@@ -269,6 +292,64 @@ fn Dig.register(edit self, label: Label, trench: Trench?, day: Day?) {
 
 fn Dig.confirm(edit self, at: Int, label: Label) {
   @attempt(scenes.confirm(registrar(), at + 1, label.text()), dig => dig.write(at, label))
+}
+
+fn Dig.pick_label(self, at: Int, writing: Writing) -> Label {
+  bag = @bags[at]
+  match writing {
+    :as_registered => bag.written()
+    :as_listed => bag.waiting else bag.written()
+    :its_own(pick) => {
+      own = @recorded.filter(((_, owner)) => owner == at)
+      own[pick % own.size].0
+    }
+  }
+}
+
+data Seen is Json {
+  find_id: Int,
+  label: Text,
+  result: Text,
+  was: Text,
+  moved_from: Text?,
+  new_label: Text?,
+  hold_reason: Text?,
+}
+
+fn Dig.check_box(edit self, box: Crate, complete: Bool, entries: Entries) {
+  var labels = Map<Int, Label>(), results = Map<Int, Text>()
+  for (pick, writing) in entries {
+    at = pick % @bags.size
+    labels[at] = @pick_label(at, writing)
+  }
+
+  before = @finds()
+  sent = labels.map((at, label) => (at + 1, label.text()))
+  reply = scenes.see(registrar(), sent, box.name, complete)
+  for at, label in labels { results[at] = @see(at, label, box) }
+  @plan_labels()
+
+  after = @finds()
+  expected = labels.map((at, label) => Seen {
+    find_id: at + 1,
+    label: label.text(),
+    result: results[at],
+    was: before[at].written_label,
+    moved_from: if before[at].box != after[at].box { before[at].box } else { none },
+    new_label: after[at].new_label,
+    hold_reason: after[at].hold_reason,
+  })
+
+  expect reply.status() == 201 and json.decode<List<Seen>>(reply.json_at("seen")) == expected
+  @answers.push(reply.body)
+
+  // Whatever the model's own rules say, only what was seen is written, and no bag changes layer.
+  for at, find in items_at<Find>("/finds") {
+    expect find.written_label == (labels.get(at)?.text() else before[at].written_label)
+    expect find.layer_id is none
+      or before[at].layer_id is none
+      or find.layer_id == before[at].layer_id
+  }
 }
 
 fn Dig.call_unused(edit self, layer: Int, number: Int) {
@@ -387,6 +468,7 @@ fn Dig.run(edit self, step: Step) {
       @confirm(at, label)
     }
     :confirm_any(pick, other) => @confirm(pick % @bags.size, @pick_recorded(other).0)
+    :check_box(box, complete, entries) => @check_box(box, complete, entries)
   }
 
   @plan_labels()
@@ -488,6 +570,12 @@ fn Dig.compare_lists(self) {
     == @finds().filter(find => find.hold_reason is not none)
 }
 
+fn Dig.compare_checks(self) {
+  for index, answer in @answers {
+    expect registrar().get("/box-checks/{index + 1}").body == answer
+  }
+}
+
 data Numbering is Json { number: Int, unused_by: Int? }
 data Clash is Json { number: Int, layer_ids: List<Int> }
 
@@ -546,6 +634,7 @@ fn play(steps: [Step]) {
 
     dig.compare_lookups()
     dig.compare_lists()
+    dig.compare_checks()
     dig.compare_layers()
   })
 }

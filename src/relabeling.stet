@@ -29,7 +29,7 @@ fn list_boxes(_: Worker, paging: Paging) -> Page<BoxOfWork> {
   db.page<BoxOfWork>(boxes, "box", paging.page())
 }
 
-data Filter is http.Query { box: Name? }
+pub data Filter is http.Query { box: Name? }
 
 fn list_work(_: Worker, filter: Filter, paging: Paging) -> Page<Find> {
   var rows = to_relabel()
@@ -73,14 +73,24 @@ fn is_withdrawn(edit tx: Tx, id: FindId, label: Label) -> Bool {
   tx.one<LabelState>("select state from {own}") == :withdrawn
 }
 
-type LabelState =
+pub type LabelState =
   | written    // It's on the find now.
   | replaced   // It was on the find, which has since been relabeled.
   | waiting    // It's still to be written.
   | withdrawn  // It was called off before anyone confirmed it.
 
 LabelState is Json
-LabelState is Row
+pub LabelState is Row
+
+// This takes a row of `label` that's joined to its find.
+pub const label_state: Sql = """
+  case
+    when label.text = written_label then 'written'
+    when label.text = new_label then 'waiting'
+    when is_issued and confirmed_by is null then 'withdrawn'
+    else 'replaced'
+  end
+  """
 
 data Match {
   label_id: Int,
@@ -97,12 +107,7 @@ Match is Row
 fn labels_with(number: Number) -> sql.Rows<Match> {
   """
     select label.id as label_id, label.text as label, confirmed_by, confirmed_at, find.*,
-      case
-        when label.text = written_label then 'written'
-        when label.text = new_label then 'waiting'
-        when is_issued and confirmed_by is null then 'withdrawn'
-        else 'replaced'
-      end as state
+      {label_state} as state
     from {access.labels()} join {access.finds()} on find.id = label.find_id
     where label.number = {number}
     """

@@ -1,5 +1,5 @@
 // Helpers for the tests that run the real server beside an empty database.
-import json
+import json { Json }
 import keys { FakeKeys }
 import server/db { Schema }
 import server/scenarios { Reply, TestClient, as_user }
@@ -81,6 +81,20 @@ pub fn renumber(layer: Int, number: Int) -> Reply {
 
 pub fn confirm(client: TestClient, id: Int, label: Str) -> Reply {
   client.post("/finds/{id}/confirm", json.object().text("label", label).finish())
+}
+
+data Entry { find_id: Int, label: Text }
+data BoxCheck is Json { box: Text, complete: Bool, seen: List<Entry> }
+
+// Sends a check that saw each of these finds with that label.
+pub fn see(
+  client: TestClient,
+  labels: [(Int, Text)],
+  box: Str = "B1",
+  complete: Bool = false,
+) -> Reply {
+  seen = labels.map(((find_id, label)) => Entry { find_id, label })
+  client.post("/box-checks", json.encode(BoxCheck { box, complete, seen }))
 }
 
 pub fn merge(layer: Int, into: Int) -> Reply {

@@ -16,6 +16,8 @@ pub fn after_find_change(edit tx: Tx, id: FindId, first_label: Label) {
     """)
 }
 
+pub fn after_check(edit tx: Tx, relabeled: [FindId]) { settle(edit tx, "id = any({relabeled})") }
+
 // A layer can gain or lose any find that was labeled with a number that it has had, and its
 // corrections reach those that were placed in it by hand.
 pub fn after_layer_change(edit tx: Tx, ids: [LayerId]) {
@@ -28,7 +30,7 @@ pub fn after_usage_change(edit tx: Tx, number: Number) {
   settle(edit tx, "first_number = {number}")
 }
 
-// The columns that this module works out. Only a confirmation also writes any, to clear them.
+// The columns that this module works out. Only assisting.stet also writes any, to clear them.
 data Outcome is Row {
   id: FindId,
   layer_id: LayerId? = none,

@@ -1,0 +1,163 @@
+// An assistant goes through a box and reports what's on each bag. The register then says the same.
+import error
+import format
+import json { Json }
+import sql { Row }
+import server/db { Page, Tx }
+import server/http { Created }
+import server/row
+import server/verbs { Verbs }
+import ./access { BoxCheckId, FindId, Worker }
+import ./assisting
+import ./finds { Find }
+import ./layers { Paging }
+import ./names { Label, Name }
+import ./relabeling { Filter, LabelState }
+import ./settle
+import ./sorting { HoldReason }
+
+pub fn add_routes(edit router: http.Router<Text>) {
+  router.change("POST /box-checks", check_box)
+  router.read("GET /box-checks", list_checks)
+  router.query("GET /box-checks/:id", show_check)
+}
+
+data Entry { find_id: FindId, label: Label }
+
+type Entries = List<Entry>
+  where it.size <= 500 and Set.of(it.map(entry => entry.find_id)).size == it.size,
+    "must have up to 500 entries, and no find twice"
+
+data NewCheck is Json { box: Name, complete: Bool = false, seen: Entries }
+
+type Verdict = unchanged | confirmed | corrected
+Verdict is Json
+Verdict is Row
+
+// The state is none if the label isn't on record for that find.
+table verdict_on(state: LabelState?) -> Verdict {
+  some(:written)                     => :unchanged
+  some(:waiting) or some(:withdrawn) => :confirmed
+  some(:replaced) or none            => :corrected
+}
+
+// An entry, and how it compared with the register before the check.
+pub data Sighting { find_id: FindId, label: Label, result: Verdict, was: Label, moved_from: Name? }
+
+// An entry in the answer. It's saved, since the find may change afterwards.
+data Seen {
+  find_id: FindId,
+  label: Label,
+  result: Verdict,
+  was: Label,
+  moved_from: Name?,
+  new_label: Label?,
+  hold_reason: HoldReason?,
+}
+
+Seen is Json { writes_null = true }
+Seen is Row
+
+data Summary is Json, Row {
+  id: BoxCheckId,
+  box: Name,
+  complete: Bool,
+  checked_by: Int,
+  checked_at: Moment,
+}
+
+data Answer is Json { summary: format.Flat<Summary>, seen: List<Seen> }
+
+fn check_box(worker: Worker, edit tx: Tx, new: NewCheck) -> Created<Answer> {
+  ids = new.seen.map(entry => entry.find_id)
+  (before, recorded) = (load_finds(edit tx, ids), labels_of(edit tx, ids))
+  if before.size != ids.size { fail error.not_found() }
+
+  sightings =
+    new.seen.map(entry => compare(entry, new.box, before[entry.find_id], recorded[entry.find_id]))
+  relabeled = sightings.filter(sighting => sighting.result != :unchanged)
+  assisting.put_in_box(edit tx, ids, new.box)
+  record_labels(worker, edit tx, relabeled)
+  settle.after_check(edit tx, relabeled.map(sighting => sighting.find_id))
+
+  id = save_check(worker, edit tx, new, sightings)
+  Created(show_check(worker, edit tx, id))
+}
+
+fn load_finds(edit tx: Tx, ids: [FindId]) -> Map<FindId, Find> {
+  Map.of(
+    tx.all<Find>("select * from {access.finds()} where id = any({ids})"),
+    find => (find.id, find),
+  )
+}
+
+data Recorded is Row { find_id: FindId, label: Label, state: LabelState }
+
+fn labels_of(edit tx: Tx, ids: [FindId]) -> Map<FindId, List<Recorded>> {
+  labels = tx.all<Recorded>("""
+    select find_id, text as label, {relabeling.label_state} as state
+    from {access.labels()} join {access.finds()} on find.id = label.find_id
+    where find_id = any({ids})
+    """)
+  labels.group_by(own => own.find_id)
+}
+
+fn compare(entry: Entry, box: Name, find: Find, recorded: [Recorded]) -> Sighting {
+  state = recorded.first_where(own => own.label == entry.label)?.state
+  if state is none {
+    fail error.bad_request("That label isn't on record for that find.")
+  }
+
+  Sighting {
+    find_id: find.id,
+    label: entry.label,
+    result: verdict_on(state),
+    was: find.written_label,
+    moved_from: if find.box != box { find.box } else { none },
+  }
+}
+
+fn record_labels(worker: Worker, edit tx: Tx, relabeled: [Sighting]) {
+  assisting.write_seen_labels(edit tx, relabeled)
+  tx.execute("""
+    update {access.labels()}
+    set confirmed_by = {access.account_id(worker.id)}, confirmed_at = now()
+    where (find_id, text) in (select * from unnest(
+      {relabeled.map(sighting => sighting.find_id)}::bigint[],
+      {relabeled.map(sighting => sighting.label)}::text[]))
+    """)
+}
+
+data SavedEntry is Row { check_id: BoxCheckId, position: Int, seen: Seen }
+
+// Call this once the finds are settled, since it saves what the check left.
+fn save_check(worker: Worker, edit tx: Tx, new: NewCheck, sightings: [Sighting]) -> BoxCheckId {
+  check_id = row.required(tx.execute_one<BoxCheckId>("""
+    insert into {access.box_checks()} (box, complete, checked_by)
+    values ({new.box}, {new.complete}, {access.account_id(worker.id)})
+    returning id
+    """))
+
+  settled = load_finds(edit tx, sightings.map(sighting => sighting.find_id))
+  entries = List.filled_by(sightings.size, position => {
+    Sighting { find_id, label, result, was, moved_from, .. } = sightings[position]
+    Find { new_label, hold_reason, .. } = settled[find_id]
+    seen = Seen { find_id, label, result, was, moved_from, new_label, hold_reason }
+    SavedEntry { check_id, position, seen }
+  })
+
+  _ = tx.insert_all(access.sightings(), entries)
+  check_id
+}
+
+fn show_check(_: Worker, edit tx: Tx, id: BoxCheckId) -> Answer {
+  summary = error.found(tx.find<Summary>(access.box_checks(), id))
+  seen = tx.all<Seen>("select * from {access.sightings()} where check_id = {id} order by position")
+  Answer { summary: format.Flat(summary), seen }
+}
+
+fn list_checks(_: Worker, filter: Filter, paging: Paging) -> Page<Summary> {
+  var rows = access.box_checks().read_only()
+  if filter.box is some(box) { rows = rows.where("box = {box}") }
+  db.page<Summary>(rows, "id", paging.page())
+}

@@ -1,0 +1,124 @@
+import keys
+import server/scenarios { Reply, TestClient, anonymous }
+import ./scenes {
+  add_assistant, add_bag, add_layer, confirm, listed, registrar, renumber, see, show_find,
+  with_server,
+}
+
+with scenarios, Keys, keys.KeyChecks = scenes.fake_keys()
+
+// Records layer 105 and bags from 105/1 on, renumbers it to 205, and returns account 2's client.
+fn renumber_bags(count: Int) -> TestClient {
+  layer = add_layer(105, "A", last: none)
+  for item in 1..=count { _ = add_bag("105/{item}", "A") }
+  expect renumber(layer, 205).status() == 200
+  add_assistant("ann")
+}
+
+// Returns one field of each entry in a check's answer, with "-" for null.
+fn answered(reply: Reply, field: Str) -> List<Text> {
+  expect reply.status() == 201
+  json.parse(reply.body).at("seen").items().map(entry => entry.at(field).opt_text() else "-")
+}
+
+test "a check confirms a box's labels, and its answer never changes" {
+  with_server(() => {
+    ann = renumber_bags(3)
+    reply = see(ann, [(1, "205/1"), (2, "205/2"), (3, "105/3")], box: "b1", complete: true)
+    expect reply.text_at("box") == "B1" and reply.json_at("complete") == "true"
+    expect reply.int_at("id") == 1 and reply.int_at("checked_by") == 2
+    expect answered(reply, "result") == ["confirmed", "confirmed", "unchanged"]
+    expect answered(reply, "new_label") == ["-", "-", "205/3"]
+    expect reply.json_at("seen.0")
+      == `{"find_id":1,"label":"205/1","result":"confirmed","was":"105/1",`
+        + `"moved_from":null,"new_label":null,"hold_reason":null}`
+    expect listed("/relabeling?box=B1", "id") == ["3"]
+    expect listed("/labels/205/1", "confirmed_by") == ["2"]
+    expect ann.get("/labels/105/3").json_at("items.0.confirmed_by") == "null"
+
+    expect confirm(ann, 3, "205/3").status() == 200
+    expect ann.get("/box-checks/1").body == reply.body
+    expect ann.get("/box-checks/2").status() == 404
+  })
+}
+
+test "a check undoes a mistaken confirmation, and another can undo that" {
+  with_server(() => {
+    ann = renumber_bags(1)
+    _ = confirm(registrar(), 1, "205/1")
+    back = see(ann, [(1, "105/1")])
+    expect answered(back, "result") == ["corrected"] and answered(back, "was") == ["205/1"]
+    expect answered(back, "new_label") == ["205/2"]
+    expect listed("/labels/105/1", "state") == ["written"]
+    expect listed("/labels/105/1", "confirmed_by") == ["2"]
+    expect listed("/labels/205/1", "state") == ["replaced"]
+    refused = confirm(ann, 1, "205/1")
+    expect refused.status() == 409 and refused.text_at("code") == "not_its_new_label"
+
+    scenarios.wait(1m)
+    again = see(ann, [(1, "205/1")])
+    expect answered(again, "result") == ["corrected"] and answered(again, "new_label") == ["-"]
+    expect listed("/labels/205/2", "state") == ["withdrawn"]
+    expect listed("/labels/205/1", "confirmed_by") == ["2"]
+    expect listed("/labels/205/1", "confirmed_at") == [again.text_at("checked_at")]
+  })
+}
+
+test "a check confirms the withdrawn label of a bag that's held or struck out" {
+  with_server(() => {
+    ann = renumber_bags(2)
+    _ = scenes.correct_origin(1, "A", none)
+    _ = registrar().put("/finds/2/strike-out", `{"reason":"entered twice"}`)
+    reply = see(ann, [(2, "205/2"), (1, "205/1")])
+    expect answered(reply, "result") == ["confirmed", "confirmed"]
+    expect answered(reply, "hold_reason") == ["-", "no_date"]
+    expect listed("/finds", "written_label") == ["205/1", "205/2"]
+  })
+}
+
+test "a bag moves to the box that it's seen in, and checks are listed by box" {
+  with_server(() => {
+    ann = renumber_bags(1)
+    for (box, moved_from) in [("B1", "-"), ("B2", "B1"), ("B1", "B2")] {
+      expect answered(see(ann, [(1, "105/1")], box), "moved_from") == [moved_from]
+      expect listed("/relabeling?box={box}", "new_label") == ["205/1"]
+    }
+
+    expect listed("/box-checks?box=b1", "id") == ["1", "3"]
+    page = ann.get("/box-checks?limit=1")
+    checked_at = page.json_at("items.0.checked_at")
+    expect page.json_at("items")
+      == `[{"id":1,"box":"B1","complete":false,"checked_by":2,"checked_at":` + checked_at + `}]`
+    expect listed("/box-checks?after={page.text_at("next")}", "id") == ["2", "3"]
+  })
+}
+
+test "a refused check changes nothing" {
+  with_server(() => {
+    ann = renumber_bags(2)
+    for (id, label, status) in [
+      (99, "205/2", 404),
+      (0, "205/2", 404),
+      (1, "205/1", 400),
+      (2, "205A", 400),
+      (2, "205/1000000000", 400),
+    ] {
+      expect see(ann, [(1, "205/1"), (id, label)], complete: true).status() == status
+    }
+
+    // Most of these finds are unknown, but the size is looked at first.
+    for (size, status) in [(500, 404), (501, 400)] {
+      expect see(ann, List.filled_by(size, at => (at + 1, "205"))).status() == status
+    }
+
+    expect ann.post("/box-checks", `{"box":"B1","complete":true}`).status() == 400
+    expect see(anonymous(), [(1, "205/1")]).status() == 401
+
+    expect show_find(1).text_at("written_label") == "105/1"
+    expect show_find(1).text_at("new_label") == "205/1"
+    expect listed("/box-checks", "id").is_empty()
+
+    accepted = ann.post("/box-checks", `{"box":"B1","seen":[]}`)
+    expect accepted.int_at("id") == 1 and accepted.json_at("complete") == "false"
+  })
+}
