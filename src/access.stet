@@ -105,7 +105,7 @@ pub type Labels {}
 
 Labels is tables.Shared {
   name = "label"
-  fixed = ["find_id", "text", "is_issued"]
+  fixed = ["find_id", "text", "is_issued", "is_stray"]
 }
 
 pub fn labels() -> sql.Writable<Labels, sql.Everyone> { Labels.rows() }

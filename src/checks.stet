@@ -9,7 +9,7 @@ import server/row
 import server/verbs { Verbs }
 import ./access { BoxCheckId, FindId, Worker }
 import ./assisting
-import ./finds { Find }
+import ./finds { Find, FirstLabel }
 import ./layers { Paging }
 import ./names { Label, Name }
 import ./relabeling { Filter, LabelState }
@@ -76,9 +76,15 @@ fn check_box(worker: Worker, edit tx: Tx, new: NewCheck) -> Created<Answer> {
   sightings =
     new.seen.map(entry => compare(entry, new.box, before[entry.find_id], recorded[entry.find_id]))
   relabeled = sightings.filter(sighting => sighting.result != :unchanged)
+  strays = new.seen.filter(entry => state_of(entry.label, recorded[entry.find_id]) is none)
+  add_strays(edit tx, strays)
   assisting.put_in_box(edit tx, ids, new.box)
   record_labels(worker, edit tx, relabeled)
-  settle.after_check(edit tx, relabeled.map(sighting => sighting.find_id))
+  settle.after_check(
+    edit tx,
+    relabeled.map(sighting => sighting.find_id),
+    strays.map(entry => entry.label),
+  )
 
   id = save_check(worker, edit tx, new, sightings)
   Created(show_check(worker, edit tx, id))
@@ -102,19 +108,37 @@ fn labels_of(edit tx: Tx, ids: [FindId]) -> Map<FindId, List<Recorded>> {
   labels.group_by(own => own.find_id)
 }
 
-fn compare(entry: Entry, box: Name, find: Find, recorded: [Recorded]) -> Sighting {
-  state = recorded.first_where(own => own.label == entry.label)?.state
-  if state is none {
-    fail error.bad_request("That label isn't on record for that find.")
-  }
+fn state_of(label: Label, recorded: [Recorded]) -> LabelState? {
+  recorded.first_where(own => own.label == label)?.state
+}
 
+fn compare(entry: Entry, box: Name, find: Find, recorded: [Recorded]) -> Sighting {
   Sighting {
     find_id: find.id,
     label: entry.label,
-    result: verdict_on(state),
+    result: verdict_on(state_of(entry.label, recorded)),
     was: find.written_label,
     moved_from: if find.box != box { find.box } else { none },
   }
+}
+
+data NewStray is Row {
+  find_id: FindId,
+  text: Label,
+  is_issued: Bool = false,
+  is_stray: Bool = true,
+}
+
+// An issued label may be over the limit, so Entry's type can't have it. `on conflict` is for the
+// reason that settle.issue gives.
+fn add_strays(edit tx: Tx, entries: [Entry]) {
+  if entries.any(entry => FirstLabel.of(entry.label) is none) {
+    fail error.with_field(error.bad_request("a label has too large an item number"), "seen")
+  }
+
+  strays = entries.map(entry => NewStray { find_id: entry.find_id, text: entry.label })
+  added = tx.insert_all(access.labels(), strays, on_conflict: "do nothing")
+  if added != strays.size { panic("none of these labels was on record for its find") }
 }
 
 fn record_labels(worker: Worker, edit tx: Tx, relabeled: [Sighting]) {

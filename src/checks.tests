@@ -122,3 +122,85 @@ test "a refused check changes nothing" {
     expect accepted.int_at("id") == 1 and accepted.json_at("complete") == "false"
   })
 }
+
+// Returns the label that each find is waiting for, with "-" for none.
+fn waiting() -> List<Text> {
+  finds = json.parse(registrar().get("/finds").body)
+  finds.at("items").items().map(find => find.at("new_label").opt_text() else "-")
+}
+
+test "a bag gets another label if the one that it's waiting for is seen on another bag" {
+  with_server(() => {
+    ann = renumber_bags(2)
+    expect answered(see(ann, [(2, "205/1")]), "result") == ["corrected"]
+    expect waiting() == ["205/3", "205/2"]
+
+    // If it had been written after all, it will do.
+    expect confirm(ann, 1, "205/1").status() == 200
+    expect waiting() == ["-", "205/2"]
+  })
+}
+
+test "a label that's seen on two bags stays on the one that it was issued to, in either order" {
+  ids = each([1, 2], [2, 1])
+  with_server(() => {
+    reply = see(renumber_bags(2), ids.map(id => (id, "205/1")))
+    for at, result in answered(reply, "result") {
+      expect result == if ids[at] == 1 { "confirmed" } else { "corrected" }
+    }
+
+    expect waiting() == ["-", "205/2"]
+    expect listed("/labels/205/3", "state").is_empty()
+  })
+}
+
+test "two bags that were given each other's labels both get new ones, in order of id" {
+  with_server(() => {
+    reply = see(renumber_bags(2), [(2, "205/1"), (1, "205/2")])
+    expect answered(reply, "result") == ["corrected", "corrected"]
+    expect waiting() == ["205/3", "205/4"]
+  })
+}
+
+test "a stray label with the right number will do, until it's on record for another find" {
+  with_server(() => {
+    ann = renumber_bags(1)
+    expect answered(see(ann, [(1, "205/7")]), "result") == ["corrected"]
+    expect listed("/labels/205/1", "state") == ["withdrawn"]
+    expect listed("/labels/205/7", "confirmed_by") == ["2"]
+
+    _ = add_bag("105/2", "A")
+    expect waiting() == ["-", "205/8"]
+    _ = add_bag("205/7", "A")
+    expect waiting() == ["205/9", "205/8", "-"]
+    _ = see(ann, [(1, "205"), (2, "205")])
+    _ = add_bag("205", "A")
+    expect waiting() == ["-", "-", "-", "-"]
+  })
+}
+
+test "a stray label is spoiled by the same one on another bag, even once that has been replaced" {
+  with_server(() => {
+    ann = renumber_bags(2)
+    for id in 1..=2 { _ = see(ann, [(id, "205/7")]) }
+    expect waiting() == ["205/8", "205/2"]
+    _ = see(ann, [(1, "205/8"), (2, "205/2")])
+    expect answered(see(ann, [(1, "205/7")]), "new_label") == ["205/9"]
+  })
+}
+
+test "a label that's over a first label's limit can only be seen on the bag that it was issued to" {
+  with_server(() => {
+    ann = renumber_bags(1)
+    _ = (see(ann, [(1, "205/999999999")]), add_bag("105/2", "A"))
+    expect see(ann, [(1, "205/1000000000")]).status() == 400
+    for (label, result) in [
+      ("205/1000000000", "confirmed"),
+      ("205/1000000000", "unchanged"),
+      ("205", "corrected"),
+      ("205/1000000000", "corrected"),
+    ] {
+      expect answered(see(ann, [(2, label)]), "result") == [result]
+    }
+  })
+}

@@ -532,5 +532,68 @@ pub Migrations is db.Schema {
         """,
     ),
     db_rules.drop("label_is_only_confirmed"),
+    // A label that wasn't issued is now either a find's first, or a stray one that a check saw.
+    db.step(
+      "record_stray_labels",
+      """
+        alter table label add is_stray boolean not null default false;
+
+        create or replace function refuse_kept_duplicate() returns trigger language plpgsql
+        set enable_seqscan = off set jit = off as $$
+        declare
+          shared text;
+        begin
+          if tg_table_name = 'find' then shared = new.written_label; else shared = new.text; end if;
+          perform from label issued join find on find.id = issued.find_id
+          where issued.text = shared and issued.is_issued and find.written_label = shared
+            and find.layer_id is not null and find.new_label is null
+            and exists (select from label where text = shared and not is_issued and not is_stray);
+          if found then raise check_violation using constraint = 'duplicate_is_relabeled'; end if;
+          return null;
+        end $$
+        """,
+    ),
+    db.step(
+      "index_stray_labels",
+      "create index concurrently if not exists stray_label on label (text, id) where is_stray",
+    ),
+    // A placed find can't keep a stray label that has an item number and is on record for another.
+    // When a label is recorded again, only the earliest stray one can have been alone until then.
+    // A waiting label is never stray, so an ordinary confirmation skips this.
+    db.step(
+      "shared_stray_is_relabeled",
+      """
+        create function refuse_shared_stray() returns trigger language plpgsql
+        set enable_seqscan = off set jit = off as $$
+        declare
+          stray label;
+        begin
+          if tg_table_name = 'find' then
+            select * into stray from label where text = new.written_label and find_id = new.id;
+          else
+            select * into stray from label where text = new.text and is_stray order by id limit 1;
+          end if;
+          if stray.is_stray and stray.item is not null then
+            perform from find
+            where id = stray.find_id and written_label = stray.text
+              and layer_id is not null and new_label is null
+              and exists (select from label where text = stray.text and find_id <> stray.find_id);
+            if found then
+              raise check_violation using constraint = 'shared_stray_is_relabeled';
+            end if;
+          end if;
+          return null;
+        end $$;
+
+        create constraint trigger check_shared_label after insert on label
+          initially deferred for each row when (not new.is_issued)
+          execute function refuse_shared_stray();
+        create constraint trigger check_stray_find after update on find
+          initially deferred for each row
+          when (new.written_label <> new.first_label and new.new_label is null
+            and new.written_label is distinct from old.new_label)
+          execute function refuse_shared_stray()
+        """,
+    ),
   ]
 }

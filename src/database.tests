@@ -309,3 +309,20 @@ fn record_sighting(box: Str, label: Str, find_id: Int = 1) -> sql.Statement {
     select id, 0, {find_id}, {label}, 'unchanged', {label} from added
     """
 }
+
+test "the database refuses to leave a stray label on a bag once it's on record for another" {
+  with_server(() => {
+    _ = (add_layer(105, "A"), add_bag("105/1", "A"), add_bag("105/2", "A"))
+    _ = scenes.see(scenes.registrar(), [(1, "105/7")])
+    for is_stray in [false, true] {
+      breaks("shared_stray_is_relabeled", [
+        "insert into label (find_id, text, is_issued, is_stray) values (2, '105/7', false, {is_stray})",
+      ])
+    }
+
+    _ = scenes.see(scenes.registrar(), [(2, "105/7")])
+    for id in 1..=2 {
+      breaks("shared_stray_is_relabeled", ["update find set new_label = null where id = {id}"])
+    }
+  })
+}

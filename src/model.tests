@@ -27,7 +27,10 @@ fn Extent.has(self, day: Int) -> Bool { @first() <= day <= (@last() else day) }
 type Writing =
   | as_registered
   | as_listed
-  | its_own(Pick)  // Any label that's on record for it.
+  | its_own(Pick)   // Any label that's on record for it.
+  | recorded(Pick)  // This may be another bag's.
+  | slip(Pick)      // Its correct number, with any item number or none.
+  | anything(Number, Item?)
 
 type Entries = List<(Pick, Writing)> where it.size <= 4
 
@@ -87,6 +90,7 @@ data Bag {
   day: Day?,
   box: Crate = :x,
   labels: List<Label>,  // What has been written on it, in order.
+  strays: List<Label> = [],
   waiting: Label? = none,
   decided: Int? = none,
   is_struck_out: Bool = false,
@@ -99,7 +103,7 @@ fn Bag.written(self) -> Label { @labels[@labels.size - 1] }
 data Dig {
   layers: List<Layer> = [],
   bags: List<Bag> = [],
-  recorded: List<(Label, Int)> = [],  // Each label that a bag came with or was told to get.
+  recorded: List<(Label, Int)> = [],  // Each label that a bag has had or was told to get.
   answers: List<Text> = [],           // What the server said to each check.
 }
 
@@ -139,17 +143,25 @@ fn Dig.hold_reason(self, at: Int) -> Text? {
 
 fn Dig.correct_number(self, at: Int) -> Int? { @layer_of(at).map(layer => @layers[layer].number) }
 
-// A bag may keep the label that it came with, or an issued one that no other bag came with.
+// A bag may keep the label that it came with, or an issued one that no other bag came with. It
+// may keep a stray one that has no item number, or is its alone.
 fn Dig.will_do(self, at: Int, label: Label) -> Bool {
-  @correct_number(at) == label.number
-    and (label == @bags[at].first() or not @bags.any(other => other.first() == label))
+  if @correct_number(at) != label.number { return false }
+  if @bags[at].strays.has(label) { return label.item is none or @is_its_alone(at, label) }
+  label == @bags[at].first() or not @bags.any(other => other.first() == label)
+}
+
+fn Dig.is_its_alone(self, at: Int, label: Label) -> Bool {
+  @recorded.all(((used, owner)) => used != label or owner == at)
 }
 
 // Looks at every bag, whatever the last step was about.
 fn Dig.plan_labels(edit self) {
   for at in 0..@bags.size {
     if @correct_number(at) is some(number) and not @will_do(at, @bags[at].written()) {
-      if @bags[at].waiting is some(label) and @will_do(at, label) { continue }
+      if @bags[at].waiting is some(label) and @will_do(at, label) and @is_its_alone(at, label) {
+        continue
+      }
 
       items =
         @recorded.filter_map(((used, _)) => if used.number == number { used.item } else { none })
@@ -263,6 +275,11 @@ fn Dig.see(edit self, at: Int, label: Label, box: Crate) -> Text {
   @write(at, label) catch refusal {
     if refusal == :already_written { return "unchanged" }
 
+    if not @recorded.has((label, at)) {
+      @recorded.push((label, at))
+      @bags[at].strays.push(label)
+    }
+
     @bags[at].labels.push(label)
     return "corrected"
   }
@@ -303,6 +320,12 @@ fn Dig.pick_label(self, at: Int, writing: Writing) -> Label {
       own = @recorded.filter(((_, owner)) => owner == at)
       own[pick % own.size].0
     }
+    :recorded(pick) => @pick_recorded(pick).0
+    :slip(pick) => Label {
+      number: @correct_number(at) else bag.first().number,
+      item: if pick > 0 { pick } else { none },
+    }
+    :anything(number, item) => Label { number, item }
   }
 }
 

@@ -6,6 +6,7 @@ import ./names { Item, Label, Number }
 pub data Marking {
   first: Label,      // What it had on it when it was registered.
   written: Label,    // What it has on it now.
+  is_stray: Bool,    // That label is neither its first nor one that was issued to it.
   waiting: Label?,   // The new label that it was last told to get, and hasn't yet.
   correct: Number?,  // This is none if it isn't placed.
 }
@@ -13,30 +14,38 @@ pub data Marking {
 // Returns the label that each find should be given, or none for one that should be left alone.
 // `highest` has the last label on record for each number, and `registered` has labels that finds
 // came with. An issued label that's among those is spoiled, since another bag had it first.
-pub fn new_labels(finds: [Marking], highest: [Label], registered: [Label]) -> List<Label?> {
+// `shared` has labels that are on record for several finds, which spoils a stray or a waiting one.
+pub fn new_labels(
+  finds: [Marking],
+  highest: [Label],
+  registered: [Label],
+  shared: [Label],
+) -> List<Label?> {
   claim result.size == finds.size
 
   // A find gets a new label exactly when it's placed, and the one that it has won't do.
-  claim every at, find in finds { (result[at] is not none) == is_due(find, registered) }
+  claim every at, find in finds { (result[at] is not none) == is_due(find, registered, shared) }
   claim every at, find in finds {
     if result[at] is some(label) { some(label.number) == find.correct }
   }
 
   // A list that has been printed stays good for as long as it can.
   claim every at, find in finds {
-    if is_due(find, registered) and can_wait(find, registered) { result[at] == find.waiting }
+    if is_due(find, registered, shared) and can_wait(find, registered, shared) {
+      result[at] == find.waiting
+    }
   }
 
   // Any other new label is the next after the highest that's on record or has just been given.
   claim every at, find in finds {
-    if result[at] is some(label) and not can_wait(find, registered) {
-      is_next(label, highest + registered, result[..at])
+    if result[at] is some(label) and not can_wait(find, registered, shared) {
+      is_next(label, highest + registered + shared, result[..at])
     }
   }
 
-  // Nobody is told to write a label that a bag came with.
+  // Nobody is told to write a label that a bag came with, or that another may have on it.
   claim every given in result {
-    if given is some(label) { not registered.has(label) }
+    if given is some(label) { not registered.has(label) and not shared.has(label) }
   }
 
   // Two finds never get the same label, unless the later one was already waiting for it.
@@ -44,14 +53,14 @@ pub fn new_labels(finds: [Marking], highest: [Label], registered: [Label]) -> Li
     if result[at] is not none and result[..at].has(result[at]) { result[at] == find.waiting }
   }
 
-  var series = Series.after(highest + registered), labels = List<Label?>()
+  var series = Series.after(highest + registered + shared), labels = List<Label?>()
   for done, find in finds {
     invariant labels.size == done
     invariant every number: Number {
-      series.last(number) == last_item(number, highest + registered, labels)
+      series.last(number) == last_item(number, highest + registered + shared, labels)
     }
 
-    label = new_label(find, registered, series)
+    label = new_label(find, registered, shared, series)
     if label is some(given) { series.use_through(given) }
     labels.push(label)
   }
@@ -59,14 +68,18 @@ pub fn new_labels(finds: [Marking], highest: [Label], registered: [Label]) -> Li
   labels
 }
 
-spec fn is_due(find: Marking, registered: [Label]) -> Bool {
+spec fn is_due(find: Marking, registered: [Label], shared: [Label]) -> Bool {
   find.correct is some(number)
     and (find.written.number != number
-      or (find.written != find.first and registered.has(find.written)))
+      or (find.written != find.first and not find.is_stray and registered.has(find.written))
+      or (find.is_stray and find.written.item is not none and shared.has(find.written)))
 }
 
-spec fn can_wait(find: Marking, registered: [Label]) -> Bool {
-  find.waiting is some(label) and some(label.number) == find.correct and not registered.has(label)
+spec fn can_wait(find: Marking, registered: [Label], shared: [Label]) -> Bool {
+  find.waiting is some(label)
+    and some(label.number) == find.correct
+    and not registered.has(label)
+    and not shared.has(label)
 }
 
 spec fn is_next(label: Label, recorded: [Label], given: [Label?]) -> Bool {
@@ -98,12 +111,20 @@ spec fn last_item(number: Number, recorded: [Label], given: [Label?]) -> Int {
   }
 }
 
-fn new_label(find: Marking, registered: [Label], series: Series) -> Label? {
+fn new_label(find: Marking, registered: [Label], shared: [Label], series: Series) -> Label? {
   number = try find.correct
-  is_spoiled = find.written != find.first and registered.has(find.written)
+  is_spoiled = if find.is_stray {
+    find.written.item is not none and shared.has(find.written)
+  } else {
+    find.written != find.first and registered.has(find.written)
+  }
+
   if find.written.number == number and not is_spoiled { return none }
 
-  if find.waiting is some(label) and label.number == number and not registered.has(label) {
+  if find.waiting is some(label)
+      and label.number == number
+      and not registered.has(label)
+      and not shared.has(label) {
     return label
   }
 

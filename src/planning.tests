@@ -5,14 +5,21 @@ fn marked(first: Str, correct: Number?, waiting: Str? = none) -> Marking {
   Marking {
     first: label(first),
     written: label(first),
+    is_stray: false,
     waiting: waiting.map(text => label(text)),
     correct,
   }
 }
 
 // Returns the new labels as text, with "-" for a find that's left alone.
-fn planned(finds: [Marking], highest: [Str], registered: [Str] = []) -> List<Text> {
-  new_labels(finds, labels(highest), labels(registered)).map(given => given?.text() else "-")
+fn planned(
+  finds: [Marking],
+  highest: [Str],
+  registered: [Str] = [],
+  shared: [Str] = [],
+) -> List<Text> {
+  new_labels(finds, labels(highest), labels(registered), labels(shared))
+    .map(given => given?.text() else "-")
 }
 
 test "new labels follow the last one that was used, in whatever order those are given" {
@@ -35,6 +42,15 @@ test "a spoiled label is replaced even after it has been written, but not on the
   relabeled = Marking { ..marked("105/1", 205), written: label("205/1") }
   expect planned([relabeled, marked("205/1", 205)], ["205/1"], registered: ["205/1"])
     == ["205/2", "-"]
+}
+
+test "a label that's shared is spoiled where it's stray or waiting, and nowhere else" {
+  issued = Marking { ..marked("105/1", 205), written: label("205/1") }
+  stray = Marking { ..issued, is_stray: true }
+  finds = [issued, marked("205/1", 205), stray, marked("105/2", 205, "205/1")]
+  expect planned(finds, ["205/1"], shared: ["205/1"]) == ["-", "-", "205/2", "205/3"]
+  expect planned([stray], ["205/1"]) == ["-"]
+  expect planned([Marking { ..stray, written: label("205") }], [], ["205"], ["205"]) == ["-"]
 }
 
 expect planned([], []).is_empty()

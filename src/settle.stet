@@ -8,15 +8,25 @@ import ./names { Label, Name, Number }
 import ./planning { Marking }
 import ./sorting { Evidence, HoldReason, Usage }
 
-// A find can also spoil another's new label, by having had the same one first.
+// A find can also spoil another's label, by having come with the same one, if that has an item
+// number.
 pub fn after_find_change(edit tx: Tx, id: FindId, first_label: Label) {
+  if first_label.item is none { return settle(edit tx, "id = {id}") }
+
   settle(edit tx, """
     (id = {id} or new_label = {first_label}
       or (written_label = {first_label} and written_label <> first_label))
     """)
 }
 
-pub fn after_check(edit tx: Tx, relabeled: [FindId]) { settle(edit tx, "id = any({relabeled})") }
+// So can a stray label that has just been recorded.
+pub fn after_check(edit tx: Tx, relabeled: [FindId], strays: [Label]) {
+  spoiling = strays.filter(label => label.item is not none)
+  settle(edit tx, """
+    (id = any({relabeled}) or new_label = any({spoiling})
+      or (written_label = any({spoiling}) and written_label <> first_label))
+    """)
+}
 
 // A layer can gain or lose any find that was labeled with a number that it has had, and its
 // corrections reach those that were placed in it by hand.
@@ -43,6 +53,7 @@ data Facts is Row {
   saved: Outcome,
   first_label: Label,
   written_label: Label,
+  is_stray: Bool,  // This is about the written label.
   trench: Name?,
   found_on: Date?,
   decided_layer_id: LayerId?,
@@ -56,7 +67,10 @@ fn settle(edit tx: Tx, which: sql.Fragment<Finds>) {
   var after = FindId(0)
   loop {
     batch = tx.all<Facts>("""
-      select * from {access.finds()} where {which} and id > {after}
+      select *, written_label <> first_label and (
+          select label.is_stray from {access.labels()}
+          where label.text = find.written_label and label.find_id = find.id) as is_stray
+      from {access.finds()} where {which} and id > {after}
       order by id limit {batch_size}
       """)
     last = batch.last() else return
@@ -76,7 +90,9 @@ fn settle_batch(edit tx: Tx, batch: [Facts]) {
 
   markings = List.filled_by(batch.size, at => batch[at].marking(placed[at].correct_number))
   highest = highest_labels(edit tx, markings.filter_map(marking => marking.correct))
-  new_labels = planning.new_labels(markings, highest, spoiled_labels(edit tx, batch))
+  shared = shared_labels(edit tx, batch)
+  registered = shared.filter(label => label.is_registered).map(label => label.text)
+  new_labels = planning.new_labels(markings, highest, registered, shared.map(label => label.text))
 
   var changed = List<Outcome>(), issued = List<NewLabel>()
   for at, find in batch {
@@ -160,25 +176,41 @@ fn place(find: Facts, usages: [Usage], homes: Map<LayerId, Home>) -> Outcome {
   Outcome { id, layer_id: home.home_id, correct_number: home.number }
 }
 
-// Returns the labels that were issued to these finds, but that some find was registered with.
-fn spoiled_labels(edit tx: Tx, batch: [Facts]) -> List<Label> {
-  issued = batch.flat_map(find => find.issued_labels())
-  if issued.is_empty() { return [] }
+data SharedLabel is Row {
+  text: Label,
+  is_registered: Bool,  // One of its finds came with it.
+}
 
-  tx.all<Label>("""
-    select distinct text from {access.labels()} where text = any({issued}) and not is_issued
+// Returns those of these finds' later labels that are also on record for another find.
+fn shared_labels(edit tx: Tx, batch: [Facts]) -> List<SharedLabel> {
+  labels = batch.flat_map(find => find.later_labels())
+  if labels.is_empty() { return [] }
+
+  tx.all<SharedLabel>("""
+    select text, bool_or(not is_issued and not is_stray) as is_registered from {access.labels()}
+    where text = any({labels}) group by text having count(*) > 1
     """)
 }
 
-fn Facts.issued_labels(self) -> List<Label> {
+// The labels that it has or is waiting for, and that another find could spoil.
+fn Facts.later_labels(self) -> List<Label> {
   var labels = List<Label>()
-  if @written_label != @first_label { labels.push(@written_label) }
+  if @written_label != @first_label and @written_label.item is not none {
+    labels.push(@written_label)
+  }
+
   if @saved.new_label is some(label) { labels.push(label) }
   labels
 }
 
 fn Facts.marking(self, correct: Number?) -> Marking {
-  Marking { first: @first_label, written: @written_label, waiting: @saved.new_label, correct }
+  Marking {
+    first: @first_label,
+    written: @written_label,
+    is_stray: @is_stray,
+    waiting: @saved.new_label,
+    correct,
+  }
 }
 
 // Labels that were replaced or withdrawn count as used too, so that each still leads to its find.
