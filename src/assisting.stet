@@ -30,7 +30,8 @@ pub fn put_in_box(edit tx: Tx, ids: [FindId], box: Name) {
 
 pub fn write_new_label(edit tx: Tx, id: FindId) {
   tx.must_change("""
-    update {access.unguarded_finds()} set written_label = new_label, new_label = null
+    update {access.unguarded_finds()}
+    set written_label = new_label, new_label = null, is_label_in_doubt = false
     where id = {id}
     """)
 }
@@ -40,7 +41,7 @@ pub fn write_new_label(edit tx: Tx, id: FindId) {
 pub fn write_withdrawn_label(edit tx: Tx, id: FindId, label: Label) {
   tx.must_change("""
     update {access.unguarded_finds()}
-    set written_label = {label},
+    set written_label = {label}, is_label_in_doubt = false,
       correct_number = case when new_label is not null then correct_number end
     where id = {id}
     """)
@@ -52,12 +53,13 @@ pub fn write_seen_labels(edit tx: Tx, sightings: [Sighting]) {
   tx.execute("""
     update {access.unguarded_finds()}
     set correct_number = case when new_label is not null then correct_number end,
-      written_label = (
-        select seen.label
+      (written_label, is_label_in_doubt) = (
+        select seen.label, seen.is_in_doubt
         from unnest(
           {ids}::bigint[],
-          {sightings.map(sighting => sighting.label)}::text[]
-        ) as seen (id, label)
+          {sightings.map(sighting => sighting.label)}::text[],
+          {sightings.map(sighting => sighting.is_in_doubt)}::boolean[]
+        ) as seen (id, label, is_in_doubt)
         where seen.id = find.id)
     where id = any({ids})
     """)

@@ -42,7 +42,14 @@ table verdict_on(state: LabelState?) -> Verdict {
 }
 
 // An entry, and how it compared with the register before the check.
-pub data Sighting { find_id: FindId, label: Label, result: Verdict, was: Label, moved_from: Name? }
+pub data Sighting {
+  find_id: FindId,
+  label: Label,
+  result: Verdict,
+  was: Label,
+  moved_from: Name?,
+  is_in_doubt: Bool,
+}
 
 // An entry in the answer. It's saved, since the find may change afterwards.
 data Seen {
@@ -97,11 +104,11 @@ fn load_finds(edit tx: Tx, ids: [FindId]) -> Map<FindId, Find> {
   )
 }
 
-data Recorded is Row { find_id: FindId, label: Label, state: LabelState }
+data Recorded is Row { find_id: FindId, label: Label, state: LabelState, is_stray: Bool }
 
 fn labels_of(edit tx: Tx, ids: [FindId]) -> Map<FindId, List<Recorded>> {
   labels = tx.all<Recorded>("""
-    select find_id, text as label, {relabeling.label_state} as state
+    select find_id, text as label, {relabeling.label_state} as state, is_stray
     from {access.labels()} join {access.finds()} on find.id = label.find_id
     where find_id = any({ids})
     """)
@@ -112,6 +119,11 @@ fn state_of(label: Label, recorded: [Recorded]) -> LabelState? {
   recorded.first_where(own => own.label == label)?.state
 }
 
+// Only a find's first label, or one that has been issued to it, accounts for a context number.
+fn is_in_doubt(label: Label, recorded: [Recorded]) -> Bool {
+  not recorded.any(own => not own.is_stray and own.label.number == label.number)
+}
+
 fn compare(entry: Entry, box: Name, find: Find, recorded: [Recorded]) -> Sighting {
   Sighting {
     find_id: find.id,
@@ -119,6 +131,7 @@ fn compare(entry: Entry, box: Name, find: Find, recorded: [Recorded]) -> Sightin
     result: verdict_on(state_of(entry.label, recorded)),
     was: find.written_label,
     moved_from: if find.box != box { find.box } else { none },
+    is_in_doubt: is_in_doubt(entry.label, recorded),
   }
 }
 

@@ -204,3 +204,61 @@ test "a label that's over a first label's limit can only be seen on the bag that
     }
   })
 }
+
+test "a bag is held while its label has a number that nothing accounts for, or until it's decided" {
+  with_server(() => {
+    ann = add_assistant("ann")
+    _ = (add_layer(105, "A", last: none), add_layer(150, "A", last: none), add_bag("150/3", "A"))
+    reply = see(ann, [(1, "105/3")])
+    expect answered(reply, "result") == ["corrected"] and waiting() == ["-"]
+    expect answered(reply, "hold_reason") == ["label_in_doubt"]
+    expect listed("/review", "hold_reason") == ["label_in_doubt"]
+    for label in ["150/3", "105/3"] { expect listed("/labels/{label}", "find.id") == ["1"] }
+
+    expect scenes.decide(registrar(), 1, 1).int_at("layer_id") == 1 and waiting() == ["-"]
+    _ = registrar().delete("/finds/1/decision")
+    expect scenes.correct_origin(1, "A", none).text_at("hold_reason") == "label_in_doubt"
+    expect answered(see(ann, [(1, "150/3")]), "hold_reason") == ["no_date"]
+  })
+}
+
+test "confirming a withdrawn label ends the doubt" {
+  with_server(() => {
+    ann = renumber_bags(1)
+    expect answered(see(ann, [(1, "250/1")]), "hold_reason") == ["label_in_doubt"]
+    expect listed("/labels/205/1", "state") == ["withdrawn"]
+    refused = renumber(1, 250)
+    expect refused.status() == 409 and refused.text_at("code") == "number_on_other_finds"
+
+    reply = confirm(ann, 1, "205/1")
+    expect reply.status() == 200 and reply.int_at("layer_id") == 1 and waiting() == ["-"]
+    expect listed("/labels/250/1", "state") == ["replaced"]
+  })
+}
+
+test "only a label that was issued before a stray one was written accounts for its number" {
+  with_server(() => {
+    ann = renumber_bags(1)
+    for label in ["250/1", "250/2"] {
+      expect answered(see(ann, [(1, label)]), "hold_reason") == ["label_in_doubt"]
+    }
+
+    (layer, _) = (add_layer(250, "A"), add_bag("250/2", "A"))
+    expect scenes.decide(registrar(), 1, layer).text_at("new_label") == "250/3"
+    expect registrar().delete("/finds/1/decision").text_at("hold_reason") == "label_in_doubt"
+    expect answered(see(ann, [(1, "250/2")]), "hold_reason") == ["label_in_doubt"]
+
+    _ = (scenes.decide(registrar(), 1, layer), confirm(ann, 1, "250/4"))
+    expect registrar().delete("/finds/1/decision").int_at("layer_id") == 1
+    expect answered(see(ann, [(1, "250/2")]), "new_label") == ["205/2"]
+  })
+}
+
+test "a struck-out bag's label is only held in doubt once it's restored" {
+  with_server(() => {
+    ann = renumber_bags(1)
+    _ = registrar().put("/finds/1/strike-out", `{"reason":"entered twice"}`)
+    expect answered(see(ann, [(1, "250")]), "hold_reason") == ["-"]
+    expect registrar().delete("/finds/1/strike-out").text_at("hold_reason") == "label_in_doubt"
+  })
+}

@@ -595,5 +595,29 @@ pub Migrations is db.Schema {
           execute function refuse_shared_stray()
         """,
     ),
+    // find_is_where_it_belongs now has a find held while its label is in doubt.
+    db.step(
+      "hold_labels_in_doubt",
+      """
+        alter table find add is_label_in_doubt boolean not null default false;
+
+        create or replace view misplaced_find as
+          select id, first_number, decided_layer_id from find
+          where struck_out_reason is null and layer_id is distinct from case
+            when decided_layer_id is not null then (
+              select coalesce(merged_into, layer.id) from layer where layer.id = decided_layer_id)
+            when not is_label_in_doubt then (
+              select min(coalesce(layer.merged_into, layer.id))
+              from first_numberings(first_number) given join layer on layer.id = given.layer_id
+              where after_find_id < find.id and layer.trench = find.trench
+                and first_day <= found_on and (last_day is null or found_on <= last_day)
+              having count(distinct coalesce(layer.merged_into, layer.id)) = 1)
+          end;
+
+        create constraint trigger check_doubted_find after update of is_label_in_doubt on find
+          initially deferred for each row when (old.is_label_in_doubt <> new.is_label_in_doubt)
+          execute function refuse_misplaced_find()
+        """,
+    ),
   ]
 }

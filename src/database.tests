@@ -103,6 +103,7 @@ test "the database refuses a change that leaves the finds as they were sorted be
     rule = "find_is_where_it_belongs"
     breaks(rule, ["update find set trench = 'B' where id = 1"])
     breaks(rule, ["update find set found_on = null where id = 1"])
+    breaks(rule, ["update find set is_label_in_doubt = true where id = 1"])
     breaks(rule, ["update find set decided_layer_id = 2 where id = 3"])
 
     // Layer 1 would lose find 1, or share it with layer 2, and layer 2 would gain find 2.

@@ -11,6 +11,7 @@
 // - A stray label is left to duplicate another: the same claims, and shared_stray_is_relabeled.
 // - A find is guessed into a layer: the claims in sorting.stet, and find_is_where_it_belongs.
 // - A number that's called unused places a find: the same two.
+// - A check moves a find to another layer, or one whose label is in doubt is sorted: those too.
 // - A find is neither placed nor up for review: placed_held_or_struck_out.
 // - A find with the wrong number is on no list: has_its_layers_number and new_label_is_correct.
 // - An old label is lost: written_label_is_kept, first_label_is_final,

@@ -91,6 +91,7 @@ data Bag {
   box: Crate = :x,
   labels: List<Label>,  // What has been written on it, in order.
   strays: List<Label> = [],
+  recorded_when_seen: Int = 0,  // How many labels were on record when a check last corrected it.
   waiting: Label? = none,
   decided: Int? = none,
   is_struck_out: Bool = false,
@@ -125,9 +126,17 @@ fn Dig.fitting_homes(self, at: Int) -> List<Int> {
   homes
 }
 
+fn Dig.is_in_doubt(self, at: Int) -> Bool {
+  bag = @bags[at]
+  earlier = @recorded[..bag.recorded_when_seen].filter(((_, owner)) => owner == at)
+  bag.strays.has(bag.written())
+    and earlier.all(((label, _)) => bag.strays.has(label) or label.number != bag.written().number)
+}
+
 fn Dig.layer_of(self, at: Int) -> Int? {
   if @bags[at].is_struck_out { return none }
   if @bags[at].decided is some(layer) { return @home(layer) }
+  if @is_in_doubt(at) { return none }
 
   [only] = @fitting_homes(at) else return none
   only
@@ -136,6 +145,7 @@ fn Dig.layer_of(self, at: Int) -> Int? {
 fn Dig.hold_reason(self, at: Int) -> Text? {
   bag = @bags[at]
   if bag.is_struck_out or @layer_of(at) is not none { return none }
+  if @is_in_doubt(at) { return "label_in_doubt" }
   if bag.trench is none { return "no_trench" }
   if bag.day is none { return "no_date" }
   if @fitting_homes(at).is_empty() { "no_layer" } else { "several_layers" }
@@ -281,6 +291,7 @@ fn Dig.see(edit self, at: Int, label: Label, box: Crate) -> Text {
     }
 
     @bags[at].labels.push(label)
+    @bags[at].recorded_when_seen = @recorded.size
     return "corrected"
   }
 
@@ -646,6 +657,14 @@ const undone: List<Step> = [
   :register(2, 2, :a, none),
 ]
 
+// After this, one bag has the label that another was waiting for, two share a stray one, and a
+// fourth's is in doubt.
+const miswritten: List<Step> = [
+  :check_box(:x, false, [(1, :anything(3, 2)), (0, :slip(5))]),
+  :register(1, 2, :a, 1),
+  :check_box(:y, false, [(2, :slip(5)), (4, :anything(3, 3))]),
+]
+
 fn play(steps: [Step]) {
   with_server(() => {
     var dig = Dig {}
@@ -682,4 +701,9 @@ test "the server agrees with a plain model after corrections have been undone" (
 test "the server agrees with a plain model once their numbers are called unused" (steps: Steps) {
   set_time_limit(5m)
   play(undone + [:call_any_unused(1, 3), :call_any_unused(2, 1)] + steps)
+}
+
+test "the server agrees with a plain model after checks have seen stray labels" (steps: Steps) {
+  set_time_limit(5m)
+  play(under_way + miswritten + steps)
 }

@@ -54,6 +54,7 @@ data Facts is Row {
   first_label: Label,
   written_label: Label,
   is_stray: Bool,  // This is about the written label.
+  is_label_in_doubt: Bool,
   trench: Name?,
   found_on: Date?,
   decided_layer_id: LayerId?,
@@ -165,6 +166,7 @@ fn place(find: Facts, usages: [Usage], homes: Map<LayerId, Home>) -> Outcome {
     number: find.first_label.number,
     trench: find.trench,
     found_on: find.found_on,
+    is_label_in_doubt: find.is_label_in_doubt,
   }
 
   layer_id = find.decided_layer_id else match sorting.place(evidence, usages) {

@@ -6,7 +6,13 @@ import ./access { FindId, LayerId }
 import ./names { Name, Number }
 
 // What was recorded about a find on site. The number is the one on its first label.
-pub data Evidence { id: FindId, number: Number, trench: Name?, found_on: Date? }
+pub data Evidence {
+  id: FindId,
+  number: Number,
+  trench: Name?,
+  found_on: Date?,
+  is_label_in_doubt: Bool,  // A check saw a context number on it that nothing accounts for.
+}
 
 // Says that a number stood for a layer in one trench, from one day to another.
 pub data Usage is Row {
@@ -21,7 +27,7 @@ pub data Usage is Row {
   is_unused: Bool,  // A registrar has said that the number was never used for it on site.
 }
 
-pub type HoldReason = no_trench | no_date | no_layer | several_layers
+pub type HoldReason = no_trench | no_date | no_layer | several_layers | label_in_doubt
 pub HoldReason is Json
 pub HoldReason is Row
 
@@ -74,9 +80,13 @@ pub fn place(find: Evidence, usages: [Usage]) -> Placement {
     }
   }
 
+  // A label that's in doubt gets it held, ahead of any other reason.
+  claim if find.is_label_in_doubt { result == :held(:label_in_doubt) }
+
   // It's only held for a reason that's true.
   claim if result is :held(reason) {
     match reason {
+      :label_in_doubt => find.is_label_in_doubt
       :no_trench => find.trench is none
       :no_date => find.found_on is none
       :no_layer => every usage in usages { not could_come_from(find, usage) }
@@ -90,6 +100,7 @@ pub fn place(find: Evidence, usages: [Usage]) -> Placement {
     }
   }
 
+  if find.is_label_in_doubt { return :held(:label_in_doubt) }
   if find.trench is none { return :held(:no_trench) }
   if find.found_on is none { return :held(:no_date) }
 

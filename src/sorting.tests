@@ -14,7 +14,13 @@ fn dug(layer: Int, trench: Str, first: Int, last: Int?) -> Usage {
 }
 
 fn found(trench: Str, day: Int) -> Evidence {
-  Evidence { id: FindId(7), number: 105, trench: name(trench), found_on: june(day) }
+  Evidence {
+    id: FindId(7),
+    number: 105,
+    trench: name(trench),
+    found_on: june(day),
+    is_label_in_doubt: false,
+  }
 }
 
 test "the trench tells apart two layers with one number" {
