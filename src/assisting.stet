@@ -19,19 +19,29 @@ pub fn add_find(edit tx: Tx, new: NewFind) -> FindId {
 }
 
 pub fn set_box(edit tx: Tx, id: FindId, box: Name) {
-  tx.must_change("update {access.unguarded_finds()} set box = {box} where id = {id}")
+  tx.must_change(
+    "update {access.unguarded_finds()} set box = {box}, missing = false where id = {id}"
+  )
 }
 
 pub fn put_in_box(edit tx: Tx, ids: [FindId], box: Name) {
   tx.execute("""
-    update {access.unguarded_finds()} set box = {box} where id = any({ids}) and box <> {box}
+    update {access.unguarded_finds()} set box = {box}, missing = false
+    where id = any({ids}) and (box <> {box} or missing)
+    """)
+}
+
+pub fn mark_others_missing(edit tx: Tx, seen: [FindId], box: Name) {
+  tx.execute("""
+    update {access.unguarded_finds()} set missing = true
+    where box = {box} and id <> all({seen}) and struck_out_reason is null and not missing
     """)
 }
 
 pub fn write_new_label(edit tx: Tx, id: FindId) {
   tx.must_change("""
     update {access.unguarded_finds()}
-    set written_label = new_label, new_label = null, is_label_in_doubt = false
+    set written_label = new_label, new_label = null, is_label_in_doubt = false, missing = false
     where id = {id}
     """)
 }
@@ -41,7 +51,7 @@ pub fn write_new_label(edit tx: Tx, id: FindId) {
 pub fn write_withdrawn_label(edit tx: Tx, id: FindId, label: Label) {
   tx.must_change("""
     update {access.unguarded_finds()}
-    set written_label = {label}, is_label_in_doubt = false,
+    set written_label = {label}, is_label_in_doubt = false, missing = false,
       correct_number = case when new_label is not null then correct_number end
     where id = {id}
     """)

@@ -20,6 +20,7 @@ pub fn add_routes(edit router: http.Router<Text>) {
   router.change("POST /box-checks", check_box)
   router.read("GET /box-checks", list_checks)
   router.query("GET /box-checks/:id", show_check)
+  router.read("GET /missing", list_missing)
 }
 
 data Entry { find_id: FindId, label: Label }
@@ -73,7 +74,7 @@ data Summary is Json, Row {
   checked_at: Moment,
 }
 
-data Answer is Json { summary: format.Flat<Summary>, seen: List<Seen> }
+data Answer is Json { summary: format.Flat<Summary>, seen: List<Seen>, missing: List<FindId> }
 
 fn check_box(worker: Worker, edit tx: Tx, new: NewCheck) -> Created<Answer> {
   ids = new.seen.map(entry => entry.find_id)
@@ -86,6 +87,7 @@ fn check_box(worker: Worker, edit tx: Tx, new: NewCheck) -> Created<Answer> {
   strays = new.seen.filter(entry => state_of(entry.label, recorded[entry.find_id]) is none)
   add_strays(edit tx, strays)
   assisting.put_in_box(edit tx, ids, new.box)
+  if new.complete { assisting.mark_others_missing(edit tx, ids, new.box) }
   record_labels(worker, edit tx, relabeled)
   settle.after_check(
     edit tx,
@@ -170,8 +172,9 @@ data SavedEntry is Row { check_id: BoxCheckId, position: Int, seen: Seen }
 // Call this once the finds are settled, since it saves what the check left.
 fn save_check(worker: Worker, edit tx: Tx, new: NewCheck, sightings: [Sighting]) -> BoxCheckId {
   check_id = row.required(tx.execute_one<BoxCheckId>("""
-    insert into {access.box_checks()} (box, complete, checked_by)
-    values ({new.box}, {new.complete}, {access.account_id(worker.id)})
+    insert into {access.box_checks()} (box, complete, checked_by, missing_ids)
+    values ({new.box}, {new.complete}, {access.account_id(worker.id)},
+      array(select find.id from {access.finds()} where find.box = {new.box} and missing order by 1))
     returning id
     """))
 
@@ -187,14 +190,22 @@ fn save_check(worker: Worker, edit tx: Tx, new: NewCheck, sightings: [Sighting])
   check_id
 }
 
+data SavedCheck is Row { summary: Summary, missing_ids: List<FindId> }
+
 fn show_check(_: Worker, edit tx: Tx, id: BoxCheckId) -> Answer {
-  summary = error.found(tx.find<Summary>(access.box_checks(), id))
+  saved = error.found(tx.find<SavedCheck>(access.box_checks(), id))
   seen = tx.all<Seen>("select * from {access.sightings()} where check_id = {id} order by position")
-  Answer { summary: format.Flat(summary), seen }
+  Answer { summary: format.Flat(saved.summary), seen, missing: saved.missing_ids }
 }
 
 fn list_checks(_: Worker, filter: Filter, paging: Paging) -> Page<Summary> {
   var rows = access.box_checks().read_only()
   if filter.box is some(box) { rows = rows.where("box = {box}") }
   db.page<Summary>(rows, "id", paging.page())
+}
+
+fn list_missing(_: Worker, filter: Filter, paging: Paging) -> Page<Find> {
+  var rows = access.finds().where("missing")
+  if filter.box is some(box) { rows = rows.where("box = {box}") }
+  db.page<Find>(rows, "id", paging.page())
 }

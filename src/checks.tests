@@ -32,6 +32,7 @@ test "a check confirms a box's labels, and its answer never changes" {
     expect reply.json_at("seen.0")
       == `{"find_id":1,"label":"205/1","result":"confirmed","was":"105/1",`
         + `"moved_from":null,"new_label":null,"hold_reason":null}`
+    expect reply.json_at("missing") == "[]"
     expect listed("/relabeling?box=B1", "id") == ["3"]
     expect listed("/labels/205/1", "confirmed_by") == ["2"]
     expect ann.get("/labels/105/3").json_at("items.0.confirmed_by") == "null"
@@ -116,7 +117,7 @@ test "a refused check changes nothing" {
 
     expect show_find(1).text_at("written_label") == "105/1"
     expect show_find(1).text_at("new_label") == "205/1"
-    expect listed("/box-checks", "id").is_empty()
+    expect listed("/missing", "id").is_empty() and listed("/box-checks", "id").is_empty()
 
     accepted = ann.post("/box-checks", `{"box":"B1","seen":[]}`)
     expect accepted.int_at("id") == 1 and accepted.json_at("complete") == "false"
@@ -260,5 +261,49 @@ test "a struck-out bag's label is only held in doubt once it's restored" {
     _ = registrar().put("/finds/1/strike-out", `{"reason":"entered twice"}`)
     expect answered(see(ann, [(1, "250")]), "hold_reason") == ["-"]
     expect registrar().delete("/finds/1/strike-out").text_at("hold_reason") == "label_in_doubt"
+  })
+}
+
+test "a complete check marks the bags that it didn't see as missing, until they turn up" {
+  with_server(() => {
+    (ann, layer) = (add_assistant("ann"), add_layer(105, "A", last: none))
+    for item in 1..=4 { _ = add_bag("105/{item}", "A") }
+    _ = registrar().put("/finds/4/strike-out", `{"reason":"entered twice"}`)
+    expect see(ann, [(1, "105/1")], complete: true).json_at("missing") == "[2,3]"
+
+    _ = renumber(layer, 205)
+    expect ann.get("/relabeling/boxes").json_at("items") == `[{"box":"B1","to_relabel":1}]`
+    expect listed("/missing", "id") == ["2", "3"]
+    expect listed("/missing", "new_label") == ["205/2", "205/3"]
+
+    found = see(ann, [(2, "105/2")], box: "B2")
+    expect answered(found, "result") == ["unchanged"] and answered(found, "moved_from") == ["B1"]
+    expect listed("/relabeling?box=B2", "new_label") == ["205/2"]
+    expect see(ann, []).json_at("missing") == "[3]"
+
+    expect confirm(ann, 3, "205/3").json_at("missing") == "false"
+    expect listed("/missing", "id").is_empty()
+    expect listed("/box-checks?box=B1", "id") == ["1", "3"]
+    expect ann.get("/box-checks/1").json_at("missing") == "[2,3]"
+  })
+}
+
+test "a bag stays missing until it's seen, moved, confirmed or struck out" {
+  with_server(() => {
+    ann = renumber_bags(5)
+    _ = see(ann, [], complete: true)
+    _ = (renumber(1, 305), scenes.correct_origin(5, "A", none), scenes.decide(registrar(), 5, 1))
+    expect confirm(ann, 5, "105/5").status() == 409
+    expect registrar().delete("/finds/5/strike-out").json_at("missing") == "true"
+
+    _ = (
+      see(ann, [(1, "105/1")]),
+      ann.put("/finds/2/box", `{"box":"B1"}`),
+      confirm(ann, 3, "205/3"),
+    )
+    _ = registrar().put("/finds/4/strike-out", `{"reason":"entered twice"}`)
+    _ = registrar().delete("/finds/4/strike-out")
+    expect listed("/missing?box=b1", "id") == ["5"] and listed("/missing?box=B2", "id").is_empty()
+    expect listed("/relabeling", "id") == ["1", "2", "3", "4"]
   })
 }

@@ -619,5 +619,26 @@ pub Migrations is db.Schema {
           execute function refuse_misplaced_find()
         """,
     ),
+    db.step(
+      "mark_finds_missing",
+      """
+        alter table find
+          add missing boolean not null default false,
+          add constraint struck_out_is_not_missing check (not missing or struck_out_reason is null);
+        alter table box_check add missing_ids bigint[] not null default array[]::bigint[]
+        """,
+    ),
+    db.step(
+      "index_missing_finds",
+      "create index concurrently if not exists missing_find on find (box, id) where missing",
+    ),
+    db.step(
+      "index_listed_finds",
+      """
+        create index concurrently if not exists listed_find
+          on find (box, id) where new_label is not null and not missing
+        """,
+    ),
+    db.step("drop_find_to_relabel", "drop index concurrently if exists find_to_relabel"),
   ]
 }

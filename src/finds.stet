@@ -42,6 +42,7 @@ pub data Find {
   decision_reason: Text?,
   decided_by: Int?,
   struck_out_reason: Text?,  // This is set if it was entered by mistake.
+  missing: Bool,             // A complete check of its box didn't see it.
 }
 
 pub Find is Json { writes_null = true }

@@ -13,7 +13,9 @@
 // - A number that's called unused places a find: the same two.
 // - A check moves a find to another layer, or one whose label is in doubt is sorted: those too.
 // - A find is neither placed nor up for review: placed_held_or_struck_out.
-// - A find with the wrong number is on no list: has_its_layers_number and new_label_is_correct.
+// - A find with the wrong number is neither on its box's list nor among the missing:
+//   has_its_layers_number and new_label_is_correct.
+// - Someone is sent to look for a find that's struck out: struck_out_is_not_missing.
 // - An old label is lost: written_label_is_kept, first_label_is_final,
 //   label_is_only_confirmed_or_seen and label_is_never_forgotten.
 // - A layer's old number is lost: layers_number_is_on_record, numbering_is_only_marked,

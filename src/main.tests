@@ -54,7 +54,7 @@ test "only a registrar changes the records, and a stranger can't even read them"
     for path in [
       "/layers", "/layers/1", "/layers/1/history", "/clashes", "/finds", "/finds/1", "/review",
       "/relabeling", "/relabeling/boxes", "/labels/105", "/labels/105/1", "/box-checks",
-      "/box-checks/1",
+      "/box-checks/1", "/missing",
     ] {
       expect anonymous().get(path).status() == 401 and ann.get(path).status() == 200
     }
@@ -107,6 +107,7 @@ fn set_up_dig(name: Str) -> Customer {
 
   assistant = add_assistant(name)
   _ = scenes.see(assistant, [(id, "105/1"), (held, "110/1")])
+  _ = scenes.see(assistant, [(id, "105/1")], complete: true)
   Customer {
     people: [registrar(), assistant],
     refused: [

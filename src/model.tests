@@ -95,6 +95,7 @@ data Bag {
   waiting: Label? = none,
   decided: Int? = none,
   is_struck_out: Bool = false,
+  is_missing: Bool = false,
 }
 
 fn Bag.first(self) -> Label { @labels[0] }
@@ -277,11 +278,17 @@ fn Dig.write(edit self, at: Int, label: Label) {
   }
 
   @bags[at].labels.push(label)
+  @bags[at].is_missing = false
+}
+
+fn Dig.move(edit self, at: Int, box: Crate) {
+  @bags[at].box = box
+  @bags[at].is_missing = false
 }
 
 // Writes down what a check saw, and returns the entry's result.
 fn Dig.see(edit self, at: Int, label: Label, box: Crate) -> Text {
-  @bags[at].box = box
+  @move(at, box)
   @write(at, label) catch refusal {
     if refusal == :already_written { return "unchanged" }
 
@@ -360,6 +367,10 @@ fn Dig.check_box(edit self, box: Crate, complete: Bool, entries: Entries) {
   before = @finds()
   sent = labels.map((at, label) => (at + 1, label.text()))
   reply = scenes.see(registrar(), sent, box.name, complete)
+  for edit bag in @bags {
+    if complete and bag.box == box and not bag.is_struck_out { bag.is_missing = true }
+  }
+
   for at, label in labels { results[at] = @see(at, label, box) }
   @plan_labels()
 
@@ -375,6 +386,8 @@ fn Dig.check_box(edit self, box: Crate, complete: Bool, entries: Entries) {
   })
 
   expect reply.status() == 201 and json.decode<List<Seen>>(reply.json_at("seen")) == expected
+  missing = after.filter(find => find.missing and find.box == box.name.upper_ascii())
+  expect json.decode<List<Int>>(reply.json_at("missing")) == missing.map(find => find.id)
   @answers.push(reply.body)
 
   // Whatever the model's own rules say, only what was seen is written, and no bag changes layer.
@@ -459,7 +472,7 @@ fn Dig.run(edit self, step: Step) {
     :move(pick, box) => {
       at = pick % @bags.size
       reply = registrar().put("/finds/{at + 1}/box", json.object().text("box", box.name).finish())
-      @attempt(reply, dig => dig.bags[at].box = box)
+      @attempt(reply, dig => dig.move(at, box))
     }
     :correct_origin(pick, trench, day) => {
       at = pick % @bags.size
@@ -479,7 +492,10 @@ fn Dig.run(edit self, step: Step) {
     :strike_out(pick) => {
       at = pick % @bags.size
       reply = registrar().put("/finds/{at + 1}/strike-out", `{"reason":"twice"}`)
-      @attempt(reply, dig => dig.bags[at].is_struck_out = true)
+      @attempt(reply, dig => {
+        dig.bags[at].is_struck_out = true
+        dig.bags[at].is_missing = false
+      })
     }
     :restore(pick) => {
       at = @pick_bag(pick, bag => bag.is_struck_out)
@@ -518,6 +534,7 @@ data Find is Json {
   layer_id: Int?,
   correct_number: Int?,
   hold_reason: Text?,
+  missing: Bool,
 }
 
 fn Dig.find(self, at: Int) -> Find {
@@ -529,6 +546,7 @@ fn Dig.find(self, at: Int) -> Find {
     layer_id: @layer_of(at).map(layer => layer + 1),
     correct_number: @correct_number(at),
     hold_reason: @hold_reason(at),
+    missing: @bags[at].is_missing,
   }
 }
 
@@ -589,17 +607,20 @@ data BoxOfWork is Json { box: Text, to_relabel: Int }
 
 // The pages are short, so that a find which fell between two would be missed.
 fn Dig.compare_lists(self) {
-  work = @finds().filter(find => find.new_label is not none)
+  work = @finds().filter(find => find.new_label is not none and not find.missing)
+  missing = @finds().filter(find => find.missing)
   var by_box = List<Find>(), boxes = List<BoxOfWork>()
   for box in ["X", "Y"] {
     in_box = work.filter(find => find.box == box)
     expect items_at<Find>("/relabeling?box={box}") == in_box
+    expect items_at<Find>("/missing?box={box}") == missing.filter(find => find.box == box)
     if not in_box.is_empty() { boxes.push(BoxOfWork { box, to_relabel: in_box.size }) }
     by_box.append(in_box)
   }
 
   expect items_at<Find>("/relabeling", limit: 2) == by_box
   expect items_at<BoxOfWork>("/relabeling/boxes", limit: 1) == boxes
+  expect items_at<Find>("/missing", limit: 2) == missing
   expect items_at<Find>("/review", limit: 2)
     == @finds().filter(find => find.hold_reason is not none)
 }
@@ -658,9 +679,9 @@ const undone: List<Step> = [
 ]
 
 // After this, one bag has the label that another was waiting for, two share a stray one, and a
-// fourth's is in doubt.
+// fourth's is in doubt. The one that was waiting is missing.
 const miswritten: List<Step> = [
-  :check_box(:x, false, [(1, :anything(3, 2)), (0, :slip(5))]),
+  :check_box(:x, true, [(1, :anything(3, 2)), (0, :slip(5))]),
   :register(1, 2, :a, 1),
   :check_box(:y, false, [(2, :slip(5)), (4, :anything(3, 3))]),
 ]

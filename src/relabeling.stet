@@ -20,7 +20,9 @@ pub fn add_routes(edit router: http.Router<Text>) {
   router.read("GET /labels/:number/:item", look_up_label)
 }
 
-fn to_relabel() -> sql.Rows<Finds> { access.finds().where("new_label is not null") }
+fn to_relabel() -> sql.Rows<Finds> {
+  access.finds().where("new_label is not null and not missing")
+}
 
 data BoxOfWork is Json, Row { box: Name, to_relabel: Int }
 

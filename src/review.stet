@@ -72,7 +72,7 @@ data Mistake is Json { reason: Reason }
 // For a find that was entered twice, or under a mistyped label. It leaves the work and the review,
 // but it isn't deleted, since someone may already have written its new label on a real bag.
 fn strike_out(registrar: Registrar, edit tx: Tx, id: FindId, mistake: Mistake) -> Find {
-  amend(registrar, edit tx, id, "struck_out_reason = {mistake.reason}")
+  amend(registrar, edit tx, id, "struck_out_reason = {mistake.reason}, missing = false")
 }
 
 fn restore(registrar: Registrar, edit tx: Tx, id: FindId) -> Find {
