@@ -494,14 +494,23 @@ pub Migrations is db.Schema {
     ),
     db_rules.on_update("box_check_is_final", "box_check", "false"),
     db_rules.on_update("sighting_is_final", "sighting", "false"),
-    db_rules.on_insert(
+    // As one of db_rules, this would make all changes to finds take turns.
+    db.step(
       "register_says_what_was_seen",
-      "sighting",
       """
-        exists (
-          select 1 from find
-          where find.id = new.find_id and find.written_label = new.label
-            and find.box = (select box from box_check where box_check.id = new.check_id))
+        create function refuse_ignored_sighting() returns trigger language plpgsql
+        set enable_seqscan = off set jit = off as $$
+        begin
+          if (select (written_label, box) from find where id = new.find_id)
+            is distinct from (select (new.label, box) from box_check where id = new.check_id)
+          then
+            raise check_violation using constraint = 'register_says_what_was_seen';
+          end if;
+          return null;
+        end $$;
+
+        create constraint trigger check_sighting after insert on sighting
+          initially deferred for each row execute function refuse_ignored_sighting()
         """,
     ),
     // Only a check can put a find back on an earlier label, or on one that wasn't issued to it.
@@ -519,19 +528,6 @@ pub Migrations is db.Schema {
         """,
     ),
     db_rules.drop("relabeling_is_confirmed"),
-    db_rules.on_update(
-      "label_is_only_confirmed_or_seen",
-      "label",
-      """
-        (new.find_id, new.text, new.is_issued) = (old.find_id, old.text, old.is_issued)
-          and (old.is_issued and old.confirmed_by is null or exists (
-            select 1 from sighting join box_check on box_check.id = sighting.check_id
-            where sighting.find_id = new.find_id and sighting.label = new.text
-              and box_check.checked_by = new.confirmed_by
-              and box_check.checked_at = new.confirmed_at and new.confirmed_at = now()))
-        """,
-    ),
-    db_rules.drop("label_is_only_confirmed"),
     // A label that wasn't issued is now either a find's first, or a stray one that a check saw.
     db.step(
       "record_stray_labels",
@@ -553,6 +549,35 @@ pub Migrations is db.Schema {
         end $$
         """,
     ),
+    // All that changes in a label is who confirmed it, and when. That happens once to an issued
+    // one, and whenever a check sees one. It's a plain trigger, so that a confirmation can skip it.
+    db.step(
+      "label_is_only_confirmed_or_seen",
+      """
+        create function refuse_rewritten_label() returns trigger language plpgsql
+        set enable_seqscan = off set jit = off as $$
+        begin
+          perform from sighting join box_check on box_check.id = sighting.check_id
+          where sighting.find_id = new.find_id and sighting.label = new.text
+            and checked_by = new.confirmed_by and checked_at = new.confirmed_at
+            and checked_at = now();
+          if not found or (new.find_id, new.text, new.is_issued, new.is_stray)
+            <> (old.find_id, old.text, old.is_issued, old.is_stray)
+          then
+            raise check_violation using constraint = 'label_is_only_confirmed_or_seen';
+          end if;
+          return null;
+        end $$;
+
+        create constraint trigger check_changed_label after update on label
+          initially deferred for each row
+          when (not old.is_issued or old.confirmed_by is not null
+            or (new.find_id, new.text, new.is_issued, new.is_stray)
+              <> (old.find_id, old.text, old.is_issued, old.is_stray))
+          execute function refuse_rewritten_label()
+        """,
+    ),
+    db_rules.drop("label_is_only_confirmed"),
     db.step(
       "index_stray_labels",
       "create index concurrently if not exists stray_label on label (text, id) where is_stray",

@@ -205,17 +205,16 @@ test "the database keeps each label as it was recorded, and who confirmed it" {
     _ = scenes.renumber(add_layer(105, "A"), 205)
     _ = scenes.confirm(scenes.registrar(), 1, "205/1")
 
-    // Each of these also breaks label_is_only_confirmed_or_seen, which is checked later.
-    rule = "confirmed_label_is_written"
+    rule = "label_is_only_confirmed_or_seen"
     breaks(rule, ["update label set text = '105/3' where text = '105/1'"])
     breaks(rule, ["update label set find_id = 2 where text = '105/1'"])
     breaks(rule, ["update label set is_issued = false where text = '205/2'"])
+    breaks(rule, ["update label set confirmed_by = null where text = '205/1'"])
+    breaks(rule, ["update label set is_stray = true where text = '205/2'"])
 
-    // These leave the label on its bag, and all but the first come with a confirmation.
-    later_rule = "label_is_only_confirmed_or_seen"
-    breaks(later_rule, ["update label set confirmed_by = null where text = '205/1'"])
+    // Not even a check can rewrite one.
     for (id, text, is_issued) in [(2, "205/3", true), (1, "205/2", true), (2, "205/2", false)] {
-      breaks(later_rule, [
+      breaks(rule, [
         """
           update label set find_id = {id}, text = {text}, is_issued = {is_issued},
             confirmed_by = 1, confirmed_at = now()
