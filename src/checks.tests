@@ -1,5 +1,9 @@
 import keys
+import tasks
 import server/scenarios { Reply, TestClient, anonymous }
+import server/test_db
+import ./database
+import ./main
 import ./scenes {
   add_assistant, add_bag, add_layer, confirm, listed, registrar, renumber, see, show_find,
   with_server,
@@ -305,5 +309,63 @@ test "a bag stays missing until it's seen, moved, confirmed or struck out" {
     _ = registrar().delete("/finds/4/strike-out")
     expect listed("/missing?box=b1", "id") == ["5"] and listed("/missing?box=B2", "id").is_empty()
     expect listed("/relabeling", "id") == ["1", "2", "3", "4"]
+  })
+}
+
+test "a stray label may be seen just as it's being issued to another bag, and seen on a third" {
+  with_server(() => {
+    ann = renumber_bags(2)
+    statuses = simulate(only: [], () => tasks.map_index(3, i => match i {
+      0 => ann.post("/finds", scenes.bag("105/3", "A", 5)).status()
+      else => see(ann, [(i, "205/3")]).status()
+    }))
+
+    // In any order, all three need a new label, and none is told to write that one.
+    expect statuses == [201, 201, 201]
+    expect listed("/relabeling", "written_label") == ["205/3", "205/3", "105/3"]
+    expect Set.of(waiting()).size == 3 and not waiting().has("205/3")
+  })
+}
+
+test "a check and a confirmation of one label can come at once, and only one of them confirms it" {
+  with_server(() => {
+    ann = renumber_bags(1)
+    replies = simulate(only: [], () => tasks.map_index(2, i => {
+      if i == 0 { see(ann, [(1, "205/1")]) } else { confirm(registrar(), 1, "205/1") }
+    }))
+
+    is_check_first = answered(replies[0], "result") == ["confirmed"]
+    expect replies[1].status() == if is_check_first { 409 } else { 200 }
+    expect ann.get("/labels/205/1").int_at("items.0.confirmed_by")
+      == if is_check_first { 2 } else { 1 }
+  })
+}
+
+test "a retry doesn't record a check twice, even if a reply is lost" {
+  with_server(() => {
+    ann = renumber_bags(2).with_header("idempotency-key", "k")
+    _ = simulate(only: [:lost_reply], () => see(ann, [(1, "205/1")], complete: true))
+    expect answered(see(ann, [(1, "205/1")], complete: true), "result") == ["confirmed"]
+    expect listed("/box-checks", "id").size == 1
+  })
+}
+
+test "a bag that an older build stored can be checked, even if its box's name is invisible" {
+  older = database.Migrations.steps[..37]  // Those before record_box_checks.
+  inserts: List<Sql> = [
+    """
+      with added as (
+        insert into find (kind, description, box, first_label, written_label, hold_reason)
+        values ('bag', '', chr(8203), '105', '105', 'no_trench') returning id)
+      insert into label (find_id, text, is_issued) select id, '105', false from added
+      """,
+  ]
+
+  test_db.run(main.main, older, inserts: inserts, () => {
+    expect show_find(1).json_at("missing") == "false"
+    reply = see(registrar(), [(1, "105/1")])
+    expect answered(reply, "moved_from") == ["\u{200b}"]
+    expect answered(reply, "hold_reason") == ["no_trench"]
+    expect registrar().get("/box-checks/1").body == reply.body
   })
 }

@@ -52,8 +52,9 @@ def timed(what, work):
 
 def promptly(what, correction):
     began = time.monotonic()
-    timed(what, correction)
+    result = timed(what, correction)
     assert time.monotonic() - began < WRITE_PAUSE, what
+    return result
 
 
 def record(number, trench):
