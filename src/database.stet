@@ -539,11 +539,20 @@ pub Migrations is db.Schema {
         declare
           shared text;
         begin
-          if tg_table_name = 'find' then shared = new.written_label; else shared = new.text; end if;
+          if tg_table_name = 'find' then
+            shared = new.written_label;
+          elsif new.is_stray then
+            return null;
+          else
+            shared = new.text;
+          end if;
           perform from label issued join find on find.id = issued.find_id
           where issued.text = shared and issued.is_issued and find.written_label = shared
-            and find.layer_id is not null and find.new_label is null
-            and exists (select from label where text = shared and not is_issued and not is_stray);
+            and find.layer_id is not null and find.new_label is null;
+          if not found then return null; end if;
+
+          -- This comes second, since any number of finds may have one stray label.
+          perform from label where text = shared and not is_issued and not is_stray limit 1;
           if found then raise check_violation using constraint = 'duplicate_is_relabeled'; end if;
           return null;
         end $$
