@@ -7,7 +7,8 @@ A registrar records each layer's context number, trench and days. Each bag, samp
 registered with what's written on it, such as `105` or `105/3`. It's placed in the one layer that fits
 its number, trench and date, or else it's held for review. When a layer is renumbered or merged, its
 finds get new labels, which are listed box by box. A find keeps its `written_label` until someone
-confirms that they wrote another. NOTES.md has the finer rules, and some questions for the owner.
+confirms that they wrote another, or checks its box and sees another. NOTES.md has the finer rules, and
+a question for the owner.
 
 ## Running it
 Postgres 14 or later has to be installed.
@@ -28,6 +29,7 @@ Here, trenches A and B have both used 105:
     api '/relabeling?box=B7'                         # find 1 has 105/1 on it, and should have 205/1
     api /finds/1/confirm --json '{"label":"205/1"}'
     api /labels/105/1                                # the old label still leads to it
+    api /box-checks --json '{"box":"B7","complete":true,"seen":[{"find_id":1,"label":"205/7"}]}'
 
 ## Routes
 Every route but `/healthz` takes a bearer token. A field marked `?` may be left out.
@@ -38,10 +40,13 @@ Every route but `/healthz` takes a bearer token. A field marked `?` may be left 
 | `GET /finds`, `/finds/:id` | Finds, by `box?`, `trench?` and `layer_id?` |
 | `PUT /finds/:id/box` | Move one to another `box` |
 | `GET /relabeling/boxes` | The boxes that have work, and how much |
-| `GET /relabeling` | The finds to relabel, in order of box, or those of one `box?` |
+| `GET /relabeling` | The finds to relabel, in order of box, or those of one `box?`. Both lists leave out missing finds |
 | `POST /finds/:id/confirm` | Confirm the `label` that you wrote, even if it has since been withdrawn. One that was replaced, or was never this find's, gets 409 |
+| `POST /box-checks` | Say what's in a `box`: `seen` has up to 500 of a `find_id` and its `label`. If it's `complete?`, the box's other finds are missing |
+| `GET /box-checks`, `/box-checks/:id` | Checks, by `box?`, or the answer that one got |
+| `GET /missing` | The missing finds, by `box?` |
 | `GET /labels/105/3`, `/labels/105` | Look up a label, or all with one number. Each is `written`, `replaced`, `waiting` or `withdrawn` |
-| `GET /review` | The held finds. Each has a `hold_reason`: `no_trench`, `no_date`, `no_layer` or `several_layers` |
+| `GET /review` | The held finds. Each has a `hold_reason`: `label_in_doubt`, `no_trench`, `no_date`, `no_layer` or `several_layers` |
 | `GET /layers`, `/layers/:id` | Layers, by `trench?` and any `number?` that they have had |
 | `GET /layers/:id/history` | A layer's numbers, with who gave each and why. One that's called unused has `unused_reason` and `unused_by` |
 | `GET /clashes` | The numbers that several layers have |
@@ -63,18 +68,26 @@ Every route but `/healthz` takes a bearer token. A field marked `?` may be left 
 A list has up to 200 `items`. If it has a `next`, pass that as `after` for the rest. A refused
 correction or confirmation gets 409, with a `code`. To retry a write safely, send an `Idempotency-Key`.
 
+Each label in a check becomes its find's written label, and the find moves to that box. The answer's
+`seen` gives each entry's `result` (`unchanged`, `confirmed` or `corrected`), the label that it `was`, any
+box that it was `moved_from`, and the `new_label` and `hold_reason` that the check left. Its `missing` has
+the ids of the box's missing finds. A label that's neither the find's first nor one issued to it is
+*stray*. If its context number is on none of those either, the find is held as `label_in_doubt`.
+
 ## What's proved, checked and tested
 **Proved:**
 - Among the layers that it's given, the sorting places a find only in one that fits its number, trench
   and date, and only if no other fits. Otherwise it gives a reason that's true. A number that a layer
   got by a correction doesn't count for a find that was registered before it, and an entry in its
-  history that's marked as unused counts for no find.
-- A find gets a new label exactly when it's placed, and its written label has the wrong number, or is
-  an issued one that another bag came with. The new label has the right number, and is never one that
-  a bag came with. It's the one that the find was waiting for, if that's still good. Otherwise it's the
-  next after the highest, counting those just given to earlier finds.
+  history that's marked as unused counts for no find. A find that's marked as having a label in doubt
+  is held for that, ahead of any other reason.
+- A find gets a new label exactly when it's placed, and its written label has the wrong number, is an
+  issued one that another bag came with, or is a stray one with an item number that's on record for
+  several finds. The new label has the right number, and is never one that a bag came with or that's on
+  record for several finds. It's the one that the find was waiting for, if that's still good. Otherwise
+  it's the next after the highest, counting those just given to earlier finds.
 - Every route that changes anything is marked as for registrars, except for registering a find, moving
-  it and confirming its label. Every route but `/healthz` is marked as needing a token.
+  it, confirming its label and checking a box. Every route but `/healthz` is marked as needing a token.
 
 The first two stop at the layers and labels that the deciding functions are handed. Loading those,
 applying a decision or a strike-out, and saving the answers aren't proved, but the database checks
@@ -86,13 +99,18 @@ change a find's origin, decision or strike-out. The exceptions are src/assisting
 src/settle.stet, which could write any column of a find. That they don't is only tested.
 
 **Checked by the database,** at run time, on whatever a transaction changes:
-- A find starts with its first label written on it. That changes exactly when a label that was issued
-  to the find is confirmed, with a record of who did it. No label is confirmed twice.
+- A find starts with its first label written on it. That changes only when a label that was issued to
+  the find is confirmed, or a check sees another, with a record of who did it. A label that's confirmed
+  is then the written one, and only a check can record one a second time.
+- After a check, each find that it saw has that label and is in that box. A check's saved rows are
+  never updated. A struck-out find isn't missing.
 - No waiting label is written on any registered find. Each issued label is the next after the highest
-  on record, so none is issued twice. A placed find can't keep one that another bag came with.
+  on record, so none is issued twice. A placed find can't keep one that another bag came with, or a
+  stray one with an item number that's on record for another find.
 - A find is placed, held or struck out, and only one of those. Unless it's struck out, it's in the layer
   that a registrar chose, or else in the only one that fits it, or else it's held. An entry in a
-  layer's history that's marked as unused doesn't make it fit.
+  layer's history that's marked as unused doesn't make it fit, and nothing fits a find that's marked as
+  having a label in doubt.
 - A placed find has its layer's number, and has a new label if its written one differs. A held find has
   no new label.
 - No label is deleted or rewritten, and nor is any number that a layer has had. A number can only be
@@ -102,11 +120,11 @@ The checks on where a find belongs, on the next label and on keeping a duplicate
 rows from before they were added. They also rely on serializable transactions, so another program
 that writes at the same time as the server could get past them.
 
-**Only tested:** the rest, including which corrections and confirmations are refused, which entries in
-a history get marked as unused, the hold reason that's saved, the lists and the lookups. The server is
-compared with a plain model on generated work, which uses every route that changes a layer or a find.
-It's also run under races and crashes. test/busy_dig.py, which needs `psql`, runs two copies of it with
-twelve people at once.
+**Only tested:** the rest, including which corrections, confirmations and checks are refused, which
+entries in a history get marked as unused, which labels as stray or in doubt and which finds as missing,
+a check's answer, the hold reason that's saved, the lists and the lookups. The server is compared with a
+plain model on generated work, which uses every route that changes a layer or a find. It's also run under
+races and crashes. The scripts in test/, which need `psql`, run two copies of it with many people at once.
 
 ## Large layers
 A correction is one transaction. If finds are being registered meanwhile, other writes wait for it, for
@@ -119,3 +137,4 @@ get 503 too, if many of its layer's finds need new labels at the same moment. Se
 Renumbering a layer of 40,000 finds took 12 seconds on a four-core machine, with bags still arriving.
 Merging a layer that was made of 100 others, and had 3,000 finds, took 3 seconds.
 Calling a number unused took 4 seconds for 40,000 finds on a quiet dig, and taking that back took 6.
+A check of 500 bags took about half a second among 40,000 finds, and marking them all missing took 4.
