@@ -125,6 +125,9 @@ entries in a history get marked as unused, which labels as stray or in doubt and
 a check's answer, the hold reason that's saved, the lists and the lookups. The server is compared with a
 plain model on generated work, which uses every route that changes a layer or a find. It's also run under
 races and crashes. The scripts in test/, which need `psql`, run two copies of it with many people at once.
+slow/many_parts.py times corrections to layers of many parts. The gate doesn't run it, so do that by hand:
+
+    stet build && DATA=$(mktemp -d) PROGRAM=tmp/main PORT=8080 kit/bin/with-database slow/many_parts.py
 
 ## Large layers
 A correction is one transaction. If finds are being registered meanwhile, other writes wait for it, for
