@@ -1,10 +1,13 @@
 # Notes
 
 ## Open questions for the owner
-- **A stray label is in doubt unless its number was on one issued "earlier". Earlier than what?** Taken
-  as the check that last made it the written label. So a label that's issued while the stray one is on
-  the bag doesn't end the doubt, and nor does seeing it `unchanged`. But if the bag has another label in
-  between, the stray one is judged afresh when it's seen again.
+- **What if keeping an item number would make a label that's already taken?** Merging 110 into 105 can't
+  turn `110/1` into `105/1` if another bag has that. Rule 2 comes first, so a find only keeps its item
+  number if that label isn't on record yet, and otherwise gets the next after the highest.
+- **Should a bag get its own old label back when a correction is undone?** Taken as no. If `130/7` has
+  been relabeled `230/7` and the layer goes back to 130, it gets the next after the highest, as it did
+  before. Rule 2 decides that for a label that was issued to it. Its first label and its stray ones are
+  treated alike, since a label that's been replaced can't be confirmed again.
 
 ## What must always hold
 1. The register says what's written on a bag. A correction changes the bag's correct number, and only
@@ -24,6 +27,7 @@
    confirmed, or a check sees another or misses the bag.
 9. Calling a number unused changes no written label. That number places no find in that layer until
    it's given again, and only a registrar can call one so.
+10. Keeping an item number changes no written label, and moves no find to another layer.
 
 ## Other rules
 - A new label is a context number and an item number, as in `205/3`. An old label may be a context
@@ -57,10 +61,17 @@
 - A layer can't be merged into one whose number is still used twice, unless it has that number too.
 - Separating takes out one layer, with its own finds. Any that were merged into it earlier stay behind.
 - A registrar's decision outranks the sorting until it's withdrawn. Only the latest one is kept.
-- Bags, samples and drawings share one series of item numbers for each context number. A new label
-  takes the next after the highest ever recorded, in the order that the finds were registered.
-- Striking out a mistyped label doesn't free its item number. After `205/3333` for `205/33`, new labels
-  go on from `205/3334`.
+- Bags, samples and drawings share one series of item numbers for each context number. It may have gaps.
+- A find that's given a new label because its context number is wrong keeps the item number that's
+  written on it then, even if that's on a stray label or is lower than others in the series.
+- It can't keep one if that label is on record for any find, even as replaced or withdrawn, or for one
+  that's held or struck out. If one request would give several finds the same label, the one that was
+  registered first keeps it.
+- Any other new label takes the next after the highest ever recorded, in the order that the finds were
+  registered. Every number that's kept in the same request counts towards that highest.
+- A waiting label stays while it's needed and good, even if it doesn't have the written item number.
+- Striking out a mistyped label doesn't free its item number. After `205/3333` for `205/33`, the next
+  after the highest is `205/3334`.
 - A drawing has one context number. Register one that shows several layers once for each.
 - If a find is registered with a label that was issued to another, that other gets a new label, even if
   it had been confirmed, and even if the newcomer is then struck out. If that other is held, it gets
@@ -78,6 +89,9 @@
 - If a stray label's context number is on neither the find's first label nor any issued to it earlier,
   the find is held as `label_in_doubt` while it's written, ahead of any other reason. A decision by hand
   outranks that, even one from before the check.
+- "Earlier" there means before the check that last made the stray label the written one. So a label
+  that's issued while the stray one is on the bag doesn't end the doubt, and nor does seeing it
+  `unchanged`. If the bag has another label in between, the stray one is judged afresh when it's next seen.
 - A stray label with the right context number will do, unless it has an item number and is on record for
   another find, in any state, now or later. So two bags with the same stray `205/7` both get new ones.
 - A stray label doesn't spoil a first or issued one that's written on another find, even if that's only
