@@ -11,61 +11,52 @@ pub data Marking {
   correct: Number?,  // This is none if it isn't placed.
 }
 
-// Returns the label that each find should be given, or none for one that should be left alone.
-// `highest` has the last label on record for each number, and `registered` has labels that finds
-// came with. An issued label that's among those is spoiled, since another bag had it first.
-// `shared` has labels that are on record for several finds, which spoils a stray or a waiting one.
-pub fn new_labels(
-  finds: [Marking],
-  highest: [Label],
-  registered: [Label],
-  shared: [Label],
-) -> List<Label?> {
+pub type Plan =
+  | leave
+  | give(Label)
+  | give_next(Number)  // next_labels says which label that is.
+
+// Returns what to do with each find. `registered` has labels that finds came with. An issued label
+// that's among those is spoiled, since another bag had it first. `shared` has labels that are on
+// record for several finds, which spoils a stray or a waiting one.
+pub fn plans(finds: [Marking], registered: [Label], shared: [Label]) -> List<Plan> {
   claim result.size == finds.size
 
   // A find gets a new label exactly when it's placed, and the one that it has won't do.
-  claim every at, find in finds { (result[at] is not none) == is_due(find, registered, shared) }
+  claim every at, find in finds { (result[at] != :leave) == is_due(find, registered, shared) }
   claim every at, find in finds {
-    if result[at] is some(label) { some(label.number) == find.correct }
+    match result[at] {
+      :leave => true
+      :give(label) => some(label.number) == find.correct
+      :give_next(number) => some(number) == find.correct
+    }
   }
 
   // A list that has been printed stays good for as long as it can.
   claim every at, find in finds {
     if is_due(find, registered, shared) and can_wait(find, registered, shared) {
-      result[at] == find.waiting
+      result[at] is :give(label) and some(label) == find.waiting
     }
   }
 
-  // Any other new label is the next after the highest that's on record or has just been given.
+  // Any other new label is the next in its series.
   claim every at, find in finds {
-    if result[at] is some(label) and not can_wait(find, registered, shared) {
-      is_next(label, highest + registered + shared, result[..at])
+    if is_due(find, registered, shared) and not can_wait(find, registered, shared) {
+      result[at] is :give_next(_)
     }
   }
 
   // Nobody is told to write a label that a bag came with, or that another may have on it.
-  claim every given in result {
-    if given is some(label) { not registered.has(label) and not shared.has(label) }
+  claim every plan in result {
+    if plan is :give(label) { not registered.has(label) and not shared.has(label) }
   }
 
   // Two finds never get the same label, unless the later one was already waiting for it.
   claim every at, find in finds {
-    if result[at] is not none and result[..at].has(result[at]) { result[at] == find.waiting }
+    if result[at] is :give(label) and result[..at].has(result[at]) { some(label) == find.waiting }
   }
 
-  var series = Series.after(highest + registered + shared), labels = List<Label?>()
-  for done, find in finds {
-    invariant labels.size == done
-    invariant every number: Number {
-      series.last(number) == last_item(number, highest + registered + shared, labels)
-    }
-
-    label = new_label(find, registered, shared, series)
-    if label is some(given) { series.use_through(given) }
-    labels.push(label)
-  }
-
-  labels
+  finds.map(find => plan_for(find, registered, shared))
 }
 
 spec fn is_due(find: Marking, registered: [Label], shared: [Label]) -> Bool {
@@ -82,16 +73,61 @@ spec fn can_wait(find: Marking, registered: [Label], shared: [Label]) -> Bool {
     and not shared.has(label)
 }
 
-spec fn is_next(label: Label, recorded: [Label], given: [Label?]) -> Bool {
+fn plan_for(find: Marking, registered: [Label], shared: [Label]) -> Plan {
+  number = find.correct else return :leave
+  is_spoiled = if find.is_stray {
+    find.written.item is not none and shared.has(find.written)
+  } else {
+    find.written != find.first and registered.has(find.written)
+  }
+
+  if find.written.number == number and not is_spoiled { return :leave }
+
+  if find.waiting is some(label)
+      and label.number == number
+      and not registered.has(label)
+      and not shared.has(label) {
+    return :give(label)
+  }
+
+  :give_next(number)
+}
+
+// Returns a new label for each of these context numbers. Of the labels that are on record,
+// `recorded` only needs the highest with each number.
+pub fn next_labels(numbers: [Number], recorded: [Label]) -> List<Label> {
+  claim result.size == numbers.size
+  claim every at, number in numbers { result[at].number == number }
+
+  // Each is the next after the highest that's on record or has just been given.
+  claim every at, label in result { is_next(label, recorded, result[..at]) }
+
+  // None is on record already, and no two are alike.
+  claim every at, label in result { not recorded.has(label) and not result[..at].has(label) }
+
+  var series = Series.after(recorded), labels = List<Label>()
+  for done, number in numbers {
+    invariant labels.size == done
+    invariant every other: Number { series.last(other) == last_item(other, recorded, labels) }
+
+    label = Label { number, item: series.last(number) + 1 }
+    series.use_through(label)
+    labels.push(label)
+  }
+
+  labels
+}
+
+spec fn is_next(label: Label, recorded: [Label], given: [Label]) -> Bool {
   label.item is some(item) and item == last_item(label.number, recorded, given) + 1
 }
 
-spec fn item_under(number: Number, label: Label?) -> Int {
-  if label is some(known) and known.number == number { known.item else 0 } else { 0 }
+spec fn item_under(number: Number, label: Label) -> Int {
+  if label.number == number { label.item else 0 } else { 0 }
 }
 
 // The highest item number that any of these labels has with this context number, or else 0.
-spec fn last_item(number: Number, recorded: [Label], given: [Label?]) -> Int {
+spec fn last_item(number: Number, recorded: [Label], given: [Label]) -> Int {
   claim result >= 0
   claim every label in recorded { item_under(number, label) <= result }
   claim every label in given { item_under(number, label) <= result }
@@ -109,26 +145,6 @@ spec fn last_item(number: Number, recorded: [Label], given: [Label?]) -> Int {
   } else {
     0
   }
-}
-
-fn new_label(find: Marking, registered: [Label], shared: [Label], series: Series) -> Label? {
-  number = try find.correct
-  is_spoiled = if find.is_stray {
-    find.written.item is not none and shared.has(find.written)
-  } else {
-    find.written != find.first and registered.has(find.written)
-  }
-
-  if find.written.number == number and not is_spoiled { return none }
-
-  if find.waiting is some(label)
-      and label.number == number
-      and not registered.has(label)
-      and not shared.has(label) {
-    return label
-  }
-
-  Label { number, item: series.last(number) + 1 }
 }
 
 // The item numbers that are used up. A new label goes after the last, and never fills a gap, since

@@ -18,8 +18,14 @@ fn planned(
   registered: [Str] = [],
   shared: [Str] = [],
 ) -> List<Text> {
-  new_labels(finds, labels(highest), labels(registered), labels(shared))
-    .map(given => given?.text() else "-")
+  all = plans(finds, labels(registered), labels(shared))
+  numbers = all.filter_map(plan => if plan is :give_next(number) { number } else { none })
+  var next = next_labels(numbers, labels(highest)).reversed()
+  all.map(plan => match plan {
+    :leave => "-"
+    :give(given) => given.text()
+    :give_next(_) => (next.pop() else panic("there's one for each number")).text()
+  })
 }
 
 test "new labels follow the last one that was used, in whatever order those are given" {

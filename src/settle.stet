@@ -61,11 +61,14 @@ data Facts is Row {
   struck_out_reason: Text?,
 }
 
-// A layer may have any number of finds, so only this many are in memory at once.
+// A layer may have any number of finds, so only this many are read or saved at once.
 const batch_size = 500
 
+// A find that's to get the next label in its series. It isn't saved until it has that.
+data Unlabeled { id: FindId, layer_id: LayerId?, number: Number }
+
 fn settle(edit tx: Tx, which: sql.Fragment<Finds>) {
-  var after = FindId(0)
+  var after = FindId(0), unlabeled = List<Unlabeled>()
   loop {
     batch = tx.all<Facts>("""
       select *, written_label <> first_label and (
@@ -74,38 +77,60 @@ fn settle(edit tx: Tx, which: sql.Fragment<Finds>) {
       from {access.finds()} where {which} and id > {after}
       order by id limit {batch_size}
       """)
-    last = batch.last() else return
-    settle_batch(edit tx, batch)
-    if batch.size < batch_size { return }
+    last = batch.last() else break
+    unlabeled.append(settle_batch(edit tx, batch))
+    if batch.size < batch_size { break }
     after = last.saved.id
   }
+
+  for batch in unlabeled.chunks(batch_size) { give_next_labels(edit tx, batch) }
 }
 
 data NewLabel is Row { find_id: FindId, text: Label, is_issued: Bool = true }
 
-fn settle_batch(edit tx: Tx, batch: [Facts]) {
+// Returns the finds that are left for give_next_labels.
+fn settle_batch(edit tx: Tx, batch: [Facts]) -> List<Unlabeled> {
   usages = usages_of(edit tx, batch.map(find => find.first_label.number))
   layer_ids = usages.map(usage => usage.layer_id) + batch.filter_map(find => find.decided_layer_id)
   homes = homes_of(edit tx, layer_ids)
   placed = batch.map(find => place(find, usages, homes))
 
   markings = List.filled_by(batch.size, at => batch[at].marking(placed[at].correct_number))
-  highest = highest_labels(edit tx, markings.filter_map(marking => marking.correct))
   shared = shared_labels(edit tx, batch)
   registered = shared.filter(label => label.is_registered).map(label => label.text)
-  new_labels = planning.new_labels(markings, highest, registered, shared.map(label => label.text))
+  plans = planning.plans(markings, registered, shared.map(label => label.text))
 
-  var changed = List<Outcome>(), issued = List<NewLabel>()
+  var changed = List<Outcome>(), unlabeled = List<Unlabeled>()
   for at, find in batch {
-    outcome = Outcome { ..placed[at], new_label: new_labels[at] }
-    if outcome != find.saved { changed.push(outcome) }
-    if outcome.new_label is some(text) and outcome.new_label != find.saved.new_label {
-      issued.push(NewLabel { find_id: outcome.id, text })
+    var outcome = placed[at]
+    match plans[at] {
+      :leave => {}
+      :give(label) => outcome.new_label = label
+      :give_next(number) => {
+        unlabeled.push(Unlabeled { id: outcome.id, layer_id: outcome.layer_id, number })
+        continue
+      }
     }
+
+    if outcome != find.saved { changed.push(outcome) }
   }
 
-  issue(edit tx, issued)
   save(edit tx, changed)
+  unlabeled
+}
+
+fn give_next_labels(edit tx: Tx, batch: [Unlabeled]) {
+  numbers = batch.map(find => find.number)
+  labels = planning.next_labels(numbers, highest_labels(edit tx, numbers))
+  issue(edit tx, List.filled_by(batch.size, at => NewLabel {
+    find_id: batch[at].id,
+    text: labels[at],
+  }))
+
+  save(edit tx, List.filled_by(batch.size, at => {
+    Unlabeled { id, layer_id, number } = batch[at]
+    Outcome { id, layer_id, correct_number: number, new_label: labels[at] }
+  }))
 }
 
 // An overlapping transaction may have just taken one of these labels. With `on conflict`, Postgres
