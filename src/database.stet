@@ -674,5 +674,33 @@ pub Migrations is db.Schema {
         """,
     ),
     db.step("drop_find_to_relabel", "drop index concurrently if exists find_to_relabel"),
+    // This takes over from issued_label_is_next. Of the labels that one statement issues with one
+    // number, either each keeps its find's item number and is on record nowhere else, or they're
+    // the next run.
+    db.step(
+      "issued_label_is_kept_or_next",
+      """
+        create or replace function refuse_label_out_of_turn() returns trigger language plpgsql
+        set enable_seqscan = off set jit = off as $$
+        begin
+          perform from (
+            select number, min(item) as lowest, max(item) as highest, count(*) as size
+            from added where is_issued group by number
+            having not bool_and(
+              exists (
+                select from find
+                where find.id = added.find_id and written_label = written_number || '/' || item)
+              and not exists (select from label where text = added.text and id <> added.id))) run
+          where highest - lowest + 1 is distinct from size
+            or size <> (select count(*) from label where number = run.number and item >= lowest)
+            or lowest > 1
+              and not exists (select from label where number = run.number and item = lowest - 1);
+          if found then
+            raise check_violation using constraint = 'issued_label_is_kept_or_next';
+          end if;
+          return null;
+        end $$
+        """,
+    ),
   ]
 }

@@ -152,15 +152,29 @@ fn issue(labels: [Str]) -> sql.Statement {
   "insert into label (find_id, text, is_issued) select 1, unnest({labels}::text[]), true"
 }
 
-test "the database only lets the next labels be issued" {
+test "the database only lets the next labels be issued to a find with no item number" {
   with_server(() => {
-    for label in ["105/1", "205/2", "205/7"] { _ = add_bag(label, "A") }
+    for label in ["105", "205/2", "205/7"] { _ = add_bag(label, "A") }
     for label in ["205/1", "205/3", "205/7", "205/9", "205", "305/2"] {
-      breaks("issued_label_is_next", [issue([label])])
+      breaks("issued_label_is_kept_or_next", [issue([label])])
     }
 
-    breaks("issued_label_is_next", [issue(["205/8", "205/10"])])
+    breaks("issued_label_is_kept_or_next", [issue(["205/8", "205/10"])])
     expect refusal([issue(["205/8", "305/1", "205/9"])]) is none
+  })
+}
+
+test "the database also lets a find keep its written item number, if that label isn't on record" {
+  with_server(() => {
+    for label in ["105/1", "205/7", "305/4"] { _ = add_bag(label, "A") }
+    _ = scenes.see(scenes.registrar(), [(1, "105/4"), (2, "405/4")])
+    for label in ["205/1", "205/3", "205/7", "205/9", "205", "305/4", "405/4", "505/2"] {
+      breaks("issued_label_is_kept_or_next", [issue([label])])
+    }
+
+    breaks("issued_label_is_kept_or_next", [issue(["205/4", "205/5"])])
+    expect refusal([issue(["205/4", "505/4", "305/5"])]) is none
+    expect refusal([issue(["205/8"])]) is none
   })
 }
 

@@ -7,7 +7,7 @@
 // - A check's answer is rewritten: box_check_is_final and sighting_is_final.
 // - A label is confirmed, but the register has another on the find: confirmed_label_is_written.
 // - A new label duplicates another: the claims in planning.stet, new_label_is_on_no_find,
-//   issued_once, issued_label_is_next and duplicate_is_relabeled.
+//   issued_once, issued_label_is_kept_or_next and duplicate_is_relabeled.
 // - A stray label is left to duplicate another: the same claims, and shared_stray_is_relabeled.
 // - A find is guessed into a layer: the claims in sorting.stet, and find_is_where_it_belongs.
 // - A number that's called unused places a find: the same two.
