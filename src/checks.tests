@@ -5,7 +5,7 @@ import server/test_db
 import ./database
 import ./main
 import ./scenes {
-  add_assistant, add_bag, add_layer, confirm, listed, registrar, renumber, see, show_find,
+  add_assistant, add_bag, add_layer, confirm, listed, registrar, renumber, see, show_find, waiting,
   with_server,
 }
 
@@ -128,12 +128,6 @@ test "a refused check changes nothing" {
   })
 }
 
-// Returns the label that each find is waiting for, with "-" for none.
-fn waiting() -> List<Text> {
-  finds = json.parse(registrar().get("/finds").body)
-  finds.at("items").items().map(find => find.at("new_label").opt_text() else "-")
-}
-
 test "a bag gets another label if the one that it's waiting for is seen on another bag" {
   with_server(() => {
     ann = renumber_bags(2)
@@ -174,7 +168,7 @@ test "a stray label with the right number will do, until it's on record for anot
     expect listed("/labels/205/1", "state") == ["withdrawn"]
     expect listed("/labels/205/7", "confirmed_by") == ["2"]
 
-    _ = add_bag("105/2", "A")
+    _ = add_bag("105", "A")
     expect waiting() == ["-", "205/8"]
     _ = add_bag("205/7", "A")
     expect waiting() == ["205/9", "205/8", "-"]
@@ -197,7 +191,7 @@ test "a stray label is spoiled by the same one on another bag, even once that ha
 test "a label that's over a first label's limit can only be seen on the bag that it was issued to" {
   with_server(() => {
     ann = renumber_bags(1)
-    _ = (see(ann, [(1, "205/999999999")]), add_bag("105/2", "A"))
+    _ = (see(ann, [(1, "205/999999999")]), add_bag("105", "A"))
     expect see(ann, [(1, "205/1000000000")]).status() == 400
     for (label, result) in [
       ("205/1000000000", "confirmed"),
@@ -255,7 +249,7 @@ test "only a label that was issued before a stray one was written accounts for i
 
     _ = (scenes.decide(registrar(), 1, layer), confirm(ann, 1, "250/4"))
     expect registrar().delete("/finds/1/decision").int_at("layer_id") == 1
-    expect answered(see(ann, [(1, "250/2")]), "new_label") == ["205/2"]
+    expect answered(see(ann, [(1, "250/2")]), "new_label") == ["205/4"]
   })
 }
 

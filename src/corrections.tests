@@ -61,7 +61,7 @@ test "a layer can go back to its own number, if no other still has it" {
   })
 }
 
-test "a merged layer's finds get labels after the last that the other layer used" {
+test "a merged layer's find gets the next label if the other layer has used its item number" {
   with_server(() => {
     (kept, merged) = (add_layer(105, "A"), add_layer(110, "B"))
     for (label, trench) in [("105/1", "A"), ("105/7", "A"), ("110/1", "B"), ("110/2", "B")] {
@@ -70,9 +70,9 @@ test "a merged layer's finds get labels after the last that the other layer used
 
     expect merge(merged, into: kept).int_at("merged_into") == kept
     expect listed("/finds?layer_id={kept}", "correct_number") == ["105", "105", "105", "105"]
-    expect listed("/relabeling", "new_label") == ["105/8", "105/9"]
+    expect listed("/relabeling", "new_label") == ["105/8", "105/2"]
     expect listed("/clashes", "number").is_empty()
-    expect show_find(add_bag("110/3", "B")).text_at("new_label") == "105/10"
+    expect show_find(add_bag("110/7", "B")).text_at("new_label") == "105/9"
   })
 }
 
@@ -139,12 +139,12 @@ test "a wrong merge can be undone, even after some of its bags have been relabel
     expect separate(merged, 300).text_at("code") == "not_merged"
 
     _ = merge(merged, into: kept)
-    _ = scenes.confirm(scenes.registrar(), 2, "105/2")
+    _ = scenes.confirm(scenes.registrar(), 2, "105/3")
     expect separate(merged, 105).text_at("code") == "number_in_use"
     expect separate(merged, 110).json_at("merged_into") == "null"
 
     expect listed("/finds", "correct_number") == ["105", "110", "110"]
-    expect listed("/relabeling", "written_label") == ["105/2"]
+    expect listed("/relabeling", "written_label") == ["105/3"]
     expect listed("/relabeling", "new_label") == ["110/3"]
   })
 }

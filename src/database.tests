@@ -289,7 +289,7 @@ test "the database checks the finds again when a number is called unused, or tha
       "update numbering set unused_reason = null, unused_by = null",
     ])
     breaks("find_is_where_it_belongs", [
-      "update find set layer_id = 1, correct_number = 240, hold_reason = null, new_label = '240/1'",
+      "update find set layer_id = 1, correct_number = 240, hold_reason = null, new_label = '240/7'",
     ])
   })
 }

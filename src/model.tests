@@ -168,21 +168,34 @@ fn Dig.is_its_alone(self, at: Int, label: Label) -> Bool {
 
 // Looks at every bag, whatever the last step was about.
 fn Dig.plan_labels(edit self) {
+  var left = List<(Int, Int)>()
   for at in 0..@bags.size {
     if @correct_number(at) is some(number) and not @will_do(at, @bags[at].written()) {
       if @bags[at].waiting is some(label) and @will_do(at, label) and @is_its_alone(at, label) {
         continue
       }
 
-      items =
-        @recorded.filter_map(((used, _)) => if used.number == number { used.item } else { none })
-      next = Label { number, item: (items.max() else 0) + 1 }
-      @bags[at].waiting = next
-      @recorded.push((next, at))
+      kept = Label { ..@bags[at].written(), number }
+      if kept.item is not none and @recorded.all(((used, _)) => used != kept) {
+        @issue(at, kept)
+      } else {
+        left.push((at, number))
+      }
     } else {
       @bags[at].waiting = none
     }
   }
+
+  for (at, number) in left {
+    items =
+      @recorded.filter_map(((used, _)) => if used.number == number { used.item } else { none })
+    @issue(at, Label { number, item: (items.max() else 0) + 1 })
+  }
+}
+
+fn Dig.issue(edit self, at: Int, label: Label) {
+  @bags[at].waiting = label
+  @recorded.push((label, at))
 }
 
 // ## What may be refused

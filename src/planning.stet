@@ -18,8 +18,14 @@ pub type Plan =
 
 // Returns what to do with each find. `registered` has labels that finds came with. An issued label
 // that's among those is spoiled, since another bag had it first. `shared` has labels that are on
-// record for several finds, which spoils a stray or a waiting one.
-pub fn plans(finds: [Marking], registered: [Label], shared: [Label]) -> List<Plan> {
+// record for several finds, which spoils a stray or a waiting one. `recorded` has those of the
+// labels that the finds would keep which are on record at all.
+pub fn plans(
+  finds: [Marking],
+  recorded: [Label],
+  registered: [Label],
+  shared: [Label],
+) -> List<Plan> {
   claim result.size == finds.size
 
   // A find gets a new label exactly when it's placed, and the one that it has won't do.
@@ -39,10 +45,14 @@ pub fn plans(finds: [Marking], registered: [Label], shared: [Label]) -> List<Pla
     }
   }
 
-  // Any other new label is the next in its series.
+  // Any other new label keeps the written item number if it can, and is otherwise the next.
   claim every at, find in finds {
     if is_due(find, registered, shared) and not can_wait(find, registered, shared) {
-      result[at] is :give_next(_)
+      if can_keep(find, recorded + registered + shared, result[..at]) {
+        result[at] is :give(label) and label.item == find.written.item
+      } else {
+        result[at] is :give_next(_)
+      }
     }
   }
 
@@ -51,12 +61,24 @@ pub fn plans(finds: [Marking], registered: [Label], shared: [Label]) -> List<Pla
     if plan is :give(label) { not registered.has(label) and not shared.has(label) }
   }
 
+  // No label is handed out twice.
+  claim every at, find in finds {
+    if result[at] is :give(label) and recorded.has(label) { some(label) == find.waiting }
+  }
+
   // Two finds never get the same label, unless the later one was already waiting for it.
   claim every at, find in finds {
     if result[at] is :give(label) and result[..at].has(result[at]) { some(label) == find.waiting }
   }
 
-  finds.map(find => plan_for(find, registered, shared))
+  var taken = Set.of(recorded + registered + shared), planned = List<Plan>()
+  for find in finds {
+    plan = plan_for(find, registered, shared, taken)
+    if plan is :give(label) { taken.add(label) }
+    planned.push(plan)
+  }
+
+  planned
 }
 
 spec fn is_due(find: Marking, registered: [Label], shared: [Label]) -> Bool {
@@ -73,7 +95,16 @@ spec fn can_wait(find: Marking, registered: [Label], shared: [Label]) -> Bool {
     and not shared.has(label)
 }
 
-fn plan_for(find: Marking, registered: [Label], shared: [Label]) -> Plan {
+spec fn can_keep(find: Marking, recorded: [Label], earlier: [Plan]) -> Bool {
+  number = find.correct else return false
+  label = Label { number, item: find.written.item }
+  find.written.number != number
+    and find.written.item is not none
+    and not recorded.has(label)
+    and not earlier.has(:give(label))
+}
+
+fn plan_for(find: Marking, registered: [Label], shared: [Label], taken: Set<Label>) -> Plan {
   number = find.correct else return :leave
   is_spoiled = if find.is_stray {
     find.written.item is not none and shared.has(find.written)
@@ -90,7 +121,16 @@ fn plan_for(find: Marking, registered: [Label], shared: [Label]) -> Plan {
     return :give(label)
   }
 
+  if find.label_to_keep() is some(label) and not taken.has(label) { return :give(label) }
+
   :give_next(number)
+}
+
+// Its written label with the context number put right, if that's wrong and it has an item number.
+pub fn Marking.label_to_keep(self) -> Label? {
+  number = try @correct
+  if @written.number == number { return none }
+  Label { number, item: try @written.item }
 }
 
 // Returns a new label for each of these context numbers. Of the labels that are on record,
@@ -147,7 +187,7 @@ spec fn last_item(number: Number, recorded: [Label], given: [Label]) -> Int {
   }
 }
 
-// The item numbers that are used up. A new label goes after the last, and never fills a gap, since
+// The item numbers that are used up. A next label goes after the last, and never fills a gap, since
 // a gap is likely to be a bag that hasn't been registered yet.
 type Series { last_items: Map<Number, Item> = Map() }
 

@@ -14,13 +14,14 @@ fn marked(first: Str, correct: Number?, waiting: Str? = none) -> Marking {
 // Returns the new labels as text, with "-" for a find that's left alone.
 fn planned(
   finds: [Marking],
-  highest: [Str],
+  recorded: [Str],
   registered: [Str] = [],
   shared: [Str] = [],
 ) -> List<Text> {
-  all = plans(finds, labels(registered), labels(shared))
+  all = plans(finds, labels(recorded), labels(registered), labels(shared))
   numbers = all.filter_map(plan => if plan is :give_next(number) { number } else { none })
-  var next = next_labels(numbers, labels(highest)).reversed()
+  kept = all.filter_map(plan => if plan is :give(given) { given } else { none })
+  var next = next_labels(numbers, labels(recorded) + kept).reversed()
   all.map(plan => match plan {
     :leave => "-"
     :give(given) => given.text()
@@ -29,8 +30,13 @@ fn planned(
 }
 
 test "new labels follow the last one that was used, in whatever order those are given" {
-  finds = [marked("105/1", 205), marked("105/1", 205), marked("105", 300)]
+  finds = [marked("105/2", 205), marked("105/2", 205), marked("105", 300)]
   expect planned(finds, ["205/7", "205/2", "205", "206/40"]) == ["205/8", "205/9", "300/1"]
+}
+
+test "a find keeps its item number, unless that label is on record or an earlier find keeps it" {
+  finds = ["105", "105/4", "110/4", "105/2", "105/1"].map(first => marked(first, 205))
+  expect planned(finds, ["205/2", "206/1"]) == ["205/5", "205/4", "205/6", "205/7", "205/1"]
 }
 
 test "a find that's held, or that has the right number, is left alone" {
@@ -54,7 +60,7 @@ test "a label that's shared is spoiled where it's stray or waiting, and nowhere 
   issued = Marking { ..marked("105/1", 205), written: label("205/1") }
   stray = Marking { ..issued, is_stray: true }
   finds = [issued, marked("205/1", 205), stray, marked("105/2", 205, "205/1")]
-  expect planned(finds, ["205/1"], shared: ["205/1"]) == ["-", "-", "205/2", "205/3"]
+  expect planned(finds, ["205/1"], shared: ["205/1"]) == ["-", "-", "205/3", "205/2"]
   expect planned([stray], ["205/1"]) == ["-"]
   expect planned([Marking { ..stray, written: label("205") }], [], ["205"], ["205"]) == ["-"]
 }

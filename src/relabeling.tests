@@ -239,7 +239,7 @@ test "withdrawn labels that are confirmed at once each get a new label of their 
     _ = add_bag("105/2", "A")
     renumber_a_bag([205, 105])
     statuses = simulate(only: [], () => {
-      tasks.map_index(2, i => confirm(registrar(), i + 1, "205/{i + 1}").status())
+      tasks.map_index(2, i => confirm(registrar(), i + 1, "205/{2 - i}").status())
     })
 
     expect statuses == [200, 200]

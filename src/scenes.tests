@@ -74,6 +74,12 @@ pub fn listed(path: Str, field: Str) -> List<Text> {
   List.filled_by(page.int_at("items.size"), at => page.text_at("items.{at}.{field}"))
 }
 
+// Returns the label that each find is waiting for, with "-" for none.
+pub fn waiting() -> List<Text> {
+  finds = json.parse(registrar().get("/finds").body)
+  finds.at("items").items().map(find => find.at("new_label").opt_text() else "-")
+}
+
 pub fn renumber(layer: Int, number: Int) -> Reply {
   body = json.object().int("number", number).text("reason", "used twice").finish()
   registrar().post("/layers/{layer}/renumber", body)

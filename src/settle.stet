@@ -83,6 +83,7 @@ fn settle(edit tx: Tx, which: sql.Fragment<Finds>) {
     after = last.saved.id
   }
 
+  // These come last, since an item number that any batch keeps counts towards the highest.
   for batch in unlabeled.chunks(batch_size) { give_next_labels(edit tx, batch) }
 }
 
@@ -96,16 +97,20 @@ fn settle_batch(edit tx: Tx, batch: [Facts]) -> List<Unlabeled> {
   placed = batch.map(find => place(find, usages, homes))
 
   markings = List.filled_by(batch.size, at => batch[at].marking(placed[at].correct_number))
+  recorded = on_record(edit tx, markings.filter_map(marking => marking.label_to_keep()))
   shared = shared_labels(edit tx, batch)
   registered = shared.filter(label => label.is_registered).map(label => label.text)
-  plans = planning.plans(markings, registered, shared.map(label => label.text))
+  plans = planning.plans(markings, recorded, registered, shared.map(label => label.text))
 
-  var changed = List<Outcome>(), unlabeled = List<Unlabeled>()
+  var changed = List<Outcome>(), kept = List<NewLabel>(), unlabeled = List<Unlabeled>()
   for at, find in batch {
     var outcome = placed[at]
     match plans[at] {
       :leave => {}
-      :give(label) => outcome.new_label = label
+      :give(text) => {
+        outcome.new_label = text
+        if find.saved.new_label != text { kept.push(NewLabel { find_id: outcome.id, text }) }
+      }
       :give_next(number) => {
         unlabeled.push(Unlabeled { id: outcome.id, layer_id: outcome.layer_id, number })
         continue
@@ -115,6 +120,7 @@ fn settle_batch(edit tx: Tx, batch: [Facts]) -> List<Unlabeled> {
     if outcome != find.saved { changed.push(outcome) }
   }
 
+  issue(edit tx, kept)
   save(edit tx, changed)
   unlabeled
 }
@@ -138,7 +144,7 @@ fn give_next_labels(edit tx: Tx, batch: [Unlabeled]) {
 // any find is saved with its new label.
 fn issue(edit tx: Tx, labels: [NewLabel]) {
   added = tx.insert_all(access.labels(), labels, on_conflict: "do nothing")
-  if added != labels.size { panic("each new label comes after all that are on record") }
+  if added != labels.size { panic("none of the new labels was on record") }
 }
 
 // This is one statement, because Postgres prepares each of the table's rules again for every one.
@@ -201,6 +207,17 @@ fn place(find: Facts, usages: [Usage], homes: Map<LayerId, Home>) -> Outcome {
 
   home = homes.get(layer_id) else panic("each layer that a find could be in was loaded")
   Outcome { id, layer_id: home.home_id, correct_number: home.number }
+}
+
+// Returns those of these labels that any find has had, or has been told to get. This stops at the
+// first row for each, since any number of finds may have one.
+fn on_record(edit tx: Tx, labels: [Label]) -> List<Label> {
+  if labels.is_empty() { return [] }
+
+  tx.all<Label>("""
+    select found.text from unnest({labels}::text[]) as wanted (text),
+      lateral (select text from {access.labels()} where label.text = wanted.text limit 1) found
+    """)
 }
 
 data SharedLabel is Row {

@@ -39,11 +39,11 @@ test "a mistyped number that's called unused places no bag, and changes no writt
     (layer, own) = (add_layer(140, "A", last: none), add_bag("140/1", "A"))
     _ = (renumber(layer, 420), scenes.confirm(registrar(), own, "420/1"), renumber(layer, 240))
     stray = add_bag("420/7", "A")
-    expect show_find(stray).text_at("new_label") == "240/2"
+    expect show_find(stray).text_at("new_label") == "240/7"
 
     expect call_unused(registrar(), layer, 420).status() == 200
     expect show_find(stray).text_at("hold_reason") == "no_layer"
-    expect listed("/labels/240/2", "state") == ["withdrawn"]
+    expect listed("/labels/240/7", "state") == ["withdrawn"]
     expect listed("/relabeling", "written_label") == ["420/1"]
     expect listed("/relabeling", "new_label") == ["240/1"]
     expect listed("/labels/420/1", "find.id") == ["{own}"]
