@@ -1,8 +1,12 @@
 // Which label a find is given when the context number on it is wrong.
 import keys
+import tasks
 import server/scenarios
+import server/test_db
+import ./database
+import ./main
 import ./scenes {
-  add_assistant, add_bag, add_layer, confirm, listed, registrar, renumber, see, waiting,
+  add_assistant, add_bag, add_layer, confirm, listed, registrar, renumber, see, show_find, waiting,
   with_server,
 }
 
@@ -87,5 +91,127 @@ test "a bag keeps a stray label's item number, and its waiting label outlasts a 
     expect see(ann, [(1, "130/9")]).status() == 201 and waiting() == ["-"]
     expect renumber(1, 230).status() == 200 and waiting() == ["230/9"]
     expect see(ann, [(1, "130/3")]).status() == 201 and waiting() == ["230/9"]
+  })
+}
+
+test "a label that was waiting before item numbers were kept stays, and is then kept in its turn" {
+  older = database.Migrations.steps[..54]  // Those before issued_label_is_kept_or_next.
+
+  // This is what that build saved once bag 130/7's layer had been renumbered 230.
+  inserts: List<Sql> = [
+    """
+      with renumbered as (
+        insert into layer (number, trench, first_day) values (230, 'A', '2026-06-01')),
+      history as (
+        insert into numbering (layer_id, number, cause, reason, after_find_id, given_by)
+        values (1, 130, 'recorded', null, 0, 1), (1, 230, 'renumbered', 'used twice', 1, 1)),
+      bag as (
+        insert into find (kind, description, box, trench, found_on, first_label, written_label,
+          new_label, layer_id, correct_number)
+        values ('bag', '', 'B1', 'A', '2026-06-05', '130/7', '130/7', '230/1', 1, 230))
+      insert into label (find_id, text, is_issued) values (1, '130/7', false), (1, '230/1', true)
+      """,
+  ]
+
+  test_db.run(main.main, older, inserts: inserts, () => {
+    expect waiting() == ["230/1"]
+    _ = add_bag("130/4", "A")
+    expect scenes.correct_extent(1, "A", 2, none).status() == 200  // This settles both again.
+    expect waiting() == ["230/1", "230/4"]
+
+    expect confirm(registrar(), 1, "230/1").status() == 200
+    _ = renumber(1, 330)
+    expect waiting() == ["330/1", "330/4"]
+  })
+}
+
+test "a bag keeps the item number that a check saw, if the context number beside it is wrong" {
+  with_server(() => {
+    record([130], ["130/3"])
+    _ = (renumber(1, 230), confirm(registrar(), 1, "230/3"))
+    expect see(registrar(), [(1, "130/9")]).text_at("seen.0.new_label") == "230/9"
+  })
+}
+
+test "of two bags with one item number, the first keeps it, and the other takes nobody's" {
+  with_server(() => {
+    record([130], ["130/7", "130/7", "130/8"])
+    _ = (renumber(1, 230), add_bag("130/7", "A"))
+    expect waiting() == ["230/7", "230/9", "230/8", "230/10"]
+  })
+}
+
+test "no bag keeps an item number that would give it a label which is on record for another" {
+  with_server(() => {
+    // 105/1 is on a placed bag, 105/2 on a held one, and 105/3 on one that's struck out.
+    record([105, 110], ["105/1"])
+    _ = (add_bag("105/2", none), add_bag("105/3", "A"))
+    _ = registrar().put("/finds/3/strike-out", `{"reason":"entered twice"}`)
+
+    // Bag 4 came with 105/4, was then seen as 105/5, and now has 105/6.
+    _ = add_bag("105/4", "A")
+    for label in ["105/5", "105/6"] { _ = see(registrar(), [(4, label)]) }
+
+    // Bag 5 was to get 105/7 until it was held, and bag 6 is waiting for 105/8.
+    for label in ["110/7", "110/8"] { _ = add_bag(label, "A") }
+    _ = (scenes.merge(2, into: 1), scenes.correct_origin(5, "A", none))
+    expect listed("/labels/105/7", "state") == ["withdrawn"]
+
+    for item in 1..=8 {
+      expect show_find(add_bag("110/{item}", "A")).text_at("new_label") == "105/{8 + item}"
+    }
+  })
+}
+
+test "a bag isn't given one of its own earlier labels again" {
+  with_server(() => {
+    record([130], ["130/7", "130/2"])
+    _ = (renumber(1, 230), confirm(registrar(), 1, "230/7"), renumber(1, 130))
+    expect waiting() == ["130/8", "-"]
+    _ = renumber(1, 230)
+    expect waiting() == ["-", "230/8"]
+  })
+}
+
+test "a kept label is changed if a bag turns up that has it" {
+  with_server(() => {
+    record([130], ["130/7", "130/2"])
+    _ = (renumber(1, 230), add_bag("230/2", "A"))
+    expect waiting() == ["230/7", "230/8", "-"]
+  })
+}
+
+test "an item number that's over a first label's limit is kept too" {
+  with_server(() => {
+    record([130], ["130", "130/999999999"])
+    _ = (renumber(1, 230), confirm(registrar(), 1, "230/1000000000"), renumber(1, 330))
+    expect waiting() == ["330/1000000000", "330/999999999"]
+  })
+}
+
+test "bags that come at once never get one label, whether they would keep it or it's the next" {
+  with_server(() => {
+    record([130], ["130/4"])
+    _ = renumber(1, 230)
+    labels = ["130/5", "130/5", "130"]
+    statuses = simulate(only: [], () => tasks.map_index(3, i => {
+      registrar().post("/finds", scenes.bag(labels[i], "A", 5)).status()
+    }))
+
+    expect statuses == [201, 201, 201]
+    expect waiting().sorted() == ["230/4", "230/5", "230/6", "230/7"]
+  })
+}
+
+test "a bag may turn up with a label just as another is about to keep it" {
+  with_server(() => {
+    record([130], [])
+    _ = renumber(1, 230)
+    labels = ["130/5", "230/5"]
+    statuses = simulate(only: [], () => tasks.map_index(2, i => {
+      registrar().post("/finds", scenes.bag(labels[i], "A", 5)).status()
+    }))
+
+    expect statuses == [201, 201] and listed("/relabeling", "new_label") == ["230/6"]
   })
 }
