@@ -65,14 +65,18 @@ def correct(layer, how, **fields):
     return call("POST", f"/layers/{layer}/{how}", {"reason": "the diary says so", **fields})
 
 
-def load_bags(layer, number, trenches, count):
-    """Saves what registering the bags would have, in a fraction of the time."""
+def load_bags(layer, number, trenches, count, item="n"):
+    """Saves what registering the bags would have, in a fraction of the time.
+
+    `item` is SQL for the nth bag's item number, or null.
+    """
+    label = f"concat_ws('/', {number}, {item})"
     subprocess.run(["psql", os.environ["DATABASE_URL"], "--quiet", "--command", f"""
         with added as (
           insert into find (kind, description, box, trench, found_on, first_label, written_label,
             layer_id, correct_number)
           select 'bag', '', 'C' || n / 40, (array{trenches})[n % {len(trenches)} + 1], '2026-06-05',
-            '{number}/' || n, '{number}/' || n, {layer}, {number}
+            {label}, {label}, {layer}, {number}
           from generate_series(1, {count}) n returning id, first_label)
         insert into label (find_id, text, is_issued) select id, first_label, false from added;
         analyze find, label"""], check=True)
