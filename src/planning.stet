@@ -72,7 +72,12 @@ pub fn plans(
   }
 
   var taken = Set.of(recorded + registered + shared), planned = List<Plan>()
-  for find in finds {
+  for done, find in finds {
+    invariant planned.size == done
+    invariant every label: Label {
+      taken.has(label) == ((recorded + registered + shared).has(label) or planned.has(:give(label)))
+    }
+
     plan = plan_for(find, registered, shared, taken)
     if plan is :give(label) { taken.add(label) }
     planned.push(plan)
