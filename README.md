@@ -6,9 +6,10 @@ still carry their old labels.
 A registrar records each layer's context number, trench and days. Each bag, sample or drawing is
 registered with what's written on it, such as `105` or `105/3`. It's placed in the one layer that fits
 its number, trench and date, or else it's held for review. When a layer is renumbered or merged, its
-finds get new labels, which are listed box by box. A find keeps its `written_label` until someone
-confirms that they wrote another, or checks its box and sees another. NOTES.md has the finer rules, and
-a question for the owner.
+finds get new labels, which are listed box by box. Each keeps its item number, so `130/7` becomes `230/7`.
+If it has none, or that label is already on record, it gets the next after the highest. A find keeps its
+`written_label` until someone confirms that they wrote another, or checks its box and sees another.
+NOTES.md has the finer rules, and two questions for the owner.
 
 ## Running it
 Postgres 14 or later has to be installed.
@@ -84,15 +85,18 @@ the ids of the box's missing finds. A label that's neither the find's first nor 
 - A find gets a new label exactly when it's placed, and its written label has the wrong number, is an
   issued one that another bag came with, or is a stray one with an item number that's on record for
   several finds. The new label has the right number, and is never one that a bag came with or that's on
-  record for several finds. It's the one that the find was waiting for, if that's still good. Otherwise
-  it's the next after the highest, counting those just given to earlier finds.
+  record for several finds. It's the one that the find was waiting for, if that's still good.
+  Otherwise, if the context number is what's wrong, it keeps the written item number, unless there's
+  none, or that label is on record or has just gone to an earlier find. Any other find is left to get the
+  next label, which is the one after the highest, counting those just given to earlier finds.
 - Every route that changes anything is marked as for registrars, except for registering a find, moving
   it, confirming its label and checking a box. Every route but `/healthz` is marked as needing a token.
 
 The first two stop at the layers and labels that the deciding functions are handed. Loading those,
 applying a decision or a strike-out, and saving the answers aren't proved, but the database checks
-what's saved. The third stops at the marks. That a token gets the right role, and stops working once
-it's replaced, is only tested.
+what's saved. That a find keeps its number whenever the register allows it, and that all of a request's
+kept numbers are saved before any next label is chosen, is only tested. The third stops at the marks.
+That a token gets the right role, and stops working once it's replaced, is only tested.
 
 **Checked by the compiler:** only code that's given a registrar can write a layer or an account, or
 change a find's origin, decision or strike-out. The exceptions are src/assisting.stet and
@@ -104,9 +108,10 @@ src/settle.stet, which could write any column of a find. That they don't is only
   is then the written one, and only a check can record one a second time.
 - After a check, each find that it saw has that label and is in that box. A check's saved rows are
   never updated. A struck-out find isn't missing.
-- No waiting label is written on any registered find. Each issued label is the next after the highest
-  on record, so none is issued twice. A placed find can't keep one that another bag came with, or a
-  stray one with an item number that's on record for another find.
+- No waiting label is written on any registered find. An issued label wasn't on record before, so none
+  is issued twice. It has the item number that's written on its find, or else it's the next after the
+  highest. A placed find can't keep one that another bag came with, or a stray one with an item number
+  that's on record for another find.
 - A find is placed, held or struck out, and only one of those. Unless it's struck out, it's in the layer
   that a registrar chose, or else in the only one that fits it, or else it's held. An entry in a
   layer's history that's marked as unused doesn't make it fit, and nothing fits a find that's marked as
@@ -116,7 +121,7 @@ src/settle.stet, which could write any column of a find. That they don't is only
 - No label is deleted or rewritten, and nor is any number that a layer has had. A number can only be
   marked as unused, and never the one that the layer was recorded with.
 
-The checks on where a find belongs, on the next label and on keeping a duplicate don't look back at
+The checks on where a find belongs, on which label is issued and on keeping a duplicate don't look back at
 rows from before they were added. They also rely on serializable transactions, so another program
 that writes at the same time as the server could get past them.
 

@@ -18,8 +18,8 @@ pub type Plan =
 
 // Returns what to do with each find. `registered` has labels that finds came with. An issued label
 // that's among those is spoiled, since another bag had it first. `shared` has labels that are on
-// record for several finds, which spoils a stray or a waiting one. `recorded` has those of the
-// labels that the finds would keep which are on record at all.
+// record for several finds, which spoils a stray or a waiting one. `recorded` needs to have each
+// find's label_to_keep, if that's on record for any find.
 pub fn plans(
   finds: [Marking],
   recorded: [Label],
@@ -61,7 +61,7 @@ pub fn plans(
     if plan is :give(label) { not registered.has(label) and not shared.has(label) }
   }
 
-  // No label is handed out twice.
+  // A label that's on record isn't handed out again.
   claim every at, find in finds {
     if result[at] is :give(label) and recorded.has(label) { some(label) == find.waiting }
   }
