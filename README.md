@@ -76,27 +76,41 @@ the ids of the box's missing finds. A label that's neither the find's first nor 
 *stray*. If its context number is on none of those either, the find is held as `label_in_doubt`.
 
 ## What's proved, checked and tested
-**Proved:**
-- Among the layers that it's given, the sorting places a find only in one that fits its number, trench
-  and date, and only if no other fits. Otherwise it gives a reason that's true. A number that a layer
-  got by a correction doesn't count for a find that was registered before it, and an entry in its
-  history that's marked as unused counts for no find. A find that's marked as having a label in doubt
-  is held for that, ahead of any other reason.
-- A find gets a new label exactly when it's placed, and its written label has the wrong number, is an
-  issued one that another bag came with, or is a stray one with an item number that's on record for
-  several finds. The new label has the right number, and is never one that a bag came with or that's on
-  record for several finds. It's the one that the find was waiting for, if that's still good.
-  Otherwise, if the context number is what's wrong, it keeps the written item number, unless there's
-  none, or that label is on record or has just gone to an earlier find. Any other find is left to get the
-  next label, which is the one after the highest, counting those just given to earlier finds.
-- Every route that changes anything is marked as for registrars, except for registering a find, moving
-  it, confirming its label and checking a box. Every route but `/healthz` is marked as needing a token.
+**Proved of the sorting,** which a registrar's decision or a strike-out overrides:
+- A find is placed in a layer only if that layer fits its number, trench and date, and no other does.
+  Otherwise it's held, for a reason that's true.
+- A number that a layer got by a correction doesn't count for a find that was registered before that.
+  One that's marked as unused in the layer's history doesn't count at all, unless it was given again.
+- A find that's marked as having a label in doubt is held for that, ahead of any other reason.
 
-The first two stop at the layers and labels that the deciding functions are handed. Loading those,
-applying a decision or a strike-out, and saving the answers aren't proved, but the database checks
-what's saved. That a find keeps its number whenever the register allows it, and that all of a request's
-kept numbers are saved before any next label is chosen, is only tested. The third stops at the marks.
-That a token gets the right role, and stops working once it's replaced, is only tested.
+**Proved of new labels:**
+- A find gets a new label exactly when it's placed and its written label won't do. That means one of these:
+  - It has the wrong context number.
+  - It was issued to this find, but another bag came with it.
+  - It's a stray label with an item number, and is on record for another find too.
+- The new label has the right context number.
+- A find goes on waiting for the same label while that has the right number and is on record for no other.
+- Otherwise, a find whose context number is wrong keeps its item number. It can't if it has none, or if
+  that label is on record or has just gone to an earlier find.
+- Any other new label is the next after the highest, counting the next labels just given to earlier finds.
+
+**Proved of the routes:**
+- Every route but `/healthz` is marked as needing a token.
+- Every route that changes anything is marked as for registrars, except for registering a find, moving
+  it, confirming its label and checking a box.
+
+**Where the proofs stop.** They show that the sorting and the labels are right for the records that were
+loaded. Loading the right records and saving the answers aren't proved, though the database checks part
+of that, as listed below. These parts of the rules above are only tested:
+- Recording which finds came before a correction, which numbers are unused, and which labels are stray or
+  in doubt. The proofs and the database's checks both take those on trust.
+- That the server acts on three of the answers: it leaves a good label alone, lets a waiting one stay, and
+  keeps an item number when it can.
+- That all of a request's kept item numbers are saved before any next label is chosen.
+- That a token gets the right role, is turned away from a route that's not for that role, and stops working
+  once it's replaced.
+
+A new label can duplicate one on a bag that isn't registered yet. That's only found when the bag is entered.
 
 **Checked by the compiler:** only code that's given a registrar can write a layer or an account, or
 change a find's origin, decision or strike-out. The exceptions are src/assisting.stet and
@@ -125,11 +139,11 @@ The checks on where a find belongs, on which label is issued and on keeping a du
 rows from before they were added. They also rely on serializable transactions, so another program
 that writes at the same time as the server could get past them.
 
-**Only tested:** the rest, including which corrections, confirmations and checks are refused, which
-entries in a history get marked as unused, which labels as stray or in doubt and which finds as missing,
-a check's answer, the hold reason that's saved, the lists and the lookups. The server is compared with a
-plain model on generated work, which uses every route that changes a layer or a find. It's also run under
-races and crashes. The scripts in test/, which need `psql`, run two copies of it with many people at once.
+**Only tested:** the rest, including which corrections, confirmations and checks are refused, which finds
+are marked as missing, a check's answer, the hold reason that's saved, the lists and the lookups. The server
+is compared with a plain model on generated work, which uses every route that changes a layer or a find.
+It's also run under races and crashes. The scripts in test/, which need `psql`, run two copies of it with
+many people at once.
 slow/many_parts.py times corrections to layers of many parts. The gate doesn't run it, so do that by hand:
 
     stet build && DATA=$(mktemp -d) PROGRAM=tmp/main PORT=8080 kit/bin/with-database slow/many_parts.py
