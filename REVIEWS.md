@@ -44,3 +44,67 @@ I saw each of these. Each follows NOTES.md, so it isn't a bug, but it could hurt
 These were left as built earlier, and are unchanged: two old labels that are alike stay alike after a merge,
 a held bag can share an issued label, and a mistyped `170/3333` is never freed. That last slip now follows
 the layer to its new number, where the next label is `270/3334`.
+
+## 2027-01-08, at 9fd770e
+**One bug found,** of speed. I found no wrong answer and no lost data. I looked where the last review didn't:
+- Upgrades. I made 26,000 random changes on 160 small digs, against a model of my own, starting on the first
+  build. Some digs went through three later builds to this one, and the rest came straight here. This model
+  also says which corrections and confirmations are refused, and with what code, and gives each check's
+  answer. All of it agreed, before and after each upgrade.
+- The previous build and this one registering bags on one database at once, and a retry across the two.
+- A dump and restore of 26,000 finds, and cutting the database's connections 25 times while six callers
+  registered bags with keyed retries. No bag was lost or doubled.
+- Eleven bad changes through `psql`, which were all refused. I didn't race those against the server.
+- Twenty assistants checking boxes at once, with 2% of the labels wrong: all got 201. With 25% wrong,
+  9 of 100 checks got 503.
+- Misspelled and repeated fields, paging through boxes with odd names, and repeating a check of 500.
+- Many trenches that share one number, which found the bug.
+
+### Bug: when many trenches have used one number, a small layer takes seconds to record or close, or can't be
+**Input.** A test-pit survey, where each pit calls its topsoil 1. Record 800 layers numbered 1, in trenches
+`TP1` to `TP800`, from 2026-06-01. Register bags `1/1` to `1/20` from each, found on 2026-06-05. Then, with
+nobody else calling, send either of these:
+
+    PUT /layers/1/extent  {"trench":"TP1","first_day":"2026-06-01","last_day":"2026-06-09"}
+    POST /layers          {"number":1,"trench":"TP801","first_day":"2026-06-01"}
+
+**Right answer.** 200 and 201, promptly. Neither changes any find, and the layers have 20 bags and none.
+Trenches that share a number are what SPEC.md is about, and README.md's limits are only for large layers.
+With a different number for each pit, and as many bags, the first request takes 3 ms.
+
+**What it did.** Each got 503 after 31 s, "it may have been done, so check before you try again", and hadn't
+been done. So the next pit's layer can't be recorded. Smaller surveys work, but each such request is slow,
+and so is merging two pits' layers. At 300 pits, closing them all would take about 35 minutes.
+
+| Pits | Bags in all | To record or close one layer |
+|-|-|-|
+| 100 | 3,000 | 0.7 s |
+| 200 | 6,000 | 2.4 s |
+| 300 | 9,000 | 7 s |
+| 500 | 10,000 | 14 s |
+| 800 | 16,000 | 503 after 31 s |
+
+Meanwhile, registering a bag with another number, from another trench, waited up to 6 s at 300 pits and 14 s
+at 800. Correcting the clash doesn't help. After every pit's layer was renumbered to a number of its own,
+closing one still took 7 s at 300 pits, and still got 503 at 800.
+
+### For the owner to decide
+I saw each of these. Each follows NOTES.md, and none is in the list above. Worst first:
+
+1. **A list can send an assistant to either of two bags.** Trenches A and B each have a bag `600/1`, both in
+   one box. Renumber B's layer to 601. The box's list has one bag, `600/1`, and doesn't say that another there
+   reads the same. If the wrong one is relabeled, no check can show it. Should the list warn of a twin?
+2. **A layer that's recorded under a mistyped number keeps it for good.** Record 920 for 290, and renumber
+   it. A bag `920/1` from its trench and days is then placed in it, and told to become `290/1`. If a real
+   layer with the mistyped number fits too, its bags are held instead, and calling the number unused gets
+   409. Should a registrar be able to call a recorded number unused, or strike out a layer?
+3. **A mistaken merge can't always be undone with the layer's own number.** Merge 161 into 162, and confirm
+   `162/1` on its bag. Merge 162 into 163 by mistake. Separating 162 as 162 gets 409
+   `number_on_other_finds`, because that bag would stay behind with 161. It still does after 161 is
+   separated. Should a layer's parts come out with it? This adds to case 6 above.
+4. **A struck-out bag that turns up in a check isn't pointed out.** Strike out `700/1`, and renumber to 701.
+   A check sees the bag, so it's real, and has the wrong number. Its entry says `unchanged`, with no new
+   label or hold reason, just as a good bag's does. Should the answer say that it's struck out?
+5. **A box of over 500 finds can't be checked completely.** See 500 of its 600 in one check, and the rest in
+   a second that's `complete`. The first 500 are marked as missing, which takes them off the relabeling
+   lists. Should a check be able to go on from another?
