@@ -50,10 +50,10 @@ def timed(what, work):
     return result
 
 
-def promptly(what, correction):
+def promptly(what, correction, limit=WRITE_PAUSE):
     began = time.monotonic()
     result = timed(what, correction)
-    assert time.monotonic() - began < WRITE_PAUSE, what
+    assert time.monotonic() - began < limit, what
     return result
 
 
