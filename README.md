@@ -160,3 +160,5 @@ Renumbering a layer of 40,000 finds took 12 seconds on a four-core machine, with
 Merging a layer that was made of 100 others, and had 3,000 finds, took 3 seconds.
 Calling a number unused took 4 seconds for 40,000 finds on a quiet dig, and taking that back took 6.
 A check of 500 bags took about half a second among 40,000 finds, and marking them all missing took 4.
+A change to a layer only sorts the finds of its own trenches again, and those placed in it by hand. Among
+800 test pits that all used one number, recording, closing, merging or separating one took under 0.05 seconds.

@@ -702,5 +702,98 @@ pub Migrations is db.Schema {
         end $$
         """,
     ),
+    db.step(
+      "index_layer_by_trench",
+      "create index concurrently if not exists layer_by_trench on layer (trench, id)",
+    ),
+    db.step(
+      "index_find_by_number_and_trench",
+      """
+        create index concurrently if not exists find_by_number_and_trench
+          on find (first_number, trench, id)
+        """,
+    ),
+    db.step("drop_find_by_first_number", "drop index concurrently if exists find_by_first_number"),
+    // A layer only fits finds from its own trench, so find_is_where_it_belongs looks no further.
+    // Many layers may have one number, or one trench. So `usages` skips to the next layer in the
+    // trench and then to the next with the number, and ends with the shorter of those lists.
+    // A bitmap scan would read all the rest of a list at each skip.
+    db.step(
+      "check_each_trench_apart",
+      """
+        create function usages(wanted bigint, dug_in text)
+        returns table (home_id bigint, first_day date, last_day date, after_find_id bigint)
+        language sql stable as $$
+          with recursive found (next_id, has_number, home_id, first_day, last_day, after_find_id) as (
+            values (0::bigint, false, null::bigint, null::date, null::date, null::bigint)
+            union all
+            select greatest(dug.id + 1, given.layer_id), given.layer_id = dug.id,
+              coalesce(dug.merged_into, dug.id), dug.first_day, dug.last_day, given.after_find_id
+            from found,
+              lateral (
+                select * from layer where trench = dug_in and id >= next_id order by id limit 1) dug,
+              lateral (
+                select layer_id, after_find_id from numbering
+                where number = wanted and unused_by is null and layer_id >= dug.id
+                order by layer_id, after_find_id limit 1) given)
+          select home_id, first_day, last_day, after_find_id from found where has_number $$;
+
+        create or replace view misplaced_find as
+          select id, first_number, decided_layer_id, trench from find
+          where struck_out_reason is null and layer_id is distinct from case
+            when decided_layer_id is not null then (
+              select coalesce(merged_into, layer.id) from layer where layer.id = decided_layer_id)
+            when not is_label_in_doubt then (
+              select min(home_id) from usages(first_number, trench)
+              where after_find_id < find.id
+                and first_day <= found_on and (last_day is null or found_on <= last_day)
+              having count(distinct home_id) = 1)
+          end;
+        drop function first_numberings;
+
+        alter table number_to_check
+          drop constraint number_to_check_pkey,
+          add trench text,
+          add primary key (number, trench);
+
+        create or replace function note_numbers_to_check() returns trigger language plpgsql
+        set enable_seqscan = off set jit = off as $$
+        begin
+          insert into number_to_check
+            select number, trench from numbering, unnest(array[old.trench, new.trench]) trench
+            where layer_id = new.id
+            on conflict do nothing;
+          return null;
+        end $$;
+
+        create or replace function note_marked_number() returns trigger language plpgsql
+        set enable_seqscan = off set jit = off as $$
+        begin
+          insert into number_to_check select new.number, trench from layer where id = new.layer_id
+            on conflict do nothing;
+          return null;
+        end $$;
+
+        create or replace function refuse_misplaced_find() returns trigger language plpgsql
+        set enable_seqscan = off set enable_bitmapscan = off set jit = off as $$
+        begin
+          if tg_table_name = 'find' then
+            perform from misplaced_find where id = new.id;
+          elsif tg_table_name = 'numbering' then
+            perform from misplaced_find where first_number = new.number and id > new.after_find_id
+              and trench = (select trench from layer where id = new.layer_id);
+          elsif tg_table_name = 'layer' then
+            perform from misplaced_find where decided_layer_id = new.id;
+          else
+            delete from number_to_check where number = new.number and trench = new.trench;
+            perform from misplaced_find where first_number = new.number and trench = new.trench;
+          end if;
+          if found then
+            raise check_violation using constraint = 'find_is_where_it_belongs';
+          end if;
+          return null;
+        end $$
+        """,
+    ),
   ]
 }

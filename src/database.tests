@@ -109,6 +109,7 @@ test "the database refuses a change that leaves the finds as they were sorted be
     // Layer 1 would lose find 1, or share it with layer 2, and layer 2 would gain find 2.
     breaks(rule, ["update layer set first_day = '2026-06-06' where id = 1"])
     breaks(rule, ["update layer set last_day = '2026-06-04' where id = 1"])
+    breaks(rule, ["update layer set trench = 'D' where id = 1"])
     breaks(rule, ["update layer set merged_into = 2 where id = 1"])
     breaks(rule, ["update layer set trench = 'A' where id = 2"])
     breaks(rule, ["update layer set trench = 'C' where id = 2"])

@@ -74,12 +74,13 @@ data Extent is Json { trench: Name, first_day: Date, last_day: Date? }
 // This is also how a layer is closed, once its last day is known.
 fn correct_extent(registrar: Registrar, edit tx: Tx, id: LayerId, extent: Extent) -> Layer {
   check_days(extent.first_day, extent.last_day)
-  layer = error.found(tx.execute_one<Layer>("""
+  before = load(edit tx, id)
+  layer = row.required(tx.execute_one<Layer>("""
     update {access.editable_layers(registrar)}
     set trench = {extent.trench}, first_day = {extent.first_day}, last_day = {extent.last_day}
     where id = {id} returning *
     """))
-  settle.after_layer_change(edit tx, [id])
+  settle.after_layer_change(edit tx, [id], former_trench: before.trench)
   layer
 }
 

@@ -28,16 +28,26 @@ pub fn after_check(edit tx: Tx, relabeled: [FindId], strays: [Label]) {
     """)
 }
 
-// A layer can gain or lose any find that was labeled with a number that it has had, and its
-// corrections reach those that were placed in it by hand.
-pub fn after_layer_change(edit tx: Tx, ids: [LayerId]) {
-  numbers = tx.all<Number>("select number from {access.numberings()} where layer_id = any({ids})")
-  settle(edit tx, "(first_number = any({numbers}) or decided_layer_id = any({ids}))")
+// A layer can gain or lose any find from its trench that was labeled with a number that it has had,
+// and its corrections reach those that were placed in it by hand.
+pub fn after_layer_change(edit tx: Tx, ids: [LayerId], former_trench: Name? = none) {
+  numbers =
+    tx.all<Number>("select distinct number from {access.numberings()} where layer_id = any({ids})")
+  var trenches = trenches_of(edit tx, ids)
+  if former_trench is some(trench) { trenches.push_unique(trench) }
+  settle(edit tx, """
+    ((first_number = any({numbers}) and trench = any({trenches})) or decided_layer_id = any({ids}))
+    """)
 }
 
 // Calling a number unused, or taking that back, only moves the finds that came with it.
-pub fn after_usage_change(edit tx: Tx, number: Number) {
-  settle(edit tx, "first_number = {number}")
+pub fn after_usage_change(edit tx: Tx, ids: [LayerId], number: Number) {
+  trenches = trenches_of(edit tx, ids)
+  settle(edit tx, "first_number = {number} and trench = any({trenches})")
+}
+
+fn trenches_of(edit tx: Tx, ids: [LayerId]) -> List<Name> {
+  tx.all<Name>("select distinct trench from {access.layers()} where id = any({ids})")
 }
 
 // The columns that this module works out. Only assisting.stet also writes any, to clear them.
@@ -91,7 +101,7 @@ data NewLabel is Row { find_id: FindId, text: Label, is_issued: Bool = true }
 
 // Returns the finds that are left for give_next_labels.
 fn settle_batch(edit tx: Tx, batch: [Facts]) -> List<Unlabeled> {
-  usages = usages_of(edit tx, batch.map(find => find.first_label.number))
+  usages = usages_of(edit tx, batch)
   layer_ids = usages.map(usage => usage.layer_id) + batch.filter_map(find => find.decided_layer_id)
   homes = homes_of(edit tx, layer_ids)
   placed = batch.map(find => place(find, usages, homes))
@@ -168,12 +178,14 @@ fn save(edit tx: Tx, outcomes: [Outcome]) {
 }
 
 // A merged layer's usages count for the layer that it's merged into.
-fn usages_of(edit tx: Tx, numbers: [Number]) -> List<Usage> {
+fn usages_of(edit tx: Tx, batch: [Facts]) -> List<Usage> {
+  numbers = Set.of(batch.map(find => find.first_label.number)).keys()
+  trenches = Set.of(batch.filter_map(find => find.trench)).keys()
   tx.all<Usage>("""
     select coalesce(layer.merged_into, layer.id) as layer_id, numbering.number,
       trench, first_day, last_day, after_find_id, unused_by is not null as is_unused
     from {access.numberings()} join {access.layers()} on layer.id = layer_id
-    where numbering.number = any({numbers})
+    where numbering.number = any({numbers}) and trench = any({trenches})
     """)
 }
 

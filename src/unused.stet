@@ -63,5 +63,5 @@ fn mark(
     update {access.editable_numberings(registrar)} set {marks}
     where number = {number} and layer_id = any({parts})
     """)
-  settle.after_usage_change(edit tx, number)
+  settle.after_usage_change(edit tx, parts, number)
 }
