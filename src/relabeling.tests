@@ -1,3 +1,4 @@
+import json { Json }
 import keys
 import tasks
 import server/scenarios
@@ -244,5 +245,30 @@ test "withdrawn labels that are confirmed at once each get a new label of their 
 
     expect statuses == [200, 200]
     expect listed("/relabeling", "new_label").sorted() == ["105/3", "105/4"]
+  })
+}
+
+data Line is Json { id: Int, has_twin: Bool }
+
+fn twins(box: Str) -> List<(Int, Bool)> {
+  lines = json.decode<List<Line>>(registrar().get("/relabeling?box={box}").json_at("items"))
+  lines.map(line => (line.id, line.has_twin))
+}
+
+test "a box's list warns of a bag that reads the same, and is held or in another layer" {
+  with_server(() => {
+    for trench in ["A", "B"] {
+      _ = (add_layer(600, trench, last: none), add_bag("600/1", trench))
+    }
+
+    _ = (add_bag("600", "B"), add_bag("600", "B"), renumber(2, 601))
+    expect twins("B1") == [(2, true), (3, false), (4, false)]
+
+    expect show_find(add_bag("600", "A", none)).text_at("hold_reason") == "no_date"
+    expect twins("B1") == [(2, true), (3, true), (4, true)]
+
+    _ = registrar().put("/finds/5/strike-out", `{"reason":"entered twice"}`)
+    _ = registrar().put("/finds/1/box", `{"box":"B2"}`)
+    expect twins("B1") == [(2, false), (3, false), (4, false)]
   })
 }
