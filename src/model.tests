@@ -616,6 +616,23 @@ fn Dig.compare_lookups(self) {
   }
 }
 
+data Line is Json { id: Int, has_twin: Bool }
+
+fn Dig.compare_twins(self, limit: Int) {
+  finds = @finds()
+  work = finds.filter(find => find.new_label is not none and not find.missing)
+  expect items_at<Line>("/relabeling", limit) == work.map(find => {
+    alike =
+      finds.filter(other => other.box == find.box and other.written_label == find.written_label)
+    has_twin = alike.any(other => {
+      other.hold_reason is not none
+        or (other.layer_id is not none and other.layer_id != find.layer_id)
+    })
+
+    Line { id: find.id, has_twin }
+  })
+}
+
 data BoxOfWork is Json { box: Text, to_relabel: Int }
 
 // The pages are short, so that a find which fell between two would be missed.
@@ -706,10 +723,12 @@ fn play(steps: [Step]) {
     for step in steps {
       dig.run(step)
       dig.compare_finds()
+      dig.compare_twins(limit: 200)
     }
 
     dig.compare_lookups()
     dig.compare_lists()
+    dig.compare_twins(limit: 1)  // A twin may be on another page.
     dig.compare_checks()
     dig.compare_layers()
   })
