@@ -66,6 +66,10 @@ Every route but `/healthz` takes a bearer token. A field marked `?` may be left 
 | `POST /accounts` | Add a person: `name`, `role` (`assistant` or `registrar`) |
 | `POST /accounts/:id/token` | Get their token, which ends their last one. Account 1's is `ADMIN_TOKEN`, so it gets 409: change the setting, and restart |
 
+Each item of `GET /relabeling` also has `has_twin`. It's true if another find with that box and written label
+is held, or is placed in a different layer, so that the label alone may lead to the wrong one. That find may
+be of any kind, or missing, but not struck out. Merged layers count as one.
+
 A list has up to 200 `items`. If it has a `next`, pass that as `after` for the rest. A refused
 correction or confirmation gets 409, with a `code`. To retry a write safely, send an `Idempotency-Key`.
 

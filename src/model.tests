@@ -618,19 +618,18 @@ fn Dig.compare_lookups(self) {
 
 data Line is Json { id: Int, has_twin: Bool }
 
-fn Dig.compare_twins(self, limit: Int) {
-  finds = @finds()
-  work = finds.filter(find => find.new_label is not none and not find.missing)
-  expect items_at<Line>("/relabeling", limit) == work.map(find => {
-    alike =
-      finds.filter(other => other.box == find.box and other.written_label == find.written_label)
-    has_twin = alike.any(other => {
-      other.hold_reason is not none
-        or (other.layer_id is not none and other.layer_id != find.layer_id)
-    })
+fn is_twin(other: Find, find: Find) -> Bool {
+  is_elsewhere = other.layer_id is not none and other.layer_id != find.layer_id
+  other.box == find.box
+    and other.written_label == find.written_label
+    and (other.hold_reason is not none or is_elsewhere)
+}
 
-    Line { id: find.id, has_twin }
-  })
+fn Dig.compare_twins(self, limit: Int) {
+  finds = @finds().sorted_by(find => find.box[..])
+  work = finds.filter(find => find.new_label is not none and not find.missing)
+  expect items_at<Line>("/relabeling", limit)
+    == work.map(find => Line { id: find.id, has_twin: finds.any(other => is_twin(other, find)) })
 }
 
 data BoxOfWork is Json { box: Text, to_relabel: Int }

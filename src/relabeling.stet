@@ -1,5 +1,6 @@
 // The assistants' work: which finds need a new label, box by box, and what became of each label.
 import error
+import format
 import json { Json }
 import sql { Row }
 import server/db { Page, Tx }
@@ -14,7 +15,7 @@ import ./settle
 
 pub fn add_routes(edit router: http.Router<Text>) {
   router.read("GET /relabeling/boxes", list_boxes)
-  router.read("GET /relabeling", list_work)
+  router.query("GET /relabeling", list_work)
   router.change("POST /finds/:id/confirm", confirm_label)
   router.read("GET /labels/:number", look_up_number)
   router.read("GET /labels/:number/:item", look_up_label)
@@ -33,10 +34,35 @@ fn list_boxes(_: Worker, paging: Paging) -> Page<BoxOfWork> {
 
 pub data Filter is http.Query { box: Name? }
 
-fn list_work(_: Worker, filter: Filter, paging: Paging) -> Page<Find> {
+data Work is Json { find: format.Flat<Find>, has_twin: Bool }
+
+fn list_work(_: Worker, edit tx: Tx, filter: Filter, paging: Paging) -> Page<Work> {
   var rows = to_relabel()
   if filter.box is some(box) { rows = rows.where("box = {box}") }
-  db.page<Find>(rows, "box, id", paging.page())
+  page = tx.page<Find>(rows, "box, id", paging.page())
+  twinned = twinned_labels(edit tx, page.items)
+  items = page.items.map(find => Work {
+    find: format.Flat(find),
+    has_twin: twinned.has(LabelInBox { box: find.box, written_label: find.written_label }),
+  })
+
+  Page { items, next: page.next }
+}
+
+// All that an assistant has to go on when they look for a find.
+data LabelInBox is Row { box: Name, written_label: Label }
+
+// A placed find has a twin if those that read the same in its box aren't all in one layer. This
+// looks once at each such group, since it may have any number of finds.
+fn twinned_labels(edit tx: Tx, placed: [Find]) -> Set<LabelInBox> {
+  boxes = Set.of(placed.map(find => find.box)).keys()
+  labels = Set.of(placed.map(find => find.written_label)).keys()
+  Set.of(tx.all<LabelInBox>("""
+    select box, written_label from {access.finds()}
+    where box = any({boxes}) and written_label = any({labels}) and struck_out_reason is null
+    group by box, written_label
+    having bool_or(hold_reason is not null) or min(layer_id) <> max(layer_id)
+    """))
 }
 
 // This names the label that was written, since the list that it came from may be out of date.

@@ -272,3 +272,16 @@ test "a box's list warns of a bag that reads the same, and is held or in another
     expect twins("B1") == [(2, false), (3, false), (4, false)]
   })
 }
+
+test "a twin may be of any kind, or missing, but not in a layer that's merged with the bag's" {
+  with_server(() => {
+    _ = (add_layer(600, "A"), add_layer(600, "B"), add_bag("600/1", "B"), renumber(2, 601))
+    _ = registrar().post("/finds", scenes.bag("600/1", "A", 5).replace("bag", "drawing"))
+    expect scenes.see(registrar(), [(1, "600/1")], complete: true).json_at("missing") == "[2]"
+    expect registrar().get("/relabeling").json_at("items.0")
+      == show_find(1).body.trim_suffix("}") + `,"has_twin":true}`
+
+    _ = scenes.merge(1, into: 2)
+    expect twins("B1") == [(1, false)]
+  })
+}
