@@ -221,6 +221,23 @@ test "a bag is held while its label has a number that nothing accounts for, or u
   })
 }
 
+test "a bag that was placed by hand is held if a later check puts its label in doubt" {
+  with_server(() => {
+    ann = add_assistant("ann")
+    _ = (add_layer(150, "A", last: none), add_bag("150/3", "A", none))
+    _ = scenes.decide(registrar(), 1, 1)
+    expect answered(see(ann, [(1, "999/4")]), "hold_reason") == ["label_in_doubt"]
+    expect waiting() == ["-"] and listed("/review", "decided_layer_id") == ["1"]
+
+    _ = see(ann, [(1, "150/3")])
+    expect show_find(1).int_at("layer_id") == 1 and waiting() == ["-"]
+    expect answered(see(ann, [(1, "999/4")]), "hold_reason") == ["label_in_doubt"]
+
+    expect scenes.decide(registrar(), 1, 1).text_at("new_label") == "150/4"
+    expect answered(see(ann, [(1, "999/4")]), "result") == ["unchanged"] and waiting() == ["150/4"]
+  })
+}
+
 test "confirming a withdrawn label ends the doubt" {
   with_server(() => {
     ann = renumber_bags(1)
