@@ -94,12 +94,17 @@ data Bag {
   recorded_when_seen: Int = 0,  // How many labels were on record when a check last corrected it.
   waiting: Label? = none,
   decided: Int? = none,
+  labels_when_decided: Int = 0,  // The size of `labels` when it was last placed by hand.
   is_struck_out: Bool = false,
   is_missing: Bool = false,
 }
 
 fn Bag.first(self) -> Label { @labels[0] }
 fn Bag.written(self) -> Label { @labels[@labels.size - 1] }
+
+fn Bag.has_fresh_decision(self) -> Bool {
+  @decided is not none and @labels_when_decided == @labels.size
+}
 
 // A layer's or a bag's id is its position plus 1. The server skips an id only if an insert fails.
 data Dig {
@@ -136,8 +141,8 @@ fn Dig.is_in_doubt(self, at: Int) -> Bool {
 
 fn Dig.layer_of(self, at: Int) -> Int? {
   if @bags[at].is_struck_out { return none }
+  if @is_in_doubt(at) and not @bags[at].has_fresh_decision() { return none }
   if @bags[at].decided is some(layer) { return @home(layer) }
-  if @is_in_doubt(at) { return none }
 
   [only] = @fitting_homes(at) else return none
   only
@@ -496,7 +501,10 @@ fn Dig.run(edit self, step: Step) {
     }
     :decide(pick, other) => {
       (at, layer) = (pick % @bags.size, other % @layers.size)
-      @attempt(scenes.decide(registrar(), at + 1, layer + 1), dig => dig.bags[at].decided = layer)
+      @attempt(scenes.decide(registrar(), at + 1, layer + 1), dig => {
+        dig.bags[at].decided = layer
+        dig.bags[at].labels_when_decided = dig.bags[at].labels.size
+      })
     }
     :withdraw_decision(pick) => {
       at = @pick_bag(pick, bag => bag.decided is not none)
@@ -585,6 +593,12 @@ fn Dig.compare_finds(self) {
     label = find.new_label else continue
     expect not @bags.any(other => other.labels.any(had => had.text() == label))
     expect @recorded.all(((used, owner)) => used.text() != label or owner == at)
+
+    // And it only goes over a number that was never that bag's if a registrar has since said so.
+    bag = @bags[at]
+    expect bag.has_fresh_decision() or @recorded.any(((own, owner)) => {
+      owner == at and own.number == bag.written().number and not bag.strays.has(own)
+    })
   }
 }
 
@@ -715,6 +729,16 @@ const miswritten: List<Step> = [
   :check_box(:y, false, [(2, :slip(5)), (4, :anything(3, 3))]),
 ]
 
+// Every bag is placed by hand. The first two had labels in doubt then, and one has had another
+// since.
+const overruled: List<Step> = [
+  :check_box(:x, false, [(0, :anything(4, 1)), (1, :anything(4, 1))]),
+  :decide(0, 0),
+  :decide(1, 2),
+  :decide(2, 1),
+  :check_box(:x, false, [(0, :as_registered), (1, :anything(5, 1))]),
+]
+
 fn play(steps: [Step]) {
   with_server(() => {
     var dig = Dig {}
@@ -758,4 +782,9 @@ test "the server agrees with a plain model once their numbers are called unused"
 test "the server agrees with a plain model after checks have seen stray labels" (steps: Steps) {
   set_time_limit(5m)
   play(under_way + miswritten + steps)
+}
+
+test "the server agrees with a plain model once bags are placed by hand" (steps: Steps) {
+  set_time_limit(5m)
+  play(overruled + steps)
 }
