@@ -28,6 +28,7 @@
 9. Calling a number unused changes no written label. That number places no find in that layer until
    it's given again, and only a registrar can call one so.
 10. Keeping an item number changes no written label, and moves no find to another layer.
+11. Once a label falls into doubt, nobody is told to overwrite it without a fresh decision.
 
 ## Other rules
 - A new label is a context number and an item number, as in `205/3`. An old label may be a context
@@ -87,11 +88,14 @@
 - A stray label is one that a check saw, and is neither the find's first nor one issued to it. It has a
   first label's limits, can be looked up, and counts towards the highest item number.
 - If a stray label's context number is on neither the find's first label nor any issued to it earlier,
-  the find is held as `label_in_doubt` while it's written, ahead of any other reason. A decision by hand
-  outranks that, even one from before the check.
+  the find is held as `label_in_doubt` while it's written, ahead of any other reason.
 - "Earlier" there means before the check that last made the stray label the written one. So a label
   that's issued while the stray one is on the bag doesn't end the doubt, and nor does seeing it
   `unchanged`. If the bag has another label in between, the stray one is judged afresh when it's next seen.
+- A decision outranks only the doubt that stood when it was made. If a later check changes the written
+  label to one that's in doubt, even one that it had before, the find is held. Its decision is kept, and
+  applies again once the doubt ends. Deciding again, even for the same layer, places it. A decision that an
+  older build saved counts as made on the label that the find had at the upgrade.
 - A stray label with the right context number will do, unless it has an item number and is on record for
   another find, in any state, now or later. So two bags with the same stray `205/7` both get new ones.
 - A stray label doesn't spoil a first or issued one that's written on another find, even if that's only

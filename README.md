@@ -77,10 +77,11 @@ Each label in a check becomes its find's written label, and the find moves to th
 `seen` gives each entry's `result` (`unchanged`, `confirmed` or `corrected`), the label that it `was`, any
 box that it was `moved_from`, and the `new_label` and `hold_reason` that the check left. Its `missing` has
 the ids of the box's missing finds. A label that's neither the find's first nor one issued to it is
-*stray*. If its context number is on none of those either, the find is held as `label_in_doubt`.
+*stray*. If its context number is on none of those either, the find is held as `label_in_doubt`, even if
+it was placed by hand before that check.
 
 ## What's proved, checked and tested
-**Proved of the sorting,** which a registrar's decision or a strike-out overrides:
+**Proved of the sorting,** which a strike-out overrides, as does a registrar's decision while it applies:
 - A find is placed in a layer only if that layer fits its number, trench and date, and no other does.
   Otherwise it's held, for a reason that's true.
 - A number that a layer got by a correction doesn't count for a find that was registered before that.
@@ -106,8 +107,8 @@ the ids of the box's missing finds. A label that's neither the find's first nor 
 **Where the proofs stop.** They show that the sorting and the labels are right for the records that were
 loaded. Loading the right records and saving the answers aren't proved, though the database checks part
 of that, as listed below. These parts of the rules above are only tested:
-- Recording which finds came before a correction, which numbers are unused, and which labels are stray or
-  in doubt. The proofs and the database's checks both take those on trust.
+- Recording which finds came before a correction, which numbers are unused, which labels are stray or in
+  doubt, and which were seen after a decision. The proofs and the database's checks take those on trust.
 - That the server acts on three of the answers: it leaves a good label alone, lets a waiting one stay, and
   keeps an item number when it can.
 - That all of a request's kept item numbers are saved before any next label is chosen.
@@ -133,7 +134,7 @@ src/settle.stet, which could write any column of a find. That they don't is only
 - A find is placed, held or struck out, and only one of those. Unless it's struck out, it's in the layer
   that a registrar chose, or else in the only one that fits it, or else it's held. An entry in a
   layer's history that's marked as unused doesn't make it fit, and nothing fits a find that's marked as
-  having a label in doubt.
+  having a label in doubt. If that label is marked as seen after the registrar chose, the find is held.
 - A placed find has its layer's number, and has a new label if its written one differs. A held find has
   no new label.
 - No label is deleted or rewritten, and nor is any number that a layer has had. A number can only be

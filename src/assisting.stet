@@ -63,6 +63,7 @@ pub fn write_seen_labels(edit tx: Tx, sightings: [Sighting]) {
   tx.execute("""
     update {access.unguarded_finds()}
     set correct_number = case when new_label is not null then correct_number end,
+      is_relabeled_since_decision = decided_layer_id is not null,
       (written_label, is_label_in_doubt) = (
         select seen.label, seen.is_in_doubt
         from unnest(

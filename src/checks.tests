@@ -238,6 +238,32 @@ test "a bag that was placed by hand is held if a later check puts its label in d
   })
 }
 
+test "nothing but a decision or another label places a bag that fell into doubt after its decision" {
+  with_server(() => {
+    ann = renumber_bags(1)
+    _ = (scenes.decide(registrar(), 1, 1), see(ann, [(1, "999/4")]))
+    _ = registrar().put("/finds/1/strike-out", `{"reason":"entered twice"}`)
+    _ = (registrar().delete("/finds/1/strike-out"), scenes.correct_origin(1, "A", none))
+    _ = (scenes.merge(1, into: add_layer(305, "A")), see(ann, [(1, "999/4")]))
+    expect listed("/review", "hold_reason") == ["label_in_doubt"] and waiting() == ["-"]
+
+    expect confirm(ann, 1, "205/1").int_at("layer_id") == 2 and waiting() == ["305/1"]
+  })
+}
+
+test "a decision and a check can come at once, and the bag is held if the check came last" {
+  with_server(() => {
+    (ann, _, _) = (add_assistant("ann"), add_layer(150, "A"), add_bag("150/3", "A"))
+    replies = simulate(only: [], () => tasks.map_index(2, i => {
+      if i == 0 { see(ann, [(1, "999/4")]) } else { scenes.decide(registrar(), 1, 1) }
+    }))
+
+    expect answered(replies[0], "hold_reason") == ["label_in_doubt"]
+    is_check_first = replies[1].text_at("written_label") == "999/4"
+    expect waiting() == [if is_check_first { "150/4" } else { "-" }]
+  })
+}
+
 test "confirming a withdrawn label ends the doubt" {
   with_server(() => {
     ann = renumber_bags(1)

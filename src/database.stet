@@ -795,5 +795,33 @@ pub Migrations is db.Schema {
         end $$
         """,
     ),
+    // find_is_where_it_belongs now has a decision outrank only the doubt that stood when it was
+    // made. One that's already saved counts as made on the label that its find has now.
+    db.step(
+      "hold_doubts_after_decisions",
+      """
+        alter table find add is_relabeled_since_decision boolean not null default false;
+
+        create or replace view misplaced_find as
+          select id, first_number, decided_layer_id, trench from find
+          where struck_out_reason is null and layer_id is distinct from case
+            when is_label_in_doubt and (decided_layer_id is null or is_relabeled_since_decision)
+              then null
+            when decided_layer_id is not null then (
+              select coalesce(merged_into, layer.id) from layer where layer.id = decided_layer_id)
+            else (
+              select min(home_id) from usages(first_number, trench)
+              where after_find_id < find.id
+                and first_day <= found_on and (last_day is null or found_on <= last_day)
+              having count(distinct home_id) = 1)
+          end;
+
+        create constraint trigger check_decided_find
+          after update of is_relabeled_since_decision on find
+          initially deferred for each row
+          when (old.is_relabeled_since_decision <> new.is_relabeled_since_decision)
+          execute function refuse_misplaced_find()
+        """,
+    ),
   ]
 }

@@ -139,6 +139,18 @@ test "the database checks a find that was placed by hand when its layer is merge
   })
 }
 
+test "the database only lets a decision outrank a doubt that came before it" {
+  with_server(() => {
+    set_up_sorting()
+    rule = "find_is_where_it_belongs"
+    expect refusal(["update find set is_label_in_doubt = true where id = 3"]) is none
+    breaks(rule, ["update find set is_relabeled_since_decision = true where id = 3"])
+
+    _ = scenes.see(scenes.registrar(), [(3, "999")])
+    breaks(rule, ["update find set is_relabeled_since_decision = false where id = 3"])
+  })
+}
+
 fn give_105_to_layer_3(after_find_id: Int) -> List<sql.Statement> {
   [
     "update layer set number = 105 where id = 3",

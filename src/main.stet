@@ -12,6 +12,8 @@
 // - A find is guessed into a layer: the claims in sorting.stet, and find_is_where_it_belongs.
 // - A number that's called unused places a find: the same two.
 // - A check moves a find to another layer, or one whose label is in doubt is sorted: those too.
+// - Someone is told to overwrite a label that fell into doubt after its find was placed by hand:
+//   find_is_where_it_belongs and new_label_is_correct.
 // - Keeping an item number changes a written label, or moves a find to another layer:
 //   relabeling_is_confirmed_or_seen and find_is_where_it_belongs.
 // - A find is neither placed nor up for review: placed_held_or_struck_out.

@@ -122,11 +122,11 @@ fn set_up_dig(name: Str) -> Customer {
       ([assistant], "select * from numbering"),
       (
         [assistant],
-        // A check may get the first of these held, but may not put it in any other layer.
+        // A check may get either of these held, but may not put it in any other layer.
         """
           select id, trench, found_on, decided_layer_id, decision_reason, decided_by,
             struck_out_reason, nullif(hold_reason, 'label_in_doubt'),
-            case when id = {id} and hold_reason = 'label_in_doubt' then {other} else layer_id end
+            case when hold_reason = 'label_in_doubt' then {other} else layer_id end
           from find where id in ({id}, {held})
           """,
       ),

@@ -50,21 +50,20 @@ fn correct_origin(registrar: Registrar, edit tx: Tx, id: FindId, origin: Origin)
 data Decision is Json { layer_id: LayerId, reason: Reason }
 
 // This outranks the sorting, so it also serves for a bag that was given the wrong number on site.
+// It also outranks any doubt about the label that's on the find now.
 fn place_by_hand(registrar: Registrar, edit tx: Tx, id: FindId, decision: Decision) -> Find {
   layer = layers.load(edit tx, decision.layer_id)
   amend(registrar, edit tx, id, """
     decided_layer_id = {layer.id}, decision_reason = {decision.reason},
-    decided_by = {access.account_id(registrar.id)}
+    decided_by = {access.account_id(registrar.id)}, is_relabeled_since_decision = false
     """)
 }
 
 fn withdraw_decision(registrar: Registrar, edit tx: Tx, id: FindId) -> Find {
-  amend(
-    registrar,
-    edit tx,
-    id,
-    "decided_layer_id = null, decision_reason = null, decided_by = null",
-  )
+  amend(registrar, edit tx, id, """
+    decided_layer_id = null, decision_reason = null,
+    decided_by = null, is_relabeled_since_decision = false
+    """)
 }
 
 data Mistake is Json { reason: Reason }

@@ -68,6 +68,7 @@ data Facts is Row {
   trench: Name?,
   found_on: Date?,
   decided_layer_id: LayerId?,
+  is_relabeled_since_decision: Bool,  // A check has seen another label on it.
   struck_out_reason: Text?,
 }
 
@@ -212,7 +213,10 @@ fn place(find: Facts, usages: [Usage], homes: Map<LayerId, Home>) -> Outcome {
     is_label_in_doubt: find.is_label_in_doubt,
   }
 
-  layer_id = find.decided_layer_id else match sorting.place(evidence, usages) {
+  // A decision only outranks the doubt that stood when it was made.
+  has_new_doubt = find.is_label_in_doubt and find.is_relabeled_since_decision
+  decision = if has_new_doubt { none } else { find.decided_layer_id }
+  layer_id = decision else match sorting.place(evidence, usages) {
     :placed(sorted_into) => sorted_into
     :held(hold_reason) => return Outcome { id, hold_reason }
   }
