@@ -173,6 +173,46 @@ test "a bag isn't given one of its own earlier labels again" {
   })
 }
 
+// Mistypes layer 1's first day, so that its bags are held.
+fn slip() {
+  expect scenes.correct_extent(1, "A", 30, none).status() == 200
+}
+
+fn put_right() {
+  expect scenes.correct_extent(1, "A", 1, none).status() == 200
+}
+
+test "bags wait for the same labels once a slip is put right, or a renumbering is redone" {
+  with_server(() => {
+    record([130], ["130/7", "130/2", "130"])
+    printed: List<Text> = ["230/7", "230/2", "230/8"]
+    expect renumber(1, 230).status() == 200 and waiting() == printed
+
+    slip()
+    expect waiting() == ["-", "-", "-"]
+    put_right()
+    expect waiting() == printed
+
+    _ = (renumber(1, 130), renumber(1, 230))
+    expect waiting() == printed and listed("/labels/230", "label") == printed
+    expect listed("/labels/230", "state") == ["waiting", "waiting", "waiting"]
+  })
+}
+
+test "a bag doesn't get back a label that another has come with, or one that was replaced" {
+  with_server(() => {
+    record([130], ["130/7", "130/2"])
+    _ = renumber(1, 230)
+    slip()
+    _ = add_bag("230/7", "A")
+    put_right()
+    expect waiting() == ["230/8", "230/2", "-"]
+
+    _ = (confirm(registrar(), 2, "230/2"), see(add_assistant("ann"), [(2, "130/2")]))
+    expect waiting() == ["230/8", "230/9", "-"]
+  })
+}
+
 test "a kept label is changed if a bag turns up that has it" {
   with_server(() => {
     record([130], ["130/7", "130/2"])
