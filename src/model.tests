@@ -38,6 +38,7 @@ type Entries = List<(Pick, Writing)> where it.size <= 4
 type Step =
   | record(Number, Extent)
   | correct_extent(Pick, Extent)
+  | mistype_extent(Pick, Extent)  // This is put right at once.
   | renumber(Pick, Number)
   | merge(Pick, Pick)
   | separate(Pick, Number)
@@ -177,6 +178,15 @@ fn Dig.plan_labels(edit self) {
   for at in 0..@bags.size {
     if @correct_number(at) is some(number) and not @will_do(at, @bags[at].written()) {
       if @bags[at].waiting is some(label) and @will_do(at, label) and @is_its_alone(at, label) {
+        continue
+      }
+
+      withdrawn = @recorded.filter(((label, owner)) => {
+        owner == at and label.number == number and not @bags[at].labels.has(label)
+      })
+
+      if withdrawn.last_where(((label, _)) => @is_its_alone(at, label)) is some((label, _)) {
+        @bags[at].waiting = label
         continue
       }
 
@@ -429,6 +439,20 @@ fn Dig.call_unused(edit self, layer: Int, number: Int) {
   }
 }
 
+fn Dig.correct_extent(edit self, layer: Int, extent: Extent) {
+  reply = scenes.correct_extent(layer + 1, extent.trench.name, extent.first(), extent.last())
+  @attempt(reply, dig => dig.layers[layer].extent = extent)
+  @plan_labels()
+}
+
+fn Dig.mistype_extent(edit self, layer: Int, wrong: Extent) {
+  (before, right) = (items_at<Find>("/finds"), @layers[layer].extent)
+  for extent in [wrong, right] { @correct_extent(layer, extent) }
+
+  // Whatever the model's own rules say, a slip that's put right leaves every find as it was.
+  expect items_at<Find>("/finds") == before
+}
+
 // Counts from the end, since a generated pick is often small, and the latest labels matter most.
 fn Dig.pick_recorded(self, pick: Pick) -> (Label, Int) {
   @recorded[@recorded.size - 1 - pick % @recorded.size]
@@ -452,11 +476,8 @@ fn Dig.run(edit self, step: Step) {
       _ = scenes.add_layer(number, extent.trench.name, extent.first(), extent.last())
       @layers.push(Layer { number, extent, given: [(number, 0)] })
     }
-    :correct_extent(pick, extent) => {
-      layer = pick % @layers.size
-      reply = scenes.correct_extent(layer + 1, extent.trench.name, extent.first(), extent.last())
-      @attempt(reply, dig => dig.layers[layer].extent = extent)
-    }
+    :correct_extent(pick, extent) => @correct_extent(pick % @layers.size, extent)
+    :mistype_extent(pick, extent) => @mistype_extent(pick % @layers.size, extent)
     :renumber(pick, number) => {
       layer = pick % @layers.size
       @attempt(scenes.renumber(layer + 1, number), dig => dig.renumber(layer, number))

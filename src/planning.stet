@@ -8,6 +8,7 @@ pub data Marking {
   written: Label,    // What it has on it now.
   is_stray: Bool,    // That label is neither its first nor one that was issued to it.
   waiting: Label?,   // The new label that it was last told to get, and hasn't yet.
+  withdrawn: List<Label> = [],  // Those that were called off, in the order that they were issued.
   correct: Number?,  // This is none if it isn't placed.
 }
 
@@ -18,7 +19,7 @@ pub type Plan =
 
 // Returns what to do with each find. `registered` has labels that finds came with. An issued label
 // that's among those is spoiled, since another bag had it first. `shared` has labels that are on
-// record for several finds, which spoils a stray or a waiting one. `recorded` needs to have each
+// record for several finds, which spoils a stray, waiting or withdrawn one. `recorded` needs to have each
 // find's label_to_keep, if that's on record for any find.
 pub fn plans(
   finds: [Marking],
@@ -45,9 +46,20 @@ pub fn plans(
     }
   }
 
-  // Any other new label keeps the written item number if it can, and is otherwise the next.
+  // Failing that, it's good again once a slip is put right.
   claim every at, find in finds {
     if is_due(find, registered, shared) and not can_wait(find, registered, shared) {
+      every index, label in find.withdrawn {
+        if is_last_good(find, index, registered, shared) { result[at] == :give(label) }
+      }
+    }
+  }
+
+  // Any other new label keeps the written item number if it can, and is otherwise the next.
+  claim every at, find in finds {
+    if is_due(find, registered, shared)
+        and not can_wait(find, registered, shared)
+        and not find.withdrawn.any(label => is_good(label, find, registered, shared)) {
       if can_keep(find, recorded + registered + shared, result[..at]) {
         result[at] is :give(label) and label.item == find.written.item
       } else {
@@ -61,14 +73,14 @@ pub fn plans(
     if plan is :give(label) { not registered.has(label) and not shared.has(label) }
   }
 
-  // A label that's on record isn't handed out again.
+  // A label that's on record only goes to the find that it was issued to.
   claim every at, find in finds {
-    if result[at] is :give(label) and recorded.has(label) { some(label) == find.waiting }
+    if result[at] is :give(label) and recorded.has(label) { was_issued_to(find, label) }
   }
 
-  // Two finds never get the same label, unless the later one was already waiting for it.
+  // Two finds never get the same label, unless it had already been issued to the later one.
   claim every at, find in finds {
-    if result[at] is :give(label) and result[..at].has(result[at]) { some(label) == find.waiting }
+    if result[at] is :give(label) and result[..at].has(result[at]) { was_issued_to(find, label) }
   }
 
   var taken = Set.of(recorded + registered + shared), planned = List<Plan>()
@@ -94,10 +106,21 @@ spec fn is_due(find: Marking, registered: [Label], shared: [Label]) -> Bool {
 }
 
 spec fn can_wait(find: Marking, registered: [Label], shared: [Label]) -> Bool {
-  find.waiting is some(label)
-    and some(label.number) == find.correct
-    and not registered.has(label)
-    and not shared.has(label)
+  find.waiting is some(label) and is_good(label, find, registered, shared)
+}
+
+spec fn is_good(label: Label, find: Marking, registered: [Label], shared: [Label]) -> Bool {
+  some(label.number) == find.correct and not registered.has(label) and not shared.has(label)
+}
+
+spec fn is_last_good(find: Marking, index: Int, registered: [Label], shared: [Label]) -> Bool {
+  every at, label in find.withdrawn {
+    if at >= index { is_good(label, find, registered, shared) == (at == index) }
+  }
+}
+
+spec fn was_issued_to(find: Marking, label: Label) -> Bool {
+  some(label) == find.waiting or find.withdrawn.has(label)
 }
 
 spec fn can_keep(find: Marking, recorded: [Label], earlier: [Plan]) -> Bool {
