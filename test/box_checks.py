@@ -42,9 +42,14 @@ def check_many_at_once(people):
         assert call("GET", f"/box-checks/{answer['id']}") == answer
         assert all(entry["find_id"] in owners[entry["label"]] for entry in answer["seen"])
 
-    waiting = [find for find in every("/finds") if find["new_label"]]
+    finds = every("/finds")
+    waiting = [find for find in finds if find["new_label"]]
     assert all(owners[find["new_label"]] == {find["id"]} for find in waiting)
-    listed = every("/relabeling") + [find for find in every("/missing") if find["new_label"]]
+    work = every("/relabeling")
+    for find in work:
+        alike = [f for f in finds if (f["box"], f["written_label"]) == (find["box"], find["written_label"])]
+        assert find.pop("has_twin") == any(other["layer_id"] != find["layer_id"] for other in alike)
+    listed = work + [find for find in every("/missing") if find["new_label"]]
     assert sorted(listed, key=lambda find: find["id"]) == waiting
 
 
