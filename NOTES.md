@@ -1,19 +1,13 @@
 # Notes
 
 ## Open questions for the owner
-- **What if keeping an item number would make a label that's already taken?** Merging 110 into 105 can't
-  turn `110/1` into `105/1` if another bag has that. Rule 2 comes first, so a find only keeps its item
-  number if that label isn't on record yet, and otherwise gets the next after the highest.
-- **Should a bag get its own old label back when a correction is undone?** Taken as no. If `130/7` has
-  been relabeled `230/7` and the layer goes back to 130, it gets the next after the highest, as it did
-  before. Rule 2 decides that for a label that was issued to it. Its first label and its stray ones are
-  treated alike, since a label that's been replaced can't be confirmed again.
+None.
 
 ## What must always hold
 1. The register says what's written on a bag. A correction changes the bag's correct number, and only
    someone's confirmation or check changes its written label. After a check, it says just what was seen.
-2. No new label duplicates one that's still on another bag, and none is handed out twice. Nobody is
-   left being told to write a label that a check saw on another bag.
+2. No new label duplicates one that's still on another bag, and none is ever issued to two finds. Nobody
+   is left being told to write a label that a check saw on another bag.
 3. A find is never guessed into a layer. Unless its number, trench and date fit exactly one, it's held
    until the registrar decides.
 4. Every placed find whose label won't do has a new one with the right number, and is on its box's list
@@ -63,11 +57,16 @@
 - Separating takes out one layer, with its own finds. Any that were merged into it earlier stay behind.
 - A registrar's decision outranks the sorting until it's withdrawn. Only the latest one is kept.
 - Bags, samples and drawings share one series of item numbers for each context number. It may have gaps.
-- A find that's given a new label because its context number is wrong keeps the item number that's
-  written on it then, even if that's on a stray label or is lower than others in the series.
+- A find that needs a new label, and has no good one waiting, waits again for one that was withdrawn from
+  it, if that has the right context number and is on record for no other find. Of several, it takes the
+  one that was issued last.
+- A label that's been replaced isn't given back, whether it was issued, first or stray. If `130/7` has been
+  relabeled `230/7` and the layer goes back to 130, it gets the next after the highest.
+- With no label to take back, a find whose context number is wrong keeps the item number that's written
+  on it then, even if that's on a stray label or is lower than others in the series.
 - It can't keep one if that label is on record for any find, even as replaced or withdrawn, or for one
-  that's held or struck out. If one request would give several finds the same label, the one that was
-  registered first keeps it.
+  that's held or struck out. So merging 110 into 105 doesn't turn `110/1` into a second `105/1`. If one
+  request would give several finds the same label, the one that was registered first keeps it.
 - Any other new label takes the next after the highest ever recorded, in the order that the finds were
   registered. Every number that's kept in the same request counts towards that highest.
 - A waiting label stays while it's needed and good, even if it doesn't have the written item number.

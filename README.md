@@ -7,9 +7,10 @@ A registrar records each layer's context number, trench and days. Each bag, samp
 registered with what's written on it, such as `105` or `105/3`. It's placed in the one layer that fits
 its number, trench and date, or else it's held for review. When a layer is renumbered or merged, its
 finds get new labels, which are listed box by box. Each keeps its item number, so `130/7` becomes `230/7`.
-If it has none, or that label is already on record, it gets the next after the highest. A find keeps its
-`written_label` until someone confirms that they wrote another, or checks its box and sees another.
-NOTES.md has the finer rules, and two questions for the owner.
+If it has none, or that label is already on record, it gets the next after the highest. But first it takes
+back any label that was withdrawn from it and is still good, so putting a slip right restores a printed
+list. A find keeps its `written_label` until someone confirms that they wrote another, or checks its box and
+sees another. NOTES.md has the finer rules.
 
 ## Running it
 Postgres 14 or later has to be installed.
@@ -95,6 +96,7 @@ it was placed by hand before that check.
   - It's a stray label with an item number, and is on record for another find too.
 - The new label has the right context number.
 - A find goes on waiting for the same label while that has the right number and is on record for no other.
+- Failing that, it gets the last of its withdrawn labels of which the same is true.
 - Otherwise, a find whose context number is wrong keeps its item number. It can't if it has none, or if
   that label is on record or has just gone to an earlier find.
 - Any other new label is the next after the highest, counting the next labels just given to earlier finds.
@@ -109,8 +111,9 @@ loaded. Loading the right records and saving the answers aren't proved, though t
 of that, as listed below. These parts of the rules above are only tested:
 - Recording which finds came before a correction, which numbers are unused, which labels are stray or in
   doubt, and which were seen after a decision. The proofs and the database's checks take those on trust.
-- That the server acts on three of the answers: it leaves a good label alone, lets a waiting one stay, and
-  keeps an item number when it can.
+- Finding a find's withdrawn labels, the order that they were issued in, and which are on record for another.
+- That the server acts on four of the answers: it leaves a good label alone, lets a waiting one stay, gives
+  back a withdrawn one, and keeps an item number when it can.
 - That all of a request's kept item numbers are saved before any next label is chosen.
 - That a token gets the right role, is turned away from a route that's not for that role, and stops working
   once it's replaced.

@@ -53,7 +53,7 @@ def call_a_large_layers_number_unused():
     assert [match["find"]["hold_reason"] for match in every("/labels/3420")] == ["no_layer"] * MERGED_BAGS
     promptly("taking that back", lambda: call("DELETE", path))
     states = [match["state"] for match in every("/labels/3240")]
-    assert states == ["withdrawn"] * MERGED_BAGS + ["waiting"] * MERGED_BAGS
+    assert states == ["waiting"] * MERGED_BAGS
 
 
 with two_servers():

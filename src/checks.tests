@@ -171,7 +171,7 @@ test "a stray label with the right number will do, until it's on record for anot
     _ = add_bag("105", "A")
     expect waiting() == ["-", "205/8"]
     _ = add_bag("205/7", "A")
-    expect waiting() == ["205/9", "205/8", "-"]
+    expect waiting() == ["205/1", "205/8", "-"]
     _ = see(ann, [(1, "205"), (2, "205")])
     _ = add_bag("205", "A")
     expect waiting() == ["-", "-", "-", "-"]
@@ -182,9 +182,9 @@ test "a stray label is spoiled by the same one on another bag, even once that ha
   with_server(() => {
     ann = renumber_bags(2)
     for id in 1..=2 { _ = see(ann, [(id, "205/7")]) }
-    expect waiting() == ["205/8", "205/2"]
-    _ = see(ann, [(1, "205/8"), (2, "205/2")])
-    expect answered(see(ann, [(1, "205/7")]), "new_label") == ["205/9"]
+    expect waiting() == ["205/1", "205/2"]
+    _ = see(ann, [(1, "205/1"), (2, "205/2")])
+    expect answered(see(ann, [(1, "205/7")]), "new_label") == ["205/8"]
   })
 }
 
@@ -290,9 +290,9 @@ test "only a label that was issued before a stray one was written accounts for i
     expect registrar().delete("/finds/1/decision").text_at("hold_reason") == "label_in_doubt"
     expect answered(see(ann, [(1, "250/2")]), "hold_reason") == ["label_in_doubt"]
 
-    _ = (scenes.decide(registrar(), 1, layer), confirm(ann, 1, "250/4"))
+    _ = (scenes.decide(registrar(), 1, layer), confirm(ann, 1, "250/3"))
     expect registrar().delete("/finds/1/decision").int_at("layer_id") == 1
-    expect answered(see(ann, [(1, "250/2")]), "new_label") == ["205/4"]
+    expect answered(see(ann, [(1, "250/2")]), "new_label") == ["205/1"]
   })
 }
 

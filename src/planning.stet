@@ -8,8 +8,10 @@ pub data Marking {
   written: Label,    // What it has on it now.
   is_stray: Bool,    // That label is neither its first nor one that was issued to it.
   waiting: Label?,   // The new label that it was last told to get, and hasn't yet.
-  withdrawn: List<Label> = [],  // Those that were called off, in the order that they were issued.
   correct: Number?,  // This is none if it isn't placed.
+  // Labels that were called off before anyone confirmed them, in the order that they were issued.
+  // Only those with the correct number are needed.
+  withdrawn: List<Label>,
 }
 
 pub type Plan =
@@ -19,8 +21,8 @@ pub type Plan =
 
 // Returns what to do with each find. `registered` has labels that finds came with. An issued label
 // that's among those is spoiled, since another bag had it first. `shared` has labels that are on
-// record for several finds, which spoils a stray, waiting or withdrawn one. `recorded` needs to have each
-// find's label_to_keep, if that's on record for any find.
+// record for several finds, which spoils a stray, waiting or withdrawn one. `recorded` needs to
+// have each find's label_to_keep, if that's on record for any find.
 pub fn plans(
   finds: [Marking],
   recorded: [Label],
@@ -142,16 +144,21 @@ fn plan_for(find: Marking, registered: [Label], shared: [Label], taken: Set<Labe
 
   if find.written.number == number and not is_spoiled { return :leave }
 
-  if find.waiting is some(label)
-      and label.number == number
-      and not registered.has(label)
-      and not shared.has(label) {
+  if find.waiting is some(label) and will_do(label, number, registered, shared) {
+    return :give(label)
+  }
+
+  if find.withdrawn.last_where(own => will_do(own, number, registered, shared)) is some(label) {
     return :give(label)
   }
 
   if find.label_to_keep() is some(label) and not taken.has(label) { return :give(label) }
 
   :give_next(number)
+}
+
+fn will_do(issued: Label, correct: Number, registered: [Label], shared: [Label]) -> Bool {
+  issued.number == correct and not registered.has(issued) and not shared.has(issued)
 }
 
 // Its written label with the context number put right, if that's wrong and it has an item number.

@@ -8,6 +8,7 @@ fn marked(first: Str, correct: Number?, waiting: Str? = none) -> Marking {
     is_stray: false,
     waiting: waiting.map(text => label(text)),
     correct,
+    withdrawn: [],
   }
 }
 
@@ -48,6 +49,17 @@ test "a waiting label is kept until the number changes again, or it's spoiled" {
   expect planned([marked("105/1", 205, "205/1")], ["205/1"]) == ["205/1"]
   expect planned([marked("105/1", 305, "205/1")], ["205/1"]) == ["305/1"]
   expect planned([marked("105/1", 205, "205/1")], ["205/1"], registered: ["205/1"]) == ["205/2"]
+}
+
+test "the last withdrawn label that will do comes after a waiting one, and before a kept one" {
+  find = Marking { ..marked("105/1", 205), withdrawn: labels(["205/9", "205/4", "305/1"]) }
+  expect planned([find], []) == ["205/4"]
+  expect planned([find], [], shared: ["205/4"]) == ["205/9"]
+  expect planned([find], [], shared: ["205/4", "205/9"]) == ["205/1"]
+
+  waiting = Marking { ..find, waiting: label("205/7") }
+  expect planned([waiting], []) == ["205/7"]
+  expect planned([waiting], [], shared: ["205/7"]) == ["205/4"]
 }
 
 test "a spoiled label is replaced even after it has been written, but not on the bag that had it" {

@@ -36,11 +36,11 @@ test "a box's list has all of its bags, even if its name was pasted with invisib
   })
 }
 
-test "a second correction withdraws the waiting labels, and they're never used again" {
+test "a second correction withdraws the waiting labels, until it's undone" {
   with_server(() => {
     layer = add_layer(105, "A")
     _ = add_bag("105/1", "A")
-    for (number, work) in [(205, "205/1"), (305, "305/1"), (205, "205/2")] {
+    for (number, work) in [(205, "205/1"), (305, "305/1"), (205, "205/1")] {
       _ = renumber(layer, number)
       expect listed("/relabeling", "new_label") == [work]
     }
@@ -208,8 +208,8 @@ test "a held bag's withdrawn label can be confirmed, and will do once it's place
 test "confirming a withdrawn label that will do withdraws the waiting one" {
   with_server(() => {
     renumber_a_bag([205])
-    _ = scenes.correct_origin(1, "A", none)
-    expect scenes.correct_origin(1, "A", 5).text_at("new_label") == "205/2"
+    _ = scenes.see(registrar(), [(add_bag("105", none), "205/1")])
+    expect show_find(1).text_at("new_label") == "205/2"
     expect confirm(registrar(), 1, "205/1").json_at("new_label") == "null"
     expect listed("/labels/205/2", "state") == ["withdrawn"]
   })

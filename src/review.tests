@@ -44,7 +44,7 @@ test "a find that's placed by hand follows its layer, until the decision is with
     _ = renumber(other, 210)
     expect show_find(id).text_at("new_label") == "210/1"
     _ = scenes.separate(layer, 105)
-    expect show_find(id).text_at("new_label") == "105/2"
+    expect show_find(id).text_at("new_label") == "105/1"
 
     expect registrar().delete("/finds/{id}/decision").text_at("hold_reason") == "no_layer"
     expect listed("/relabeling", "id").is_empty()
@@ -62,6 +62,6 @@ test "a find that's struck out leaves the lists, but its labels still lead to it
     _ = registrar().put("/finds/{twice}/strike-out", reason)
     expect listed("/relabeling", "id").is_empty()
     expect listed("/labels/205", "state") == ["written", "withdrawn"]
-    expect registrar().delete("/finds/{twice}/strike-out").text_at("new_label") == "205/3"
+    expect registrar().delete("/finds/{twice}/strike-out").text_at("new_label") == "205/2"
   })
 }

@@ -107,9 +107,9 @@ fn settle_batch(edit tx: Tx, batch: [Facts]) -> List<Unlabeled> {
   homes = homes_of(edit tx, layer_ids)
   placed = batch.map(find => place(find, usages, homes))
 
-  markings = List.filled_by(batch.size, at => batch[at].marking(placed[at].correct_number))
+  markings = markings_of(edit tx, batch, placed)
   recorded = on_record(edit tx, markings.filter_map(marking => marking.label_to_keep()))
-  shared = shared_labels(edit tx, batch)
+  shared = shared_labels(edit tx, markings)
   registered = shared.filter(label => label.is_registered).map(label => label.text)
   plans = planning.plans(markings, recorded, registered, shared.map(label => label.text))
 
@@ -120,7 +120,8 @@ fn settle_batch(edit tx: Tx, batch: [Facts]) -> List<Unlabeled> {
       :leave => {}
       :give(text) => {
         outcome.new_label = text
-        if find.saved.new_label != text { kept.push(NewLabel { find_id: outcome.id, text }) }
+        was_issued = find.saved.new_label == text or markings[at].withdrawn.has(text)
+        if not was_issued { kept.push(NewLabel { find_id: outcome.id, text }) }
       }
       :give_next(number) => {
         unlabeled.push(Unlabeled { id: outcome.id, layer_id: outcome.layer_id, number })
@@ -242,8 +243,8 @@ data SharedLabel is Row {
 }
 
 // Returns those of these finds' later labels that are also on record for another find.
-fn shared_labels(edit tx: Tx, batch: [Facts]) -> List<SharedLabel> {
-  labels = batch.flat_map(find => find.later_labels())
+fn shared_labels(edit tx: Tx, finds: [Marking]) -> List<SharedLabel> {
+  labels = finds.flat_map(find => later_labels(find))
   if labels.is_empty() { return [] }
 
   tx.all<SharedLabel>("""
@@ -252,25 +253,55 @@ fn shared_labels(edit tx: Tx, batch: [Facts]) -> List<SharedLabel> {
     """)
 }
 
-// The labels that it has or is waiting for, and that another find could spoil.
-fn Facts.later_labels(self) -> List<Label> {
-  var labels = List<Label>()
-  if @written_label != @first_label and @written_label.item is not none {
-    labels.push(@written_label)
-  }
-
-  if @saved.new_label is some(label) { labels.push(label) }
+// The labels that it has or could wait for, and that another find could spoil.
+fn later_labels(find: Marking) -> List<Label> {
+  var labels = find.withdrawn
+  if find.written != find.first and find.written.item is not none { labels.push(find.written) }
+  if find.waiting is some(label) { labels.push(label) }
   labels
 }
 
-fn Facts.marking(self, correct: Number?) -> Marking {
+fn markings_of(edit tx: Tx, batch: [Facts], placed: [Outcome]) -> List<Marking> {
+  var may_be_due = List<Outcome>()
+  for at, find in batch {
+    number = placed[at].correct_number else continue
+    if find.written_label.number != number or find.written_label != find.first_label {
+      may_be_due.push(placed[at])
+    }
+  }
+
+  unconfirmed = unconfirmed_labels(edit tx, may_be_due)
+  List.filled_by(batch.size, at => {
+    batch[at].marking(placed[at].correct_number, unconfirmed.get(placed[at].id) else [])
+  })
+}
+
+fn Facts.marking(self, correct: Number?, unconfirmed: [Label]) -> Marking {
   Marking {
     first: @first_label,
     written: @written_label,
     is_stray: @is_stray,
     waiting: @saved.new_label,
     correct,
+    withdrawn: unconfirmed.filter(label => label != @written_label and label != @saved.new_label),
   }
+}
+
+data Unconfirmed is Row { find_id: FindId, labels: List<Label>? }
+
+// Returns the labels with these finds' correct numbers that were issued to them and never
+// confirmed, oldest first. With those conditions in the `where`, Postgres may go through every
+// issued label, since just after a correction it still thinks that there are few.
+fn unconfirmed_labels(edit tx: Tx, finds: [Outcome]) -> Map<FindId, List<Label>> {
+  if finds.is_empty() { return Map() }
+
+  numbers = Set.of(finds.filter_map(find => find.correct_number)).keys()
+  found = tx.all<Unconfirmed>("""
+    select find_id, array_agg(text order by id)
+      filter (where is_issued and confirmed_by is null and number = any({numbers})) as labels
+    from {access.labels()} where find_id = any({finds.map(find => find.id)}) group by find_id
+    """)
+  Map.of(found, find => (find.find_id, find.labels else []))
 }
 
 // Labels that were replaced or withdrawn count as used too, so that each still leads to its find.

@@ -163,13 +163,13 @@ test "no bag keeps an item number that would give it a label which is on record 
   })
 }
 
-test "a bag isn't given one of its own earlier labels again" {
+test "a bag gets back a label that was withdrawn, but not its first once that's been replaced" {
   with_server(() => {
     record([130], ["130/7", "130/2"])
     _ = (renumber(1, 230), confirm(registrar(), 1, "230/7"), renumber(1, 130))
     expect waiting() == ["130/8", "-"]
     _ = renumber(1, 230)
-    expect waiting() == ["-", "230/8"]
+    expect waiting() == ["-", "230/2"]
   })
 }
 
@@ -253,5 +253,21 @@ test "a bag may turn up with a label just as another is about to keep it" {
     }))
 
     expect statuses == [201, 201] and listed("/relabeling", "new_label") == ["230/6"]
+  })
+}
+
+test "a label may turn up on another bag just as it's being given back" {
+  with_server(() => {
+    record([130], ["130/7", "130/2", "999"])
+    _ = renumber(1, 230)
+    slip()
+    statuses = simulate(only: [], () => tasks.map_index(3, i => match i {
+      0 => scenes.correct_extent(1, "A", 1, none).status()
+      1 => registrar().post("/finds", scenes.bag("230/7", "A", 5)).status()
+      else => see(registrar(), [(3, "230/2")]).status()
+    }))
+
+    expect statuses == [200, 201, 201]
+    expect listed("/relabeling", "new_label").sorted() == ["230/8", "230/9"]
   })
 }

@@ -75,25 +75,33 @@ def issue_many_labels_at_once(people):
         call(method, f"/finds/{find['id']}/{what}", body, copy=find["id"], resends=3)
 
     def check_all_wait():
-        assert sum(match["state"] == "waiting" for match in every("/labels/900")) == RACED_BAGS
+        labels = {m["find"]["id"]: m["label"] for m in every("/labels/900") if m["state"] == "waiting"}
+        assert len(labels) == RACED_BAGS
+        return labels
 
     list(people.map(lambda find: send("POST", find, "confirm", {"label": find["new_label"]}), printed))
-    check_all_wait()
+    labels = check_all_wait()
 
-    # Each pair of requests withdraws a bag's new label, and then has another issued.
+    # Each pair of requests withdraws a bag's new label, and then has it need one again.
     pairs = [
         ("origin", {"trench": "F"}, "PUT", {"trench": "F", "found_on": "2026-06-05"}),
         ("strike-out", {"reason": "entered twice"}, "DELETE", None),
         ("decision", {"layer_id": record(901, "G"), "reason": "the diary says so"}, "DELETE", None),
     ]
 
-    def change_and_undo(find):
+    def change_and_undo(find, is_label_taken=False):
         what, change, method, undoing = pairs[find["id"] % len(pairs)]
         send("PUT", find, what, change)
+        if is_label_taken:
+            bag = {"kind": "bag", "label": labels[find["id"]], "box": "B0"}
+            call("POST", "/finds", bag, 201, copy=find["id"], resends=3)
         send(method, find, what, undoing)
 
     list(people.map(change_and_undo, printed))
-    check_all_wait()
+    assert check_all_wait() == labels
+
+    list(people.map(lambda find: change_and_undo(find, is_label_taken=True), printed))
+    assert set(check_all_wait().values()).isdisjoint(labels.values())
 
 
 with two_servers():
