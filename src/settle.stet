@@ -102,7 +102,7 @@ data NewLabel is Row { find_id: FindId, text: Label, is_issued: Bool = true }
 
 // Returns the finds that are left for give_next_labels.
 fn settle_batch(edit tx: Tx, batch: [Facts]) -> List<Unlabeled> {
-  usages = usages_of(edit tx, batch)
+  usages = usages_of(edit tx, batch.map(find => find.first_label.number))
   layer_ids = usages.map(usage => usage.layer_id) + batch.filter_map(find => find.decided_layer_id)
   homes = homes_of(edit tx, layer_ids)
   placed = batch.map(find => place(find, usages, homes))
@@ -180,14 +180,12 @@ fn save(edit tx: Tx, outcomes: [Outcome]) {
 }
 
 // A merged layer's usages count for the layer that it's merged into.
-fn usages_of(edit tx: Tx, batch: [Facts]) -> List<Usage> {
-  numbers = Set.of(batch.map(find => find.first_label.number)).keys()
-  trenches = Set.of(batch.filter_map(find => find.trench)).keys()
+fn usages_of(edit tx: Tx, numbers: [Number]) -> List<Usage> {
   tx.all<Usage>("""
     select coalesce(layer.merged_into, layer.id) as layer_id, numbering.number,
       trench, first_day, last_day, after_find_id, unused_by is not null as is_unused
     from {access.numberings()} join {access.layers()} on layer.id = layer_id
-    where numbering.number = any({numbers}) and trench = any({trenches})
+    where numbering.number = any({numbers})
     """)
 }
 
