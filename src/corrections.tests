@@ -176,3 +176,41 @@ test "a held bag doesn't stop a layer from going back to its own number, or to a
     expect listed("/review", "hold_reason") == ["no_trench", "no_trench"]
   })
 }
+
+test "separating a layer takes out the one that came in with it, and its bags" {
+  with_server(() => {
+    for number in 161..=163 { _ = add_layer(number, "A", last: none) }
+    _ = (add_bag("161/1", "A"), add_bag("161/2", "A"), merge(1, into: 2))
+    _ = (scenes.confirm(scenes.registrar(), 1, "162/1"), merge(2, into: 3))
+    expect separate(2, 162).status() == 200
+
+    expect listed("/layers", "number") == ["162", "162", "163"]
+    expect scenes.merged_into() == [2, none, none]
+    expect listed("/layers/1/history", "number") == ["161", "162", "163", "162"]
+    expect listed("/layers/1/history", "cause") == ["recorded", "merged", "merged", "separated"]
+    expect listed("/finds", "layer_id") == ["2", "2"] and scenes.waiting() == ["-", "162/2"]
+  })
+}
+
+test "it leaves the layer that it was merged into, and any that have left it since" {
+  with_server(() => {
+    for number in 161..=164 { _ = add_layer(number, "A", last: none) }
+    _ = add_bag("161/1", "A")
+    for layer in 1..=3 { _ = merge(layer, into: layer + 1) }
+    expect scenes.waiting() == ["164/1"]
+
+    _ = separate(2, 262)
+    expect scenes.merged_into() == [2, none, 4, none] and scenes.waiting() == ["262/1"]
+    _ = (merge(2, into: 4), separate(3, 163))
+    expect scenes.merged_into() == [4, 4, none, none] and scenes.waiting() == ["164/1"]
+  })
+}
+
+test "a separated layer may take the number of one that comes out with it, but not of one that stays" {
+  with_server(() => {
+    for number in 161..=164 { _ = add_layer(number, "A") }
+    _ = (add_bag("161/1", none), merge(1, into: 2), merge(2, into: 4), merge(3, into: 4))
+    expect separate(2, 163).text_at("code") == "number_retired"
+    expect separate(2, 161).status() == 200
+  })
+}

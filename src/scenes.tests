@@ -108,6 +108,12 @@ pub fn merge(layer: Int, into: Int) -> Reply {
   registrar().post("/layers/{layer}/merge", body)
 }
 
+// Returns the layer that each layer is merged into.
+pub fn merged_into() -> List<Int?> {
+  layers = json.parse(registrar().get("/layers").body)
+  layers.at("items").items().map(layer => layer.at("merged_into").opt_int())
+}
+
 pub fn separate(layer: Int, number: Int) -> Reply {
   body = json.object().int("number", number).text("reason", "two layers after all").finish()
   registrar().post("/layers/{layer}/separate", body)
