@@ -64,6 +64,7 @@ data Layer {
   number: Int,
   extent: Extent,
   merged_into: Int? = none,
+  brought: List<Int> = [],  // If it's merged, those that came in with it and haven't left since.
   given: List<(Int, Int)>,  // Each number that it has had, and the first find that it counts for.
   unused: Map<Int, Int> = Map(),  // Each number that's called unused, and the size of `given` then.
 }
@@ -270,8 +271,10 @@ fn Dig.merge(edit self, layer: Int, into: Int) {
   sharing = @layers.count(other => other.number == number and other.merged_into is none)
   if sharing > 1 and @layers[layer].number != number { fail Refusal.number_in_use }
 
+  @layers[layer].brought = []
   for index in 0..@layers.size {
     if @home(index) != layer { continue }
+    if index != layer { @layers[layer].brought.push(index) }
     @layers[index].merged_into = into
     @give(index, number)
   }
@@ -279,6 +282,16 @@ fn Dig.merge(edit self, layer: Int, into: Int) {
 
 fn Dig.separate(edit self, layer: Int, number: Int) {
   if @home(layer) == layer { fail Refusal.not_merged }
+
+  parts = @layers[layer].brought
+  for index in 0..@layers.size {
+    if parts.has(index) {
+      @layers[index].merged_into = layer
+    } else {
+      @layers[index].brought.retain(other => other != layer and not parts.has(other))
+    }
+  }
+
   @layers[layer].merged_into = none
   @take_number(layer, number)
 }
@@ -699,6 +712,8 @@ data Numbering is Json { number: Int, unused_by: Int? }
 data Clash is Json { number: Int, layer_ids: List<Int> }
 
 fn Dig.compare_layers(self) {
+  expect scenes.merged_into() == @layers.map(layer => layer.merged_into.map(index => index + 1))
+
   var standing = Map<Int, List<Int>>()
   for index, layer in @layers {
     history = items_at<Numbering>("/layers/{index + 1}/history")
@@ -760,6 +775,9 @@ const overruled: List<Step> = [
   :check_box(:x, false, [(0, :as_registered), (1, :anything(5, 1))]),
 ]
 
+// A bag was relabeled after one merge, and that layer has since been merged into the third.
+const merged_twice: List<Step> = under_way + [:confirm(0), :merge(0, 1)]
+
 fn play(steps: [Step]) {
   with_server(() => {
     var dig = Dig {}
@@ -808,4 +826,9 @@ test "the server agrees with a plain model after checks have seen stray labels" 
 test "the server agrees with a plain model once bags are placed by hand" (steps: Steps) {
   set_time_limit(5m)
   play(overruled + steps)
+}
+
+test "the server agrees with a plain model after a merged layer is merged again" (steps: Steps) {
+  set_time_limit(5m)
+  play(merged_twice + steps)
 }
