@@ -23,6 +23,7 @@ None.
    it's given again, and only a registrar can call one so.
 10. Keeping an item number changes no written label, and moves no find to another layer.
 11. Once a label falls into doubt, nobody is told to overwrite it without a fresh decision.
+12. Separating a layer straight after its merge leaves the layers grouped as they were before it.
 
 ## Other rules
 - A new label is a context number and an item number, as in `205/3`. An old label may be a context
@@ -54,7 +55,13 @@ None.
 - A layer may go back to a number that it once had, even while merged, if no other has it now. Held
   finds with that number stay held.
 - A layer can't be merged into one whose number is still used twice, unless it has that number too.
-- Separating takes out one layer, with its own finds. Any that were merged into it earlier stay behind.
+- A separated layer takes out the layers that were in it when it was last merged, except any that have
+  left it since, even if they've come back to the same group. They're then merged into it, with its number,
+  and each one's history gains a `separated` entry. Their numbers and finds count as its own when its
+  number is judged.
+- Layers that come out together haven't left each other. So after 161 goes into 162, that into 163 and
+  that into 164, separating 163 and then 162 leaves 161 in 162.
+- A layer that an older build left behind at a separation stays where it is, and has left the separated one.
 - A registrar's decision outranks the sorting until it's withdrawn. Only the latest one is kept.
 - Bags, samples and drawings share one series of item numbers for each context number. It may have gaps.
 - A find that needs a new label, and has no good one waiting, waits again for one that was withdrawn from

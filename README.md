@@ -59,7 +59,7 @@ Every route but `/healthz` takes a bearer token. A field marked `?` may be left 
 | `PUT /layers/:id/extent` | Replace its `trench`, `first_day` and `last_day?` |
 | `POST /layers/:id/renumber` | Give it another `number`, for a `reason` |
 | `POST /layers/:id/merge` | Merge it `into` the layer with that id, for a `reason` |
-| `POST /layers/:id/separate` | Undo its merge: `number`, `reason` |
+| `POST /layers/:id/separate` | Undo its merge, taking out the layers that came in with it: `number`, `reason` |
 | `PUT`, `DELETE /layers/:id/unused/:number` | Say that a number which it has given up was never used for it on site (`reason`), so that it places no finds there, or take that back |
 | `PUT /finds/:id/origin` | Replace a find's `trench?` and `found_on?` |
 | `PUT`, `DELETE /finds/:id/decision` | Place a find by hand (`layer_id`, `reason`), or withdraw that |

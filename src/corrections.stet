@@ -3,6 +3,7 @@ import error
 import json { Json }
 import server/db { Tx }
 import server/http
+import server/row
 import server/verbs { Verbs }
 import ./access { FindId, LayerId, Registrar }
 import ./layers { Cause, Layer }
@@ -57,19 +58,41 @@ fn merge_layer(registrar: Registrar, edit tx: Tx, id: LayerId, merge: Merge) -> 
   layers.load(edit tx, id)
 }
 
-// Undoes a merge that was a mistake. The layer takes its own finds with it.
+// Undoes a merge that was a mistake. The layer takes its own parts and finds with it.
 fn separate_layer(registrar: Registrar, edit tx: Tx, id: LayerId, new: NewNumber) -> Layer {
-  if layers.load(edit tx, id).merged_into is none {
-    fail error.conflict("That layer isn't merged into another.", code: "not_merged")
-  }
+  survivor = layers.load(edit tx, id).merged_into
+    else fail error.conflict("That layer isn't merged into another.", code: "not_merged")
 
-  past = check_not_another_layers(edit tx, [id], new.number)
-  tx.must_change(
-    "update {access.editable_layers(registrar)} set merged_into = null where id = {id}"
-  )
-  give_number(registrar, edit tx, [id], new.number, :separated, new.reason)
+  group = parts_of(edit tx, survivor)
+  parts = [id] + brought_by(edit tx, id, among: group)
+  past = check_not_another_layers(edit tx, parts, new.number)
+  tx.must_change("""
+    update {access.editable_layers(registrar)} set merged_into = nullif({id}, id)
+    where id = any({parts})
+    """)
+  give_number(registrar, edit tx, parts, new.number, :separated, new.reason)
   check_not_on_other_finds(edit tx, id, new.number, past)
   layers.load(edit tx, id)
+}
+
+// Returns the layers that were in this one when it was merged, and haven't left it since. Layers
+// that stay together get the same entries in their histories. So since each of these was last in
+// this layer, it has had just the entries that this one has had since it last stood alone.
+fn brought_by(edit tx: Tx, id: LayerId, among: [LayerId]) -> List<LayerId> {
+  last_alone = row.required(tx.one<Int>("""
+    select id from {access.numberings()} where layer_id = {id} and merged_into is null
+    order by id desc limit 1
+    """))
+  tx.all<LayerId>("""
+    select layer_id from {access.numberings()} join (
+      select layer_id, max(id) as last_inside from {access.numberings()}
+      where layer_id = any({among}) and merged_into = {id} group by layer_id
+    ) former using (layer_id)
+    where id > last_inside group by layer_id
+    having min(id) > {last_alone} and array_agg((cause, merged_into) order by id) = (
+      select array_agg((cause, merged_into) order by id) from {access.numberings()}
+      where layer_id = {id} and id > {last_alone})
+    """)
 }
 
 pub fn load_unmerged(edit tx: Tx, id: LayerId) -> Layer {

@@ -214,3 +214,16 @@ test "a separated layer may take the number of one that comes out with it, but n
     expect separate(2, 161).status() == 200
   })
 }
+
+test "a layer and one that came in with it can be separated at once" {
+  with_server(() => {
+    for number in 161..=164 { _ = add_layer(number, "A") }
+    _ = add_bag("161/1", "A")
+    for layer in 1..=3 { _ = merge(layer, into: layer + 1) }
+    statuses = simulate(only: [], () => tasks.map_index(2, i => separate(2 + i, 262 + i).status()))
+
+    expect statuses == [200, 200] and scenes.merged_into() == [2, none, none, none]
+    expect listed("/layers", "number") == ["262", "262", "263", "164"]
+    expect scenes.waiting() == ["262/1"]
+  })
+}

@@ -24,6 +24,8 @@
 //   label_is_only_confirmed_or_seen and label_is_never_forgotten.
 // - A layer's old number is lost: layers_number_is_on_record, numbering_is_only_marked,
 //   recorded_number_was_used and numbering_is_never_forgotten.
+// - Separating a layer straight after its merge leaves other groups than before: this is only
+//   tested, in merges.tests.
 // - An assistant changes a layer or places a find: those writes take a Registrar (access.stet),
 //   and the claims on add_routes cover every route.
 // - A token works after it has been replaced: an account has one token_hash, and

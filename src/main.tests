@@ -1,4 +1,5 @@
 // Tests of the server as a whole.
+import sql
 import tasks
 import server/access_test { Customer }
 import server/request_search
@@ -151,4 +152,61 @@ test "no route lets an assistant change a layer or where a find belongs" {
 test "no request breaks one of the database's rules, or gets a 500" (seed: request_search.Seed) {
   set_time_limit(5m)
   request_search.run(with_server, seed, set_up_dig, requests: 300)
+}
+
+// What an older build saved. Bag 1 lost 230/7 to a slip, and bag 2 was seen as 999/4 after it had
+// been placed by hand. Layer 3 was merged into 4, and that into 5.
+const older_rows: List<Sql> = [
+  """
+    with layers as (
+      insert into layer (number, merged_into, trench, first_day)
+      select *, 'A', '2026-06-01'
+      from (values (230, null), (150, null), (163, 5), (163, 5), (163, null)) recorded)
+    insert into numbering (layer_id, number, cause, merged_into, after_find_id, given_by)
+    values (1, 130, 'recorded', null, 0, 1), (2, 150, 'recorded', null, 0, 1),
+      (3, 161, 'recorded', null, 0, 1), (4, 162, 'recorded', null, 0, 1),
+      (5, 163, 'recorded', null, 0, 1), (1, 230, 'renumbered', null, 2, 1),
+      (3, 162, 'merged', 4, 2, 1), (4, 163, 'merged', 5, 2, 1), (3, 163, 'merged', 5, 2, 1)
+    """,
+  """
+    with bags as (
+      insert into find (kind, description, box, trench, found_on, first_label, written_label,
+        new_label, layer_id, correct_number, decided_layer_id, decision_reason, decided_by)
+      values ('bag', '', 'B1', 'A', '2026-06-05', '130/7', '130/7', '230/7', 1, 230, null, null, null),
+        ('bag', '', 'B1', 'A', null, '150/3', '150/3', null, 2, 150, 2, 'the diary says so', 1))
+    insert into label (find_id, text, is_issued)
+    values (1, '130/7', false), (2, '150/3', false), (1, '230/7', true)
+    """,
+  "insert into label (find_id, text, is_issued) values (1, '230/8', true), (2, '150/4', true)",
+  "update find set new_label = '230/8' where id = 1",
+  """
+    with checked as (insert into box_check (box, complete, checked_by) values ('B1', false, 1)),
+    seen as (
+      insert into sighting (check_id, position, find_id, label, result, was, new_label)
+      values (1, 0, 2, '999/4', 'corrected', '150/3', '150/4')),
+    stray as (
+      insert into label (find_id, text, is_issued, is_stray, confirmed_by, confirmed_at)
+      values (2, '999/4', false, true, 1, now()))
+    update find set written_label = '999/4', is_label_in_doubt = true, new_label = '150/4'
+    where id = 2
+    """,
+]
+
+test "labels, decisions and merges that an older build saved stand, and then follow today's rules" {
+  older = database.Migrations.steps[..55]  // Those before index_layer_by_trench.
+  test_db.run(main, older, inserts: older_rows, () => {
+    expect scenes.waiting() == ["230/8", "150/4"]
+    for first_day in [30, 1] {
+      for layer in 1..=2 { _ = scenes.correct_extent(layer, "A", first_day, none) }
+      expect scenes.waiting() == [if first_day == 1 { "230/8" } else { "-" }, "150/4"]
+    }
+
+    ann = add_assistant("ann")
+    expect scenes.see(ann, [(2, "999/4")]).text_at("seen.0.new_label") == "150/4"
+    expect scenes.see(ann, [(2, "999/5")]).text_at("seen.0.hold_reason") == "label_in_doubt"
+
+    expect scenes.separate(4, 162).status() == 200
+    part = ann.get("/layers/3")
+    expect part.int_at("number") == 162 and part.int_at("merged_into") == 4
+  })
 }

@@ -96,19 +96,31 @@ fn Site.run(edit self, step: Step) {
   }
 }
 
-type Steps = List<Step> where it.size <= 40
-
-// Layer 1 goes into 2, that into 3, and that into 4.
-const chain: List<Step> = [:merge(0, 0), :merge(0, 0), :merge(0, 0)]
-
-test "a separated layer takes out just those that came in with it and haven't left" (steps: Steps) {
-  set_time_limit(5m)
+fn play(steps: [Step]) {
   with_server(() => {
     var site = Site {}
     for _ in ids { _ = scenes.add_layer(site.fresh_number(), "A") }
-    for step in chain + steps {
+    for step in steps {
       site.run(step)
       expect scenes.merged_into() == ids.map(id => site.merged_into.get(id))
     }
   })
+}
+
+type Steps = List<Step> where it.size <= 40
+
+// Layer 1 goes into 2, and that into 3.
+const chain: List<Step> = [:merge(0, 0), :merge(0, 0)]
+
+test "a separated layer takes out just those that came in with it and haven't left" (steps: Steps) {
+  set_time_limit(5m)
+  play(chain + [:merge(0, 0)] + steps)
+}
+
+test "a layer that was once left behind stays, when the same merge is made and undone again" {
+  play(chain + [:separate_alone(1), :merge_by_mistake(0, 0)])
+}
+
+test "a layer that came out with another stays with it, when the merge is tried the other way" {
+  play(chain + [:separate(1), :merge_by_mistake(1, 0)])
 }
