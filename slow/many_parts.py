@@ -32,6 +32,8 @@ def correct_a_layer_of_many_parts(what, parts, into_newest=False):
 
     promptly(f"redating part of {what}", lambda: call("PUT", f"/layers/{part['id']}/extent", extent))
     promptly(f"separating part of {what}", lambda: correct(part["id"], "separate", number=number + 502))
+    promptly(f"separating the rest of {what}", lambda: correct(whole, "separate", number=number + 500))
+    assert sum(layer["merged_into"] == whole for layer in every("/layers")) == len(parts) - 2
 
 
 def correct_layers_of_many_parts():
