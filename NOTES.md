@@ -62,7 +62,8 @@ None.
 - Layers that come out together haven't left each other. So after 161 goes into 162, that into 163 and
   that into 164, separating 163 and then 162 leaves 161 in 162.
 - A layer that an older build left behind at a separation stays where it is, and has left the separated one.
-- A registrar's decision outranks the sorting until it's withdrawn. Only the latest one is kept.
+- A registrar's decision outranks the sorting until it's withdrawn, but not a later doubt (see below).
+  Only the latest one is kept.
 - Bags, samples and drawings share one series of item numbers for each context number. It may have gaps.
 - A find that needs a new label, and has no good one waiting, waits again for one that was withdrawn from
   it, if that has the right context number and is on record for no other find. Of several, it takes the

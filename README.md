@@ -96,7 +96,7 @@ it was placed by hand before that check.
   - It's a stray label with an item number, and is on record for another find too.
 - The new label has the right context number.
 - A find goes on waiting for the same label while that has the right number and is on record for no other.
-- Failing that, it gets the last of its withdrawn labels of which the same is true.
+- Failing that, one that needs a new label gets the last of its withdrawn ones of which the same is true.
 - Otherwise, a find whose context number is wrong keeps its item number. It can't if it has none, or if
   that label is on record or has just gone to an earlier find.
 - Any other new label is the next after the highest, counting the next labels just given to earlier finds.
@@ -147,11 +147,11 @@ The checks on where a find belongs, on which label is issued and on keeping a du
 rows from before they were added. They also rely on serializable transactions, so another program
 that writes at the same time as the server could get past them.
 
-**Only tested:** the rest, including which corrections, confirmations and checks are refused, which finds
-are marked as missing, a check's answer, the hold reason that's saved, the lists and the lookups. The server
-is compared with a plain model on generated work, which uses every route that changes a layer or a find.
-It's also run under races and crashes. The scripts in test/, which need `psql`, run two copies of it with
-many people at once.
+**Only tested:** the rest, including which corrections, confirmations and checks are refused, which layers
+a separation takes out, which finds are marked as missing, a check's answer, the hold reason that's saved,
+the lists, `has_twin` and the lookups. The server is compared with a plain model on generated work, which
+uses every route that changes a layer or a find. It's also run under races and crashes. The scripts in
+test/, which need `psql`, run two copies of it with many people at once, and time it among many layers.
 slow/many_parts.py times corrections to layers of many parts. The gate doesn't run it, so do that by hand:
 
     stet build && DATA=$(mktemp -d) PROGRAM=tmp/main PORT=8080 kit/bin/with-database slow/many_parts.py
@@ -165,8 +165,9 @@ time ran out while the correction was being saved, so look at the layer first. A
 get 503 too, if many of its layer's finds need new labels at the same moment. Send it again.
 
 Renumbering a layer of 40,000 finds took 12 seconds on a four-core machine, with bags still arriving.
-Merging a layer that was made of 100 others, and had 3,000 finds, took 3 seconds.
+Merging a layer that was made of 100 others, and had 3,000 finds, took under 2 seconds, or about 6 if they
+were all in one trench.
 Calling a number unused took 4 seconds for 40,000 finds on a quiet dig, and taking that back took 6.
 A check of 500 bags took about half a second among 40,000 finds, and marking them all missing took 4.
 A change to a layer only sorts the finds of its own trenches again, and those placed in it by hand. Among
-800 test pits that all used one number, recording, closing, merging or separating one took under 0.05 seconds.
+800 test pits that all used one number, recording, closing, merging or separating one took about 0.05 seconds.

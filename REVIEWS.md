@@ -108,3 +108,7 @@ I saw each of these. Each follows NOTES.md, and none is in the list above. Worst
 5. **A box of over 500 finds can't be checked completely.** See 500 of its 600 in one check, and the rest in
    a second that's `complete`. The first 500 are marked as missing, which takes them off the relabeling
    lists. Should a check be able to go on from another?
+
+## What the owner decided, 2027-01-08
+The bug is fixed, as are the first review's cases 2, 3 and 6, and the second's 1 and 3. A label that's been
+replaced still isn't given back, and the other cases stand as built.
