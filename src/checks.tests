@@ -11,11 +11,9 @@ import ./scenes {
 
 with scenarios, Keys, keys.KeyChecks = scenes.fake_keys()
 
-// Records layer 105 and bags from 105/1 on, renumbers it to 205, and returns account 2's client.
-fn renumber_bags(count: Int) -> TestClient {
-  layer = add_layer(105, "A", last: none)
-  for item in 1..=count { _ = add_bag("105/{item}", "A") }
-  expect renumber(layer, 205).status() == 200
+// Returns the client of an assistant, account 2, who has this many bags to relabel from 105 to 205.
+fn assistant_with_work(count: Int) -> TestClient {
+  scenes.start_dig([105], List.filled_by(count, at => "105/{at + 1}"), renumbered_to: [205])
   add_assistant("ann")
 }
 
@@ -27,7 +25,7 @@ fn answered(reply: Reply, field: Str) -> List<Text> {
 
 test "a check confirms a box's labels, and its answer never changes" {
   with_server(() => {
-    ann = renumber_bags(3)
+    ann = assistant_with_work(3)
     reply = see(ann, [(1, "205/1"), (2, "205/2"), (3, "105/3")], box: "b1", complete: true)
     expect reply.text_at("box") == "B1" and reply.json_at("complete") == "true"
     expect reply.int_at("id") == 1 and reply.int_at("checked_by") == 2
@@ -49,7 +47,7 @@ test "a check confirms a box's labels, and its answer never changes" {
 
 test "a check undoes a mistaken confirmation, and another can undo that" {
   with_server(() => {
-    ann = renumber_bags(1)
+    ann = assistant_with_work(1)
     _ = confirm(registrar(), 1, "205/1")
     back = see(ann, [(1, "105/1")])
     expect answered(back, "result") == ["corrected"] and answered(back, "was") == ["205/1"]
@@ -71,9 +69,9 @@ test "a check undoes a mistaken confirmation, and another can undo that" {
 
 test "a check confirms the withdrawn label of a bag that's held or struck out" {
   with_server(() => {
-    ann = renumber_bags(2)
+    ann = assistant_with_work(2)
     _ = scenes.correct_origin(1, "A", none)
-    _ = registrar().put("/finds/2/strike-out", `{"reason":"entered twice"}`)
+    _ = scenes.strike_out(2)
     reply = see(ann, [(2, "205/2"), (1, "205/1")])
     expect answered(reply, "result") == ["confirmed", "confirmed"]
     expect answered(reply, "hold_reason") == ["-", "no_date"]
@@ -83,7 +81,7 @@ test "a check confirms the withdrawn label of a bag that's held or struck out" {
 
 test "a bag moves to the box that it's seen in, and checks are listed by box" {
   with_server(() => {
-    ann = renumber_bags(1)
+    ann = assistant_with_work(1)
     for (box, moved_from) in [("B1", "-"), ("B2", "B1"), ("B1", "B2")] {
       expect answered(see(ann, [(1, "105/1")], box), "moved_from") == [moved_from]
       expect listed("/relabeling?box={box}", "new_label") == ["205/1"]
@@ -100,7 +98,7 @@ test "a bag moves to the box that it's seen in, and checks are listed by box" {
 
 test "a refused check changes nothing" {
   with_server(() => {
-    ann = renumber_bags(2)
+    ann = assistant_with_work(2)
     for (id, label, status) in [
       (99, "205/2", 404),
       (0, "205/2", 404),
@@ -130,7 +128,7 @@ test "a refused check changes nothing" {
 
 test "a bag gets another label if the one that it's waiting for is seen on another bag" {
   with_server(() => {
-    ann = renumber_bags(2)
+    ann = assistant_with_work(2)
     expect answered(see(ann, [(2, "205/1")]), "result") == ["corrected"]
     expect waiting() == ["205/3", "205/2"]
 
@@ -143,7 +141,7 @@ test "a bag gets another label if the one that it's waiting for is seen on anoth
 test "a label that's seen on two bags stays on the one that it was issued to, in either order" {
   ids = each([1, 2], [2, 1])
   with_server(() => {
-    reply = see(renumber_bags(2), ids.map(id => (id, "205/1")))
+    reply = see(assistant_with_work(2), ids.map(id => (id, "205/1")))
     for at, result in answered(reply, "result") {
       expect result == if ids[at] == 1 { "confirmed" } else { "corrected" }
     }
@@ -155,7 +153,7 @@ test "a label that's seen on two bags stays on the one that it was issued to, in
 
 test "two bags that were given each other's labels both get new ones, in order of id" {
   with_server(() => {
-    reply = see(renumber_bags(2), [(2, "205/1"), (1, "205/2")])
+    reply = see(assistant_with_work(2), [(2, "205/1"), (1, "205/2")])
     expect answered(reply, "result") == ["corrected", "corrected"]
     expect waiting() == ["205/3", "205/4"]
   })
@@ -163,7 +161,7 @@ test "two bags that were given each other's labels both get new ones, in order o
 
 test "a stray label with the right number will do, until it's on record for another find" {
   with_server(() => {
-    ann = renumber_bags(1)
+    ann = assistant_with_work(1)
     expect answered(see(ann, [(1, "205/7")]), "result") == ["corrected"]
     expect listed("/labels/205/1", "state") == ["withdrawn"]
     expect listed("/labels/205/7", "confirmed_by") == ["2"]
@@ -180,7 +178,7 @@ test "a stray label with the right number will do, until it's on record for anot
 
 test "a stray label is spoiled by the same one on another bag, even once that has been replaced" {
   with_server(() => {
-    ann = renumber_bags(2)
+    ann = assistant_with_work(2)
     for id in 1..=2 { _ = see(ann, [(id, "205/7")]) }
     expect waiting() == ["205/1", "205/2"]
     _ = see(ann, [(1, "205/1"), (2, "205/2")])
@@ -190,7 +188,7 @@ test "a stray label is spoiled by the same one on another bag, even once that ha
 
 test "a label that's over a first label's limit can only be seen on the bag that it was issued to" {
   with_server(() => {
-    ann = renumber_bags(1)
+    ann = assistant_with_work(1)
     _ = (see(ann, [(1, "205/999999999")]), add_bag("105", "A"))
     expect see(ann, [(1, "205/1000000000")]).status() == 400
     for (label, result) in [
@@ -215,7 +213,7 @@ test "a bag is held while its label has a number that nothing accounts for, or u
     for label in ["150/3", "105/3"] { expect listed("/labels/{label}", "find.id") == ["1"] }
 
     expect scenes.decide(registrar(), 1, 1).int_at("layer_id") == 1 and waiting() == ["-"]
-    _ = registrar().delete("/finds/1/decision")
+    _ = scenes.withdraw_decision(1)
     expect scenes.correct_origin(1, "A", none).text_at("hold_reason") == "label_in_doubt"
     expect answered(see(ann, [(1, "150/3")]), "hold_reason") == ["no_date"]
   })
@@ -240,10 +238,10 @@ test "a bag that was placed by hand is held if a later check puts its label in d
 
 test "nothing but a decision or another label places a bag that fell into doubt after its decision" {
   with_server(() => {
-    ann = renumber_bags(1)
+    ann = assistant_with_work(1)
     _ = (scenes.decide(registrar(), 1, 1), see(ann, [(1, "999/4")]))
-    _ = registrar().put("/finds/1/strike-out", `{"reason":"entered twice"}`)
-    _ = (registrar().delete("/finds/1/strike-out"), scenes.correct_origin(1, "A", none))
+    _ = scenes.strike_out(1)
+    _ = (scenes.restore(1), scenes.correct_origin(1, "A", none))
     _ = (scenes.merge(1, into: add_layer(305, "A")), see(ann, [(1, "999/4")]))
     expect listed("/review", "hold_reason") == ["label_in_doubt"] and waiting() == ["-"]
 
@@ -266,7 +264,7 @@ test "a decision and a check can come at once, and the bag is held if the check 
 
 test "confirming a withdrawn label ends the doubt" {
   with_server(() => {
-    ann = renumber_bags(1)
+    ann = assistant_with_work(1)
     expect answered(see(ann, [(1, "250/1")]), "hold_reason") == ["label_in_doubt"]
     expect listed("/labels/205/1", "state") == ["withdrawn"]
     refused = renumber(1, 250)
@@ -280,28 +278,28 @@ test "confirming a withdrawn label ends the doubt" {
 
 test "only a label that was issued before a stray one was written accounts for its number" {
   with_server(() => {
-    ann = renumber_bags(1)
+    ann = assistant_with_work(1)
     for label in ["250/1", "250/2"] {
       expect answered(see(ann, [(1, label)]), "hold_reason") == ["label_in_doubt"]
     }
 
     (layer, _) = (add_layer(250, "A"), add_bag("250/2", "A"))
     expect scenes.decide(registrar(), 1, layer).text_at("new_label") == "250/3"
-    expect registrar().delete("/finds/1/decision").text_at("hold_reason") == "label_in_doubt"
+    expect scenes.withdraw_decision(1).text_at("hold_reason") == "label_in_doubt"
     expect answered(see(ann, [(1, "250/2")]), "hold_reason") == ["label_in_doubt"]
 
     _ = (scenes.decide(registrar(), 1, layer), confirm(ann, 1, "250/3"))
-    expect registrar().delete("/finds/1/decision").int_at("layer_id") == 1
+    expect scenes.withdraw_decision(1).int_at("layer_id") == 1
     expect answered(see(ann, [(1, "250/2")]), "new_label") == ["205/1"]
   })
 }
 
 test "a struck-out bag's label is only held in doubt once it's restored" {
   with_server(() => {
-    ann = renumber_bags(1)
-    _ = registrar().put("/finds/1/strike-out", `{"reason":"entered twice"}`)
+    ann = assistant_with_work(1)
+    _ = scenes.strike_out(1)
     expect answered(see(ann, [(1, "250")]), "hold_reason") == ["-"]
-    expect registrar().delete("/finds/1/strike-out").text_at("hold_reason") == "label_in_doubt"
+    expect scenes.restore(1).text_at("hold_reason") == "label_in_doubt"
   })
 }
 
@@ -309,7 +307,7 @@ test "a complete check marks the bags that it didn't see as missing, until they 
   with_server(() => {
     (ann, layer) = (add_assistant("ann"), add_layer(105, "A", last: none))
     for item in 1..=4 { _ = add_bag("105/{item}", "A") }
-    _ = registrar().put("/finds/4/strike-out", `{"reason":"entered twice"}`)
+    _ = scenes.strike_out(4)
     expect see(ann, [(1, "105/1")], complete: true).json_at("missing") == "[2,3]"
 
     _ = renumber(layer, 205)
@@ -331,19 +329,15 @@ test "a complete check marks the bags that it didn't see as missing, until they 
 
 test "a bag stays missing until it's seen, moved, confirmed or struck out" {
   with_server(() => {
-    ann = renumber_bags(5)
+    ann = assistant_with_work(5)
     _ = see(ann, [], complete: true)
     _ = (renumber(1, 305), scenes.correct_origin(5, "A", none), scenes.decide(registrar(), 5, 1))
     expect confirm(ann, 5, "105/5").status() == 409
-    expect registrar().delete("/finds/5/strike-out").json_at("missing") == "true"
+    expect scenes.restore(5).json_at("missing") == "true"
 
-    _ = (
-      see(ann, [(1, "105/1")]),
-      ann.put("/finds/2/box", `{"box":"B1"}`),
-      confirm(ann, 3, "205/3"),
-    )
-    _ = registrar().put("/finds/4/strike-out", `{"reason":"entered twice"}`)
-    _ = registrar().delete("/finds/4/strike-out")
+    _ = (see(ann, [(1, "105/1")]), scenes.move(ann, 2, "B1"), confirm(ann, 3, "205/3"))
+    _ = scenes.strike_out(4)
+    _ = scenes.restore(4)
     expect listed("/missing?box=b1", "id") == ["5"] and listed("/missing?box=B2", "id").is_empty()
     expect listed("/relabeling", "id") == ["1", "2", "3", "4"]
   })
@@ -351,7 +345,7 @@ test "a bag stays missing until it's seen, moved, confirmed or struck out" {
 
 test "a stray label may be seen just as it's being issued to another bag, and seen on a third" {
   with_server(() => {
-    ann = renumber_bags(2)
+    ann = assistant_with_work(2)
     statuses = simulate(only: [], () => tasks.map_index(3, i => match i {
       0 => ann.post("/finds", scenes.bag("105/3", "A", 5)).status()
       else => see(ann, [(i, "205/3")]).status()
@@ -366,7 +360,7 @@ test "a stray label may be seen just as it's being issued to another bag, and se
 
 test "a check and a confirmation of one label can come at once, and only one of them confirms it" {
   with_server(() => {
-    ann = renumber_bags(1)
+    ann = assistant_with_work(1)
     replies = simulate(only: [], () => tasks.map_index(2, i => {
       if i == 0 { see(ann, [(1, "205/1")]) } else { confirm(registrar(), 1, "205/1") }
     }))
@@ -380,7 +374,7 @@ test "a check and a confirmation of one label can come at once, and only one of 
 
 test "a retry doesn't record a check twice, even if a reply is lost" {
   with_server(() => {
-    ann = renumber_bags(2).with_header("idempotency-key", "k")
+    ann = assistant_with_work(2).with_header("idempotency-key", "k")
     _ = simulate(only: [:lost_reply], () => see(ann, [(1, "205/1")], complete: true))
     expect answered(see(ann, [(1, "205/1")], complete: true), "result") == ["confirmed"]
     expect listed("/box-checks", "id").size == 1

@@ -157,7 +157,7 @@ test "a held bag doesn't stop a layer from being separated under its own number"
     _ = scenes.decide(scenes.registrar(), undated, kept)
     expect separate(merged, 110).text_at("code") == "number_on_other_finds"
 
-    _ = scenes.registrar().delete("/finds/{undated}/decision")
+    _ = scenes.withdraw_decision(undated)
     expect separate(merged, 110).status() == 200
     expect show_find(dated).int_at("layer_id") == merged and listed("/relabeling", "id").is_empty()
     expect show_find(undated).text_at("hold_reason") == "no_date"

@@ -356,7 +356,7 @@ test "the database refuses to leave a stray label on a bag once it's on record f
 
 test "the database refuses a find that's both missing and struck out" {
   with_server(() => {
-    _ = scenes.registrar().put("/finds/{add_bag("105", "A")}/strike-out", `{"reason":"twice"}`)
+    _ = scenes.strike_out(add_bag("105", "A"))
     breaks("struck_out_is_not_missing", ["update find set missing = true"])
   })
 }

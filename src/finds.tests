@@ -89,6 +89,6 @@ test "names that were stored with invisible marks are still listed and sorted, a
     for id in 1..=3 { _ = scenes.decide(registrar(), id, layer) }
     next = registrar().get("/relabeling?limit=1").text_at("next")
     expect listed("/relabeling?after={next}", "id") == ["3", "1"]
-    expect registrar().put("/finds/2/box", `{"box":"B1"}`).text_at("box") == "B1"
+    expect scenes.move(registrar(), 2, "B1").text_at("box") == "B1"
   })
 }

@@ -523,7 +523,7 @@ fn Dig.run(edit self, step: Step) {
     :register_recorded(pick, trench, day) => @register(@pick_recorded(pick).0, trench, day)
     :move(pick, box) => {
       at = pick % @bags.size
-      reply = registrar().put("/finds/{at + 1}/box", json.object().text("box", box.name).finish())
+      reply = scenes.move(registrar(), at + 1, box.name)
       @attempt(reply, dig => dig.move(at, box))
     }
     :correct_origin(pick, trench, day) => {
@@ -542,11 +542,11 @@ fn Dig.run(edit self, step: Step) {
     }
     :withdraw_decision(pick) => {
       at = @pick_bag(pick, bag => bag.decided is not none)
-      @attempt(registrar().delete("/finds/{at + 1}/decision"), dig => dig.bags[at].decided = none)
+      @attempt(scenes.withdraw_decision(at + 1), dig => dig.bags[at].decided = none)
     }
     :strike_out(pick) => {
       at = pick % @bags.size
-      reply = registrar().put("/finds/{at + 1}/strike-out", `{"reason":"twice"}`)
+      reply = scenes.strike_out(at + 1)
       @attempt(reply, dig => {
         dig.bags[at].is_struck_out = true
         dig.bags[at].is_missing = false
@@ -554,7 +554,7 @@ fn Dig.run(edit self, step: Step) {
     }
     :restore(pick) => {
       at = @pick_bag(pick, bag => bag.is_struck_out)
-      reply = registrar().delete("/finds/{at + 1}/strike-out")
+      reply = scenes.restore(at + 1)
       @attempt(reply, dig => dig.bags[at].is_struck_out = false)
     }
     :confirm(pick) => {

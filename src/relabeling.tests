@@ -3,7 +3,8 @@ import keys
 import tasks
 import server/scenarios
 import ./scenes {
-  add_assistant, add_bag, add_layer, confirm, listed, registrar, renumber, show_find, with_server,
+  add_assistant, add_bag, add_layer, confirm, listed, registrar, renumber, show_find, start_dig,
+  with_server,
 }
 
 with scenarios, Keys, keys.KeyChecks = scenes.fake_keys()
@@ -136,10 +137,10 @@ test "a find's work goes with it to another box" {
   with_server(() => {
     id = add_bag("105/1", "A", box: "B1")
     _ = renumber(add_layer(105, "A"), 205)
-    expect add_assistant("ann").put("/finds/{id}/box", `{"box":"B9"}`).status() == 200
+    expect scenes.move(add_assistant("ann"), id, "B9").status() == 200
     expect listed("/relabeling/boxes", "box") == ["B9"]
     expect listed("/relabeling?box=B9", "new_label") == ["205/1"]
-    expect registrar().put("/finds/9/box", `{"box":"B9"}`).status() == 404
+    expect scenes.move(registrar(), 9, "B9").status() == 404
   })
 }
 
@@ -160,15 +161,9 @@ test "a bag may turn up with a label just as that label is being confirmed on an
   })
 }
 
-// Records layer 105 and bag 105/1, which both get id 1, and gives the layer each of these numbers.
-fn renumber_a_bag(numbers: [Int]) {
-  _ = (add_layer(105, "A", last: none), add_bag("105/1", "A"))
-  for number in numbers { expect renumber(1, number).status() == 200 }
-}
-
 test "a label that was written before its correction was undone can still be confirmed" {
   with_server(() => {
-    renumber_a_bag([205, 105])
+    start_dig([105], ["105/1"], renumbered_to: [205, 105])
     reply = confirm(add_assistant("ann"), 1, "205/1")
     expect reply.status() == 200
     expect reply.text_at("written_label") == "205/1" and reply.text_at("new_label") == "105/2"
@@ -182,7 +177,7 @@ test "a label that was written before its correction was undone can still be con
 
 test "confirming a withdrawn label keeps a waiting one that's still needed" {
   with_server(() => {
-    renumber_a_bag([205, 305])
+    start_dig([105], ["105/1"], renumbered_to: [205, 305])
     expect confirm(registrar(), 1, "205/1").text_at("new_label") == "305/1"
     expect confirm(registrar(), 1, "305/1").json_at("new_label") == "null"
     for label in ["205/1", "105/1", "305/9"] {
@@ -194,7 +189,7 @@ test "confirming a withdrawn label keeps a waiting one that's still needed" {
 
 test "a held bag's withdrawn label can be confirmed, and will do once it's placed again" {
   with_server(() => {
-    renumber_a_bag([205])
+    start_dig([105], ["105/1"], renumbered_to: [205])
     _ = scenes.correct_origin(1, "A", none)
     reply = confirm(registrar(), 1, "205/1")
     expect reply.text_at("written_label") == "205/1" and reply.text_at("hold_reason") == "no_date"
@@ -207,7 +202,7 @@ test "a held bag's withdrawn label can be confirmed, and will do once it's place
 
 test "confirming a withdrawn label that will do withdraws the waiting one" {
   with_server(() => {
-    renumber_a_bag([205])
+    start_dig([105], ["105/1"], renumbered_to: [205])
     _ = scenes.see(registrar(), [(add_bag("105", none), "205/1")])
     expect show_find(1).text_at("new_label") == "205/2"
     expect confirm(registrar(), 1, "205/1").json_at("new_label") == "null"
@@ -217,7 +212,7 @@ test "confirming a withdrawn label that will do withdraws the waiting one" {
 
 test "a bag stays on its list if the label that's confirmed is one that another came with" {
   with_server(() => {
-    renumber_a_bag([205])
+    start_dig([105], ["105/1"], renumbered_to: [205])
     _ = add_bag("205/1", "A")
     expect confirm(registrar(), 1, "205/1").text_at("written_label") == "205/1"
     expect listed("/relabeling?box=B1", "new_label") == ["205/2"]
@@ -227,18 +222,18 @@ test "a bag stays on its list if the label that's confirmed is one that another 
 
 test "a struck-out bag's withdrawn label can be confirmed, and it's listed once it's restored" {
   with_server(() => {
-    renumber_a_bag([205, 105])
-    _ = registrar().put("/finds/1/strike-out", `{"reason":"entered twice"}`)
+    start_dig([105], ["105/1"], renumbered_to: [205, 105])
+    _ = scenes.strike_out(1)
     expect confirm(registrar(), 1, "205/1").text_at("written_label") == "205/1"
     expect listed("/relabeling", "id").is_empty()
-    expect registrar().delete("/finds/1/strike-out").text_at("new_label") == "105/2"
+    expect scenes.restore(1).text_at("new_label") == "105/2"
   })
 }
 
 test "withdrawn labels that are confirmed at once each get a new label of their own" {
   with_server(() => {
     _ = add_bag("105/2", "A")
-    renumber_a_bag([205, 105])
+    start_dig([105], ["105/1"], renumbered_to: [205, 105])
     statuses = simulate(only: [], () => {
       tasks.map_index(2, i => confirm(registrar(), i + 1, "205/{2 - i}").status())
     })
@@ -267,8 +262,8 @@ test "a box's list warns of a bag that reads the same, and is held or in another
     expect show_find(add_bag("600", "A", none)).text_at("hold_reason") == "no_date"
     expect twins("B1") == [(2, true), (3, true), (4, true)]
 
-    _ = registrar().put("/finds/5/strike-out", `{"reason":"entered twice"}`)
-    _ = registrar().put("/finds/1/box", `{"box":"B2"}`)
+    _ = scenes.strike_out(5)
+    _ = scenes.move(registrar(), 1, "B2")
     expect twins("B1") == [(2, false), (3, false), (4, false)]
   })
 }

@@ -46,7 +46,7 @@ test "a find that's placed by hand follows its layer, until the decision is with
     _ = scenes.separate(layer, 105)
     expect show_find(id).text_at("new_label") == "105/1"
 
-    expect registrar().delete("/finds/{id}/decision").text_at("hold_reason") == "no_layer"
+    expect scenes.withdraw_decision(id).text_at("hold_reason") == "no_layer"
     expect listed("/relabeling", "id").is_empty()
   })
 }
@@ -54,14 +54,13 @@ test "a find that's placed by hand follows its layer, until the decision is with
 test "a find that's struck out leaves the lists, but its labels still lead to it" {
   with_server(() => {
     (layer, twice, mistyped) = (add_layer(105, "A"), add_bag("105/1", "A"), add_bag("205/1", "A"))
-    reason = `{"reason":"entered by mistake"}`
-    expect registrar().put("/finds/{mistyped}/strike-out", reason).status() == 200
+    expect scenes.strike_out(mistyped).status() == 200
     expect listed("/review", "id").is_empty()
     expect renumber(layer, 205).status() == 200
 
-    _ = registrar().put("/finds/{twice}/strike-out", reason)
+    _ = scenes.strike_out(twice)
     expect listed("/relabeling", "id").is_empty()
     expect listed("/labels/205", "state") == ["written", "withdrawn"]
-    expect registrar().delete("/finds/{twice}/strike-out").text_at("new_label") == "205/2"
+    expect scenes.restore(twice).text_at("new_label") == "205/2"
   })
 }

@@ -85,6 +85,14 @@ pub fn renumber(layer: Int, number: Int) -> Reply {
   registrar().post("/layers/{layer}/renumber", body)
 }
 
+// Records these layers, with no last day, and then these bags, all in trench A. Layer 1 is then
+// given each number of `renumbered_to` in turn.
+pub fn start_dig(layers: [Int], bags: [Text], renumbered_to: [Int] = []) {
+  for number in layers { _ = add_layer(number, "A", last: none) }
+  for label in bags { _ = add_bag(label, "A") }
+  for number in renumbered_to { expect renumber(1, number).status() == 200 }
+}
+
 pub fn confirm(client: TestClient, id: Int, label: Str) -> Reply {
   client.post("/finds/{id}/confirm", json.object().text("label", label).finish())
 }
@@ -122,6 +130,18 @@ pub fn separate(layer: Int, number: Int) -> Reply {
 pub fn decide(client: TestClient, id: Int, layer: Int) -> Reply {
   body = json.object().int("layer_id", layer).text("reason", "the diary says so").finish()
   client.put("/finds/{id}/decision", body)
+}
+
+pub fn withdraw_decision(id: Int) -> Reply { registrar().delete("/finds/{id}/decision") }
+
+pub fn strike_out(id: Int) -> Reply {
+  registrar().put("/finds/{id}/strike-out", `{"reason":"entered twice"}`)
+}
+
+pub fn restore(id: Int) -> Reply { registrar().delete("/finds/{id}/strike-out") }
+
+pub fn move(client: TestClient, id: Int, box: Str) -> Reply {
+  client.put("/finds/{id}/box", json.object().text("box", box).finish())
 }
 
 pub fn call_unused(client: TestClient, layer: Int, number: Int) -> Reply {

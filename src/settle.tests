@@ -6,21 +6,15 @@ import server/test_db
 import ./database
 import ./main
 import ./scenes {
-  add_assistant, add_bag, add_layer, confirm, listed, registrar, renumber, see, show_find, waiting,
-  with_server,
+  add_assistant, add_bag, add_layer, confirm, listed, registrar, renumber, see, show_find,
+  start_dig, waiting, with_server,
 }
 
 with scenarios, Keys, keys.KeyChecks = scenes.fake_keys()
 
-fn record(layers: [Int], bags: [Str]) {
-  for number in layers { _ = add_layer(number, "A", last: none) }
-  for label in bags { _ = add_bag(label, "A") }
-}
-
 test "renumbered bags keep their item numbers" {
   with_server(() => {
-    record([130], ["130/7", "130/2", "130/11"])
-    _ = renumber(1, 230)
+    start_dig([130], ["130/7", "130/2", "130/11"], renumbered_to: [230])
     expect listed("/finds", "written_label") == ["130/7", "130/2", "130/11"]
     expect listed("/finds", "layer_id") == ["1", "1", "1"]
     expect waiting() == ["230/7", "230/2", "230/11"]
@@ -34,15 +28,14 @@ test "renumbered bags keep their item numbers" {
 
 test "bags with no item number come after those that keep one" {
   with_server(() => {
-    record([130], ["130", "130/4", "130"])
-    _ = renumber(1, 230)
+    start_dig([130], ["130", "130/4", "130"], renumbered_to: [230])
     expect waiting() == ["230/5", "230/4", "230/6"]
   })
 }
 
 test "a find that's registered late keeps its item number, even in a gap" {
   with_server(() => {
-    record([130], ["130/2", "130/9"])
+    start_dig([130], ["130/2", "130/9"])
     _ = (renumber(1, 230), add_bag("130/5", "A"))
     sample = scenes.bag("130/12", "A", 5).replace("bag", "sample")
     expect registrar().post("/finds", sample).text_at("kind") == "sample"
@@ -53,7 +46,7 @@ test "a find that's registered late keeps its item number, even in a gap" {
 
 test "bags keep their item numbers through a merge and a separation" {
   with_server(() => {
-    record([105, 110], ["105/1", "105/2", "110/8", "110/5"])
+    start_dig([105, 110], ["105/1", "105/2", "110/8", "110/5"])
     _ = scenes.merge(2, into: 1)
     expect waiting() == ["-", "-", "105/8", "105/5"]
     expect confirm(registrar(), 3, "105/8").status() == 200
@@ -66,8 +59,7 @@ test "bags keep their item numbers through a merge and a separation" {
 
 test "a bag keeps the item number that it was last relabeled with" {
   with_server(() => {
-    record([130], ["130", "130/6"])
-    _ = renumber(1, 230)
+    start_dig([130], ["130", "130/6"], renumbered_to: [230])
     expect confirm(registrar(), 1, "230/7").status() == 200
     _ = renumber(1, 330)
     expect waiting() == ["330/7", "330/6"]
@@ -86,7 +78,7 @@ test "a held bag keeps its item number once it's placed" {
 
 test "a bag keeps a stray label's item number, and its waiting label outlasts a later check" {
   with_server(() => {
-    record([130], ["130/3"])
+    start_dig([130], ["130/3"])
     ann = add_assistant("ann")
     expect see(ann, [(1, "130/9")]).status() == 201 and waiting() == ["-"]
     expect renumber(1, 230).status() == 200 and waiting() == ["230/9"]
@@ -127,7 +119,7 @@ test "a label that was waiting before item numbers were kept stays, and is then 
 
 test "a bag keeps the item number that a check saw, if the context number beside it is wrong" {
   with_server(() => {
-    record([130], ["130/3"])
+    start_dig([130], ["130/3"])
     _ = (renumber(1, 230), confirm(registrar(), 1, "230/3"))
     expect see(registrar(), [(1, "130/9")]).text_at("seen.0.new_label") == "230/9"
   })
@@ -135,7 +127,7 @@ test "a bag keeps the item number that a check saw, if the context number beside
 
 test "of two bags with one item number, the first keeps it, and the other takes nobody's" {
   with_server(() => {
-    record([130], ["130/7", "130/7", "130/8"])
+    start_dig([130], ["130/7", "130/7", "130/8"])
     _ = (renumber(1, 230), add_bag("130/7", "A"))
     expect waiting() == ["230/7", "230/9", "230/8", "230/10"]
   })
@@ -144,9 +136,9 @@ test "of two bags with one item number, the first keeps it, and the other takes 
 test "no bag keeps an item number that would give it a label which is on record for another" {
   with_server(() => {
     // 105/1 is on a placed bag, 105/2 on a held one, and 105/3 on one that's struck out.
-    record([105, 110], ["105/1"])
+    start_dig([105, 110], ["105/1"])
     _ = (add_bag("105/2", none), add_bag("105/3", "A"))
-    _ = registrar().put("/finds/3/strike-out", `{"reason":"entered twice"}`)
+    _ = scenes.strike_out(3)
 
     // Bag 4 came with 105/4, was then seen as 105/5, and now has 105/6.
     _ = add_bag("105/4", "A")
@@ -165,7 +157,7 @@ test "no bag keeps an item number that would give it a label which is on record 
 
 test "a bag gets back a label that was withdrawn, but not its first once that's been replaced" {
   with_server(() => {
-    record([130], ["130/7", "130/2"])
+    start_dig([130], ["130/7", "130/2"])
     _ = (renumber(1, 230), confirm(registrar(), 1, "230/7"), renumber(1, 130))
     expect waiting() == ["130/8", "-"]
     _ = renumber(1, 230)
@@ -184,7 +176,7 @@ fn put_right() {
 
 test "bags wait for the same labels once a slip is put right, or a renumbering is redone" {
   with_server(() => {
-    record([130], ["130/7", "130/2", "130"])
+    start_dig([130], ["130/7", "130/2", "130"])
     printed: List<Text> = ["230/7", "230/2", "230/8"]
     expect renumber(1, 230).status() == 200 and waiting() == printed
 
@@ -201,8 +193,7 @@ test "bags wait for the same labels once a slip is put right, or a renumbering i
 
 test "a bag doesn't get back a label that another has come with, or one that was replaced" {
   with_server(() => {
-    record([130], ["130/7", "130/2"])
-    _ = renumber(1, 230)
+    start_dig([130], ["130/7", "130/2"], renumbered_to: [230])
     slip()
     _ = add_bag("230/7", "A")
     put_right()
@@ -215,7 +206,7 @@ test "a bag doesn't get back a label that another has come with, or one that was
 
 test "a kept label is changed if a bag turns up that has it" {
   with_server(() => {
-    record([130], ["130/7", "130/2"])
+    start_dig([130], ["130/7", "130/2"])
     _ = (renumber(1, 230), add_bag("230/2", "A"))
     expect waiting() == ["230/7", "230/8", "-"]
   })
@@ -223,7 +214,7 @@ test "a kept label is changed if a bag turns up that has it" {
 
 test "an item number that's over a first label's limit is kept too" {
   with_server(() => {
-    record([130], ["130", "130/999999999"])
+    start_dig([130], ["130", "130/999999999"])
     _ = (renumber(1, 230), confirm(registrar(), 1, "230/1000000000"), renumber(1, 330))
     expect waiting() == ["330/1000000000", "330/999999999"]
   })
@@ -231,8 +222,7 @@ test "an item number that's over a first label's limit is kept too" {
 
 test "bags that come at once never get one label, whether they would keep it or it's the next" {
   with_server(() => {
-    record([130], ["130/4"])
-    _ = renumber(1, 230)
+    start_dig([130], ["130/4"], renumbered_to: [230])
     labels = ["130/5", "130/5", "130"]
     statuses = simulate(only: [], () => tasks.map_index(3, i => {
       registrar().post("/finds", scenes.bag(labels[i], "A", 5)).status()
@@ -245,8 +235,7 @@ test "bags that come at once never get one label, whether they would keep it or 
 
 test "a bag may turn up with a label just as another is about to keep it" {
   with_server(() => {
-    record([130], [])
-    _ = renumber(1, 230)
+    start_dig([130], [], renumbered_to: [230])
     labels = ["130/5", "230/5"]
     statuses = simulate(only: [], () => tasks.map_index(2, i => {
       registrar().post("/finds", scenes.bag(labels[i], "A", 5)).status()
@@ -258,8 +247,7 @@ test "a bag may turn up with a label just as another is about to keep it" {
 
 test "a label may turn up on another bag just as it's being given back" {
   with_server(() => {
-    record([130], ["130/7", "130/2", "999"])
-    _ = renumber(1, 230)
+    start_dig([130], ["130/7", "130/2", "999"], renumbered_to: [230])
     slip()
     statuses = simulate(only: [], () => tasks.map_index(3, i => match i {
       0 => scenes.correct_extent(1, "A", 1, none).status()
