@@ -1,9 +1,6 @@
 import json
 import keys
 import server/scenarios { start }
-import server/test_db
-import ./database
-import ./main
 import ./scenes { with_server, with_token }
 
 with scenarios, Keys, keys.KeyChecks = scenes.fake_keys()
@@ -51,13 +48,12 @@ test "of all the tokens that an account has been given, only the latest works" (
 }
 
 test "a token that an older build stored for the admin stops working" {
-  older = database.Migrations.steps[..25]  // Those before admin_has_no_stored_token.
-  inserts: List<Sql> = [
+  rows: List<Sql> = [
     "insert into account (name, role) values ('ann', 'assistant')",
     "update account set token_hash = sha256(('the token that was stored for ' || name)::bytea)",
   ]
 
-  test_db.run(main.main, older, inserts: inserts, () => {
+  scenes.with_upgraded_server(before: "admin_has_no_stored_token", rows, () => {
     expect with_token("ann", "the token that was stored for ann").get("/layers").status() == 200
     expect with_token("old", "the token that was stored for admin").get("/layers").status() == 401
     expect scenes.registrar().get("/layers").status() == 200

@@ -1,9 +1,6 @@
 import keys
 import tasks
 import server/scenarios { Reply, TestClient, anonymous }
-import server/test_db
-import ./database
-import ./main
 import ./scenes {
   add_assistant, add_bag, add_layer, confirm, listed, registrar, renumber, see, show_find, waiting,
   with_server,
@@ -382,8 +379,7 @@ test "a retry doesn't record a check twice, even if a reply is lost" {
 }
 
 test "a bag that an older build stored can be checked, even if its box's name is invisible" {
-  older = database.Migrations.steps[..37]  // Those before record_box_checks.
-  inserts: List<Sql> = [
+  rows: List<Sql> = [
     """
       with added as (
         insert into find (kind, description, box, first_label, written_label, hold_reason)
@@ -392,7 +388,7 @@ test "a bag that an older build stored can be checked, even if its box's name is
       """,
   ]
 
-  test_db.run(main.main, older, inserts: inserts, () => {
+  scenes.with_upgraded_server(before: "box_check", rows, () => {
     expect show_find(1).json_at("missing") == "false"
     reply = see(registrar(), [(1, "105/1")])
     expect answered(reply, "moved_from") == ["\u{200b}"]

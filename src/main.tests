@@ -193,8 +193,7 @@ const older_rows: List<Sql> = [
 ]
 
 test "labels, decisions and merges that an older build saved stand, and then follow today's rules" {
-  older = database.Migrations.steps[..55]  // Those before index_layer_by_trench.
-  test_db.run(main, older, inserts: older_rows, () => {
+  scenes.with_upgraded_server(before: "layer_by_trench", older_rows, () => {
     expect scenes.waiting() == ["230/8", "150/4"]
     for first_day in [30, 1] {
       for layer in 1..=2 { _ = scenes.correct_extent(layer, "A", first_day, none) }

@@ -1,6 +1,7 @@
 // Helpers for the tests that run the real server beside an empty database.
 import json { Json }
 import keys { FakeKeys }
+import sql
 import server/db { Schema }
 import server/scenarios { Reply, TestClient, as_user }
 import server/test_db
@@ -15,6 +16,15 @@ pub fn fake_keys() -> FakeKeys {
 }
 
 pub fn with_server(scene: fn()) { test_db.run(main.main, database.Migrations.steps, scene) }
+
+// Starts the server on a database where an older build saved these rows. That build's migrations
+// end just before the first whose SQL has the name `before` in it.
+pub fn with_upgraded_server(before: Str, rows: [Sql], scene: fn()) {
+  steps = database.Migrations.steps
+  count = steps.find_where(step => step.statement().with_placeholders().contains(before))
+    else panic("a migration has that name in it")
+  test_db.run(main.main, steps[..count], inserts: rows, scene)
+}
 
 pub fn with_token(name: Str, token: Str) -> TestClient {
   as_user(name).with_header("authorization", "Bearer {token}")

@@ -2,9 +2,6 @@
 import keys
 import tasks
 import server/scenarios
-import server/test_db
-import ./database
-import ./main
 import ./scenes {
   add_assistant, add_bag, add_layer, confirm, listed, registrar, renumber, see, show_find,
   start_dig, waiting, with_server,
@@ -87,10 +84,8 @@ test "a bag keeps a stray label's item number, and its waiting label outlasts a 
 }
 
 test "a label that was waiting before item numbers were kept stays, and is then kept in its turn" {
-  older = database.Migrations.steps[..54]  // Those before issued_label_is_kept_or_next.
-
   // This is what that build saved once bag 130/7's layer had been renumbered 230.
-  inserts: List<Sql> = [
+  rows: List<Sql> = [
     """
       with renumbered as (
         insert into layer (number, trench, first_day) values (230, 'A', '2026-06-01')),
@@ -105,7 +100,7 @@ test "a label that was waiting before item numbers were kept stays, and is then 
       """,
   ]
 
-  test_db.run(main.main, older, inserts: inserts, () => {
+  scenes.with_upgraded_server(before: "issued_label_is_kept_or_next", rows, () => {
     expect waiting() == ["230/1"]
     _ = add_bag("130/4", "A")
     expect scenes.correct_extent(1, "A", 2, none).status() == 200  // This settles both again.
