@@ -2,7 +2,7 @@
 """Two copies of the built server share a database, while many people work on one large layer."""
 import os, time
 from concurrent.futures import ThreadPoolExecutor
-from dig import call, correct, every, load_bags, record, timed, two_servers
+from dig import bag, call, correct, every, load_bags, record, timed, two_servers
 
 BAGS = int(os.environ.get("BAGS", 1200))  # By default, a correction takes a few batches.
 LOADED_BAGS = int(os.environ.get("LOADED_BAGS", 12_000))  # Enough that one takes a few seconds.
@@ -11,18 +11,17 @@ PEOPLE = 12
 
 
 def register(n):
-    bag = {"kind": "bag", "label": f"105/{n + 1}", "box": f"B{n // 40}", "trench": "B",
-           "found_on": "2026-06-05", "description": "\U0001f3fa" * 1000}
-    call("POST", "/finds", bag, 201, copy=n)
+    largest = bag(f"105/{n + 1}", "B", box=f"B{n // 40}", description="\U0001f3fa" * 1000)
+    call("POST", "/finds", largest, 201, copy=n)
 
 
 def confirm(find):
     call("POST", f"/finds/{find['id']}/confirm", {"label": find["new_label"]}, copy=find["id"])
 
 
-def work(people):
+def renumber_relabel_and_merge(people):
     for trench in "AB":
-        call("POST", "/layers", {"number": 105, "trench": trench, "first_day": "2026-06-01"}, 201)
+        record(105, trench)
     timed("registering", lambda: list(people.map(register, range(BAGS))))
 
     # More bags arrive while the layer is being renumbered.
@@ -51,8 +50,7 @@ def correct_while_bags_keep_coming(people):
     correction = people.submit(timed, "renumbering a loaded layer", lambda: call(
         "POST", f"/layers/{layer}/renumber", {"number": 800, "reason": "clash"}))
     while not correction.done():
-        bag = {"kind": "bag", "label": "105", "box": "B0", "trench": "A", "found_on": "2026-06-05"}
-        call("POST", "/finds", bag, 201, copy=1)
+        call("POST", "/finds", bag("105", "A"), 201, copy=1)
         time.sleep(0.2)
     correction.result()
 
@@ -93,8 +91,7 @@ def issue_many_labels_at_once(people):
         what, change, method, undoing = pairs[find["id"] % len(pairs)]
         send("PUT", find, what, change)
         if is_label_taken:
-            bag = {"kind": "bag", "label": labels[find["id"]], "box": "B0"}
-            call("POST", "/finds", bag, 201, copy=find["id"], resends=3)
+            call("POST", "/finds", bag(labels[find["id"]]), 201, copy=find["id"], resends=3)
         send(method, find, what, undoing)
 
     list(people.map(change_and_undo, printed))
@@ -106,6 +103,6 @@ def issue_many_labels_at_once(people):
 
 with two_servers():
     with ThreadPoolExecutor(PEOPLE) as people:
-        work(people)
+        renumber_relabel_and_merge(people)
         correct_while_bags_keep_coming(people)
         issue_many_labels_at_once(people)

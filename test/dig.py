@@ -4,6 +4,7 @@ import contextlib, http.client, json, os, subprocess, threading, time
 TOKEN = "the registrar's token for this script"
 PORTS = [int(os.environ["PORT"]), int(os.environ["PORT"]) + 1]
 WRITE_PAUSE = 15  # Seconds. A correction that needs longer can't be made while bags are arriving.
+FOUND_ON = "2026-06-05"
 own = threading.local()
 
 
@@ -65,21 +66,37 @@ def correct(layer, how, **fields):
     return call("POST", f"/layers/{layer}/{how}", {"reason": "the diary says so", **fields})
 
 
-def load_bags(layer, number, trenches, count, item="n"):
-    """Saves what registering the bags would have, in a fraction of the time.
+def bag(label, trench=None, box="B0", **fields):
+    """Returns the body that registers a bag. One with no trench has no date either."""
+    origin = {"trench": trench, "found_on": FOUND_ON} if trench else {}
+    return {"kind": "bag", "label": label, "box": box, **origin, **fields}
 
-    `item` is SQL for the nth bag's item number, or null.
+
+def run_sql(statement):
+    subprocess.run(["psql", os.environ["DATABASE_URL"], "--quiet", "--command", statement], check=True)
+
+
+def save_bags(query):
+    """Saves what registering some bags would have, in a fraction of the time.
+
+    `query` selects each one's box, trench, layer, context number and item number, which may be null.
     """
-    label = f"concat_ws('/', {number}, {item})"
-    subprocess.run(["psql", os.environ["DATABASE_URL"], "--quiet", "--command", f"""
+    run_sql(f"""
         with added as (
           insert into find (kind, description, box, trench, found_on, first_label, written_label,
             layer_id, correct_number)
-          select 'bag', '', 'C' || n / 40, (array{trenches})[n % {len(trenches)} + 1], '2026-06-05',
-            {label}, {label}, {layer}, {number}
-          from generate_series(1, {count}) n returning id, first_label)
-        insert into label (find_id, text, is_issued) select id, first_label, false from added;
-        analyze find, label"""], check=True)
+          select 'bag', '', box, trench, '{FOUND_ON}', label, label, layer_id, number
+          from ({query}) bag (box, trench, layer_id, number, item), concat_ws('/', number, item) label
+          returning id, first_label)
+        insert into label (find_id, text, is_issued) select id, first_label, false from added""")
+
+
+def load_bags(layer, number, trenches, count, item="n"):
+    """Fills one layer with bags, 40 to a box. `item` is SQL for the nth bag's item number, or null."""
+    save_bags(f"""
+        select 'C' || n / 40, (array{trenches})[n % {len(trenches)} + 1], {layer}, {number}, {item}
+        from generate_series(1, {count}) n""")
+    run_sql("analyze find, label")
 
 
 @contextlib.contextmanager

@@ -2,7 +2,7 @@
 """Bags keep their item numbers on a large layer, and when many come at once to two copies of the server."""
 import os
 from concurrent.futures import ThreadPoolExecutor
-from dig import call, correct, every, load_bags, promptly, record, two_servers
+from dig import bag, call, correct, every, load_bags, promptly, record, two_servers
 
 PILE = int(os.environ.get("PILE", 700))  # More than the server settles in one batch.
 RACED_ITEMS = 100
@@ -33,8 +33,8 @@ def register_late_bags_at_once(people):
     correct(layer, "renumber", number=240)
 
     def register(n):
-        bag = {"kind": "bag", "label": f"140/{n // 2 + 1}", "box": "B1", "trench": "B", "found_on": "2026-06-05"}
-        return call("POST", "/finds", bag, 201, copy=n, resends=3)["new_label"]
+        late = bag(f"140/{n // 2 + 1}", "B", box="B1")
+        return call("POST", "/finds", late, 201, copy=n, resends=3)["new_label"]
 
     labels = list(people.map(register, range(2 * RACED_ITEMS)))
     assert all(f"240/{n + 1}" in labels[2 * n:2 * n + 2] for n in range(RACED_ITEMS))

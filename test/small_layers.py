@@ -1,7 +1,7 @@
 #!/usr/bin/env python3
 """A small layer is quick to change, however many others share its number or its trench."""
-import itertools, os, subprocess
-from dig import call, correct, every, promptly, record, two_servers
+import itertools, os
+from dig import bag, call, correct, every, promptly, record, save_bags, two_servers
 
 LAYERS, BAGS = int(os.environ.get("LAYERS", 800)), 20
 fresh_numbers = itertools.count(1_000_000)
@@ -14,14 +14,9 @@ def quickly(what, request):
 def survey(places):
     """Records a layer for each number and trench, each with a box of bags, and returns their ids."""
     layers = [record(number, trench) for number, trench in places]
-    subprocess.run(["psql", os.environ["DATABASE_URL"], "--quiet", "--command", f"""
-        with added as (
-          insert into find (kind, description, box, trench, found_on, first_label, written_label,
-            layer_id, correct_number)
-          select 'bag', '', 'B' || id, trench, '2026-06-05', number || '/' || n, number || '/' || n, id, number
-          from layer, generate_series(1, {BAGS}) n where id >= {layers[0]} order by id, n
-          returning id, first_label)
-        insert into label (find_id, text, is_issued) select id, first_label, false from added"""], check=True)
+    save_bags(f"""
+        select 'B' || id, trench, id, number, n from layer, generate_series(1, {BAGS}) n
+        where id >= {layers[0]} order by id, n""")
     return layers
 
 
@@ -68,10 +63,10 @@ def use_every_route(dig, layer, neighbor):
     send("POST", f"/layers/{neighbor}/merge", into=layer, **reason)
     send("POST", f"/layers/{neighbor}/separate", number=own, **reason)
 
-    bag = send("POST", "/finds", 201, kind="bag", label=label, box="B0", trench=trench, found_on="2026-06-05")
-    path = f"/finds/{bag['id']}"
-    send("POST", f"{path}/confirm", label=bag["new_label"])
-    send("POST", "/box-checks", 201, box="B0", seen=[{"find_id": bag["id"], "label": f"{number}/2"}])
+    find = send("POST", "/finds", 201, **bag(label, trench))
+    path = f"/finds/{find['id']}"
+    send("POST", f"{path}/confirm", label=find["new_label"])
+    send("POST", "/box-checks", 201, box="B0", seen=[{"find_id": find["id"], "label": f"{number}/2"}])
     send("PUT", f"{path}/box", box=old_bag["box"])
     send("PUT", f"{path}/origin", trench=trench, found_on="2026-06-06")
     send("PUT", f"{path}/decision", layer_id=neighbor, **reason)
