@@ -300,6 +300,17 @@ test "a struck-out bag's label is only held in doubt once it's restored" {
   })
 }
 
+test "a check doesn't point out a struck-out bag, even if its number is wrong" {
+  with_server(() => {
+    scenes.start_dig([700], ["700/1"])
+    _ = (scenes.strike_out(1), renumber(1, 701))
+    reply = see(registrar(), [(1, "700/1")])
+    expect answered(reply, "result") == ["unchanged"]
+    expect answered(reply, "new_label") == ["-"] and answered(reply, "hold_reason") == ["-"]
+    expect scenes.restore(1).text_at("new_label") == "701/1"
+  })
+}
+
 test "a complete check marks the bags that it didn't see as missing, until they turn up" {
   with_server(() => {
     (ann, layer) = (add_assistant("ann"), add_layer(105, "A", last: none))
@@ -321,6 +332,20 @@ test "a complete check marks the bags that it didn't see as missing, until they 
     expect listed("/missing", "id").is_empty()
     expect listed("/box-checks?box=B1", "id") == ["1", "3"]
     expect ann.get("/box-checks/1").json_at("missing") == "[2,3]"
+  })
+}
+
+test "a box of over 500 bags is checked by a complete check, and then by one of the rest" {
+  set_time_limit(5m)
+  with_server(() => {
+    scenes.start_dig([800], List.filled_by(600, at => "800/{at + 1}"), renumbered_to: [801])
+    as_registered = List.filled_by(600, at => (at + 1, "800/{at + 1}"))
+    first = see(registrar(), as_registered[..500], complete: true)
+    expect json.decode<List<Int>>(first.json_at("missing")) == List.filled_by(100, at => 501 + at)
+
+    expect see(registrar(), as_registered[500..599]).json_at("missing") == "[600]"
+    expect registrar().get("/relabeling/boxes").json_at("items")
+      == `[{"box":"B1","to_relabel":599}]`
   })
 }
 

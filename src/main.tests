@@ -62,6 +62,28 @@ test "only a registrar changes the records, and a stranger can't even read them"
   })
 }
 
+test "a description, a reason and a stray label have limits, and a refusal changes nothing" {
+  with_server(() => {
+    scenes.start_dig([105], [])
+    for (size, status) in [(1001, 400), (1000, 201)] {
+      body = bag("105/1", "A", 5, description: "é".repeat(size))
+      expect registrar().post("/finds", body).status() == status
+    }
+
+    for (size, status) in [(1001, 400), (1000, 200)] {
+      expect renumber(1, 205, "é".repeat(size)).status() == status
+    }
+
+    expect scenes.see(registrar(), [(1, "205/1000000000")]).status() == 400
+    for (label, status) in [("205/1000000000", 404), ("205A", 400)] {
+      expect scenes.see(registrar(), [(1, label), (99, "205/2")]).status() == status
+    }
+
+    expect listed("/box-checks", "id").is_empty()
+    expect show_find(1).text_at("written_label") == "105/1" and scenes.waiting() == ["205/1"]
+  })
+}
+
 test "a confirmation, a correction and a new bag can come at once" {
   with_server(() => {
     (ann, layer, id) = (add_assistant("ann"), add_layer(105, "A"), add_bag("105/1", "A"))

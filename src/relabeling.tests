@@ -280,3 +280,17 @@ test "a twin may be of any kind, or missing, but not in a layer that's merged wi
     expect twins("B1") == [(1, false)]
   })
 }
+
+test "bags that read the same stay so after a merge, and aren't twins when it's renumbered" {
+  with_server(() => {
+    for trench in ["A", "B"] {
+      _ = (add_layer(120, trench, last: none), add_bag("120/1", trench))
+    }
+
+    expect scenes.merge(2, into: 1).status() == 200 and scenes.waiting() == ["-", "-"]
+    expect listed("/labels/120/1", "state") == ["written", "written"]
+
+    _ = renumber(1, 220)
+    expect scenes.waiting() == ["220/1", "220/2"] and twins("B1") == [(1, false), (2, false)]
+  })
+}

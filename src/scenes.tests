@@ -32,11 +32,17 @@ pub fn with_token(name: Str, token: Str) -> TestClient {
 
 pub fn registrar() -> TestClient { with_token("admin", admin_token) }
 
-pub fn add_assistant(name: Str) -> TestClient {
-  body = json.object().text("name", name).text("role", "assistant").finish()
-  id = registrar().post("/accounts", body).int_at("id")
-  with_token(name, registrar().post("/accounts/{id}/token", "").text_at("token"))
+// Returns a client with a new token for that account, which `caller` has asked for.
+pub fn with_new_token(caller: TestClient, account: Int, name: Str) -> TestClient {
+  with_token(name, caller.post("/accounts/{account}/token", "").text_at("token"))
 }
+
+pub fn add_person(name: Str, role: Str) -> TestClient {
+  body = json.object().text("name", name).text("role", role).finish()
+  with_new_token(registrar(), registrar().post("/accounts", body).int_at("id"), name)
+}
+
+pub fn add_assistant(name: Str) -> TestClient { add_person(name, "assistant") }
 
 pub fn june(day: Int) -> Text { "2026-06-{day.zero_pad(2)}" }
 
@@ -63,8 +69,10 @@ fn origin(trench: Str?, day: Int?) -> json.Writer {
   body
 }
 
-pub fn bag(label: Str, trench: Str?, day: Int?, box: Str = "B1") -> Text {
-  origin(trench, day).text("kind", "bag").text("label", label).text("box", box).finish()
+pub fn bag(label: Str, trench: Str?, day: Int?, box: Str = "B1", description: Str? = none) -> Text {
+  var body = origin(trench, day).text("kind", "bag").text("label", label).text("box", box)
+  if description is some(text) { body = body.text("description", text) }
+  body.finish()
 }
 
 pub fn correct_origin(id: Int, trench: Str?, day: Int?) -> Reply {
@@ -90,8 +98,8 @@ pub fn waiting() -> List<Text> {
   finds.at("items").items().map(find => find.at("new_label").opt_text() else "-")
 }
 
-pub fn renumber(layer: Int, number: Int) -> Reply {
-  body = json.object().int("number", number).text("reason", "used twice").finish()
+pub fn renumber(layer: Int, number: Int, reason: Str = "used twice") -> Reply {
+  body = json.object().int("number", number).text("reason", reason).finish()
   registrar().post("/layers/{layer}/renumber", body)
 }
 
@@ -137,8 +145,8 @@ pub fn separate(layer: Int, number: Int) -> Reply {
   registrar().post("/layers/{layer}/separate", body)
 }
 
-pub fn decide(client: TestClient, id: Int, layer: Int) -> Reply {
-  body = json.object().int("layer_id", layer).text("reason", "the diary says so").finish()
+pub fn decide(client: TestClient, id: Int, layer: Int, reason: Str = "the diary says so") -> Reply {
+  body = json.object().int("layer_id", layer).text("reason", reason).finish()
   client.put("/finds/{id}/decision", body)
 }
 

@@ -58,6 +58,32 @@ test "a mistyped number that's called unused places no bag, and changes no writt
   })
 }
 
+test "a layer that was recorded under a mistyped number goes on claiming bags with it" {
+  with_server(() => {
+    scenes.start_dig([920], [], renumbered_to: [290])
+    expect show_find(add_bag("920/1", "A")).text_at("new_label") == "290/1"
+
+    _ = add_layer(920, "A", last: none)
+    expect show_find(1).text_at("hold_reason") == "several_layers" and scenes.waiting() == ["-"]
+    reply = call_unused(registrar(), 1, 920)
+    expect reply.status() == 409 and reply.text_at("code") == "not_given_up"
+  })
+}
+
+test "an unused number doesn't cover a layer that was recorded with it, and is merged in later" {
+  with_server(() => {
+    scenes.start_dig([140], [], renumbered_to: [420, 240])
+    expect call_unused(registrar(), 1, 420).status() == 200
+    _ = (add_layer(420, "A", last: none), add_bag("420/1", "A"))
+    expect show_find(1).int_at("layer_id") == 2
+
+    _ = merge(2, into: 1)
+    expect show_find(1).int_at("layer_id") == 1 and scenes.waiting() == ["240/1"]
+    reply = call_unused(registrar(), 1, 420)
+    expect reply.status() == 409 and reply.text_at("code") == "not_given_up"
+  })
+}
+
 // Layer 2, in trench B, is merged into layer 1, which is then renumbered 420 by mistake for 240.
 fn slip_after_a_merge() {
   _ = (add_layer(105, "A", last: none), add_layer(110, "B", last: none), merge(2, into: 1))
