@@ -10,9 +10,9 @@ import server/verbs { Verbs }
 import ./access { BoxCheckId, FindId, Worker }
 import ./assisting
 import ./finds { Find, FirstLabel }
-import ./layers { Paging }
 import ./names { Label, Name }
-import ./relabeling { Filter, LabelState }
+import ./relabeling { LabelState }
+import ./requests { BoxFilter, Paging }
 import ./settle
 import ./sorting { HoldReason }
 
@@ -198,13 +198,13 @@ fn show_check(_: Worker, edit tx: Tx, id: BoxCheckId) -> Answer {
   Answer { summary: format.Flat(saved.summary), seen, missing: saved.missing_ids }
 }
 
-fn list_checks(_: Worker, filter: Filter, paging: Paging) -> Page<Summary> {
+fn list_checks(_: Worker, filter: BoxFilter, paging: Paging) -> Page<Summary> {
   var rows = access.box_checks().read_only()
   if filter.box is some(box) { rows = rows.where("box = {box}") }
   db.page<Summary>(rows, "id", paging.page())
 }
 
-fn list_missing(_: Worker, filter: Filter, paging: Paging) -> Page<Find> {
+fn list_missing(_: Worker, filter: BoxFilter, paging: Paging) -> Page<Find> {
   var rows = access.finds().where("missing")
   if filter.box is some(box) { rows = rows.where("box = {box}") }
   db.page<Find>(rows, "id", paging.page())

@@ -8,6 +8,7 @@ import server/verbs { Verbs }
 import ./access { FindId, LayerId, Registrar }
 import ./layers { Cause, Layer }
 import ./names { Number }
+import ./requests { Reason }
 import ./settle
 
 pub fn add_routes(edit router: http.Router<Text>) {
@@ -16,17 +17,14 @@ pub fn add_routes(edit router: http.Router<Text>) {
   router.change("POST /layers/:id/separate", separate_layer)
 }
 
-pub type Reason = Text
-  where not it.is_blank() and it.char_count() <= 1000, "must be 1 to 1000 characters, and not blank"
-
 data NewNumber is Json { number: Number, reason: Reason }
 
 fn renumber_layer(registrar: Registrar, edit tx: Tx, id: LayerId, new: NewNumber) -> Layer {
-  if load_unmerged(edit tx, id).number == new.number {
+  if layers.load_unmerged(edit tx, id).number == new.number {
     fail error.conflict("The layer has that number already.", code: "same_number")
   }
 
-  parts = parts_of(edit tx, id)
+  parts = layers.parts_of(edit tx, id)
   past = check_not_another_layers(edit tx, parts, new.number)
   give_number(registrar, edit tx, parts, new.number, :renumbered, new.reason)
   check_not_on_other_finds(edit tx, id, new.number, past)
@@ -36,8 +34,8 @@ fn renumber_layer(registrar: Registrar, edit tx: Tx, id: LayerId, new: NewNumber
 data Merge is Json { into: LayerId, reason: Reason }
 
 fn merge_layer(registrar: Registrar, edit tx: Tx, id: LayerId, merge: Merge) -> Layer {
-  layer = load_unmerged(edit tx, id)
-  survivor = load_unmerged(edit tx, merge.into)
+  layer = layers.load_unmerged(edit tx, id)
+  survivor = layers.load_unmerged(edit tx, merge.into)
   if survivor.id == id {
     fail error.conflict("A layer can't be merged into itself.", code: "same_layer")
   }
@@ -49,7 +47,7 @@ fn merge_layer(registrar: Registrar, edit tx: Tx, id: LayerId, merge: Merge) -> 
     )
   }
 
-  parts = parts_of(edit tx, id)
+  parts = layers.parts_of(edit tx, id)
   tx.must_change("""
     update {access.editable_layers(registrar)} set merged_into = {survivor.id}
     where id = any({parts})
@@ -63,7 +61,7 @@ fn separate_layer(registrar: Registrar, edit tx: Tx, id: LayerId, new: NewNumber
   survivor = layers.load(edit tx, id).merged_into
     else fail error.conflict("That layer isn't merged into another.", code: "not_merged")
 
-  group = parts_of(edit tx, survivor)
+  group = layers.parts_of(edit tx, survivor)
   parts = [id] + brought_by(edit tx, id, among: group)
   past = check_not_another_layers(edit tx, parts, new.number)
   tx.must_change("""
@@ -93,20 +91,6 @@ fn brought_by(edit tx: Tx, id: LayerId, among: [LayerId]) -> List<LayerId> {
       select array_agg((cause, merged_into) order by id) from {access.numberings()}
       where layer_id = {id} and id > {last_alone})
     """)
-}
-
-pub fn load_unmerged(edit tx: Tx, id: LayerId) -> Layer {
-  layer = layers.load(edit tx, id)
-  if layer.merged_into is not none {
-    fail error.conflict("That layer has been merged. Use the one that it's in.", code: "merged")
-  }
-
-  layer
-}
-
-// Returns this layer, and those that have been merged into it.
-pub fn parts_of(edit tx: Tx, id: LayerId) -> List<LayerId> {
-  tx.all<LayerId>("select id from {access.layers()} where id = {id} or merged_into = {id}")
 }
 
 fn layers_numbered(edit tx: Tx, number: Number) -> List<LayerId> {

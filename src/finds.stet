@@ -8,8 +8,8 @@ import server/http { Created }
 import server/verbs { Verbs }
 import ./access { FindId, LayerId, Worker }
 import ./assisting
-import ./layers { Paging }
 import ./names { Label, Name, Number }
+import ./requests { Paging }
 import ./settle
 import ./sorting { HoldReason }
 

@@ -5,11 +5,11 @@ import sql { Row }
 import time { Date }
 import server/db { Page, Tx }
 import server/http { Created }
-import server/owned
 import server/row
 import server/verbs { Verbs }
 import ./access { LayerId, Registrar, Worker }
 import ./names { Name, Number }
+import ./requests { Paging }
 import ./settle
 
 pub fn add_routes(edit router: http.Router<Text>) {
@@ -20,9 +20,6 @@ pub fn add_routes(edit router: http.Router<Text>) {
   router.query("GET /layers/:id/history", show_history)
   router.read("GET /clashes", list_clashes)
 }
-
-// Reads a list's `after` and `limit` from the query string.
-pub type Paging = owned.Wanted<200>
 
 pub data Layer {
   id: LayerId,
@@ -38,6 +35,20 @@ pub Layer is Json { writes_null = true }
 pub Layer is Row
 
 pub fn load(edit tx: Tx, id: LayerId) -> Layer { error.found(tx.find<Layer>(access.layers(), id)) }
+
+pub fn load_unmerged(edit tx: Tx, id: LayerId) -> Layer {
+  layer = load(edit tx, id)
+  if layer.merged_into is not none {
+    fail error.conflict("That layer has been merged. Use the one that it's in.", code: "merged")
+  }
+
+  layer
+}
+
+// Returns this layer, and those that have been merged into it.
+pub fn parts_of(edit tx: Tx, id: LayerId) -> List<LayerId> {
+  tx.all<LayerId>("select id from {access.layers()} where id = {id} or merged_into = {id}")
+}
 
 // Why a layer got a number.
 pub type Cause = recorded | renumbered | merged | separated

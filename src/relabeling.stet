@@ -9,8 +9,8 @@ import server/verbs { Verbs }
 import ./access { FindId, Finds, Worker }
 import ./assisting
 import ./finds { Find }
-import ./layers { Paging }
 import ./names { Item, Label, Name, Number }
+import ./requests { BoxFilter, Paging }
 import ./settle
 
 pub fn add_routes(edit router: http.Router<Text>) {
@@ -32,11 +32,9 @@ fn list_boxes(_: Worker, paging: Paging) -> Page<BoxOfWork> {
   db.page<BoxOfWork>(boxes, "box", paging.page())
 }
 
-pub data Filter is http.Query { box: Name? }
-
 data Work is Json { find: format.Flat<Find>, has_twin: Bool }
 
-fn list_work(_: Worker, edit tx: Tx, filter: Filter, paging: Paging) -> Page<Work> {
+fn list_work(_: Worker, edit tx: Tx, filter: BoxFilter, paging: Paging) -> Page<Work> {
   var rows = to_relabel()
   if filter.box is some(box) { rows = rows.where("box = {box}") }
   page = tx.page<Find>(rows, "box, id", paging.page())

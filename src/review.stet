@@ -7,10 +7,10 @@ import server/db { Page, Tx }
 import server/http
 import server/verbs { Verbs }
 import ./access { FindId, Finds, LayerId, Registrar, Worker }
-import ./corrections { Reason }
 import ./finds { Find }
-import ./layers { Paging }
+import ./layers
 import ./names { Label, Name }
+import ./requests { Mistake, Paging, Reason }
 import ./settle
 
 pub fn add_routes(edit router: http.Router<Text>) {
@@ -65,8 +65,6 @@ fn withdraw_decision(registrar: Registrar, edit tx: Tx, id: FindId) -> Find {
     decided_by = null, is_relabeled_since_decision = false
     """)
 }
-
-data Mistake is Json { reason: Reason }
 
 // For a find that was entered twice, or under a mistyped label. It leaves the work and the review,
 // but it isn't deleted, since someone may already have written its new label on a real bag.

@@ -1,23 +1,20 @@
 // A registrar can say that a number which a layer got by mistake was never used for it on site.
 // That marks the entries in its history so far, so the number counts afresh if it's given again.
 import error
-import json { Json }
 import sql
 import server/db { Tx }
 import server/http
 import server/verbs { Verbs }
 import ./access { LayerId, Numberings, Registrar }
-import ./corrections { Reason }
 import ./layers { Cause, Layer }
 import ./names { Number }
+import ./requests { Mistake }
 import ./settle
 
 pub fn add_routes(edit router: http.Router<Text>) {
   router.change("PUT /layers/:id/unused/:number", call_number_unused)
   router.change("DELETE /layers/:id/unused/:number", take_back)
 }
-
-data Mistake is Json { reason: Reason }
 
 fn call_number_unused(
   registrar: Registrar,
@@ -26,8 +23,8 @@ fn call_number_unused(
   number: Number,
   mistake: Mistake,
 ) -> Layer {
-  layer = corrections.load_unmerged(edit tx, id)
-  parts = corrections.parts_of(edit tx, id)
+  layer = layers.load_unmerged(edit tx, id)
+  parts = layers.parts_of(edit tx, id)
   causes = tx.all<Cause>("""
     select distinct cause from {access.numberings()}
     where number = {number} and layer_id = any({parts})
@@ -46,8 +43,8 @@ fn call_number_unused(
 }
 
 fn take_back(registrar: Registrar, edit tx: Tx, id: LayerId, number: Number) -> Layer {
-  layer = corrections.load_unmerged(edit tx, id)
-  parts = corrections.parts_of(edit tx, id)
+  layer = layers.load_unmerged(edit tx, id)
+  parts = layers.parts_of(edit tx, id)
   mark(registrar, edit tx, parts, number, "unused_reason = null, unused_by = null")
   layer
 }
