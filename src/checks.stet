@@ -10,8 +10,8 @@ import server/verbs { Verbs }
 import ./access { BoxCheckId, FindId, Worker }
 import ./assisting
 import ./finds { Find, FirstLabel }
+import ./labels { FindLabel, LabelState, Recorded }
 import ./names { Label, Name }
-import ./relabeling { LabelState }
 import ./requests { BoxFilter, Paging }
 import ./settle
 import ./sorting { HoldReason }
@@ -23,9 +23,7 @@ pub fn add_routes(edit router: http.Router<Text>) {
   router.read("GET /missing", list_missing)
 }
 
-data Entry { find_id: FindId, label: Label }
-
-type Entries = List<Entry>
+type Entries = List<FindLabel>
   where it.size <= 500 and Set.of(it.map(entry => entry.find_id)).size == it.size,
     "must have up to 500 entries, and no find twice"
 
@@ -78,7 +76,7 @@ data Answer is Json { summary: format.Flat<Summary>, seen: List<Seen>, missing: 
 
 fn check_box(worker: Worker, edit tx: Tx, new: NewCheck) -> Created<Answer> {
   ids = new.seen.map(entry => entry.find_id)
-  (before, recorded) = (load_finds(edit tx, ids), labels_of(edit tx, ids))
+  (before, recorded) = (load_finds(edit tx, ids), labels.of_finds(edit tx, ids))
   if before.size != ids.size { fail error.not_found() }
 
   sightings =
@@ -106,17 +104,6 @@ fn load_finds(edit tx: Tx, ids: [FindId]) -> Map<FindId, Find> {
   )
 }
 
-data Recorded is Row { find_id: FindId, label: Label, state: LabelState, is_stray: Bool }
-
-fn labels_of(edit tx: Tx, ids: [FindId]) -> Map<FindId, List<Recorded>> {
-  labels = tx.all<Recorded>("""
-    select find_id, text as label, {relabeling.label_state} as state, is_stray
-    from {access.labels()} join {access.finds()} on find.id = label.find_id
-    where find_id = any({ids})
-    """)
-  labels.group_by(own => own.find_id)
-}
-
 fn state_of(label: Label, recorded: [Recorded]) -> LabelState? {
   recorded.first_where(own => own.label == label)?.state
 }
@@ -126,7 +113,7 @@ fn is_in_doubt(label: Label, recorded: [Recorded]) -> Bool {
   not recorded.any(own => not own.is_stray and own.label.number == label.number)
 }
 
-fn compare(entry: Entry, box: Name, find: Find, recorded: [Recorded]) -> Sighting {
+fn compare(entry: FindLabel, box: Name, find: Find, recorded: [Recorded]) -> Sighting {
   Sighting {
     find_id: find.id,
     label: entry.label,
@@ -137,34 +124,19 @@ fn compare(entry: Entry, box: Name, find: Find, recorded: [Recorded]) -> Sightin
   }
 }
 
-data NewStray is Row {
-  find_id: FindId,
-  text: Label,
-  is_issued: Bool = false,
-  is_stray: Bool = true,
-}
-
-// An issued label may be over the limit, so Entry's type can't have it. `on conflict` is for the
-// reason that settle.issue gives.
-fn add_strays(edit tx: Tx, entries: [Entry]) {
+// An issued label may be over the limit, so an entry's type can't have it.
+fn add_strays(edit tx: Tx, entries: [FindLabel]) {
   if entries.any(entry => FirstLabel.of(entry.label) is none) {
     fail error.with_field(error.bad_request("a label has too large an item number"), "seen")
   }
 
-  strays = entries.map(entry => NewStray { find_id: entry.find_id, text: entry.label })
-  added = tx.insert_all(access.labels(), strays, on_conflict: "do nothing")
-  if added != strays.size { panic("none of these labels was on record for its find") }
+  labels.add(edit tx, :stray, entries)
 }
 
 fn record_labels(worker: Worker, edit tx: Tx, relabeled: [Sighting]) {
   assisting.write_seen_labels(edit tx, relabeled)
-  tx.execute("""
-    update {access.labels()}
-    set confirmed_by = {access.account_id(worker.id)}, confirmed_at = now()
-    where (find_id, text) in (select * from unnest(
-      {relabeled.map(sighting => sighting.find_id)}::bigint[],
-      {relabeled.map(sighting => sighting.label)}::text[]))
-    """)
+  written = relabeled.map(seen => FindLabel { find_id: seen.find_id, label: seen.label })
+  labels.mark_confirmed(worker, edit tx, written)
 }
 
 data SavedEntry is Row { check_id: BoxCheckId, position: Int, seen: Seen }

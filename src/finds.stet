@@ -8,6 +8,7 @@ import server/http { Created }
 import server/verbs { Verbs }
 import ./access { FindId, LayerId, Worker }
 import ./assisting
+import ./labels { FindLabel }
 import ./names { Label, Name, Number }
 import ./requests { Paging }
 import ./settle
@@ -67,9 +68,7 @@ pub data NewFind is Json {
 // Another find may have the same label. The register records what's on the bag, right or wrong.
 fn register_find(_: Worker, edit tx: Tx, new: NewFind) -> Created<Find> {
   id = assisting.add_find(edit tx, new)
-  tx.execute("""
-    insert into {access.labels()} (find_id, text, is_issued) values ({id}, {new.label}, false)
-    """)
+  labels.add(edit tx, :first, [FindLabel { find_id: id, label: new.label }])
   settle.after_find_change(edit tx, id, new.label)
   Created(load(edit tx, id))
 }

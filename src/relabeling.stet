@@ -9,6 +9,7 @@ import server/verbs { Verbs }
 import ./access { FindId, Finds, Worker }
 import ./assisting
 import ./finds { Find }
+import ./labels { FindLabel, LabelState }
 import ./names { Item, Label, Name, Number }
 import ./requests { BoxFilter, Paging }
 import ./settle
@@ -54,10 +55,10 @@ data LabelInBox is Row { box: Name, written_label: Label }
 // looks once at each such group, since it may have any number of finds.
 fn twinned_labels(edit tx: Tx, placed: [Find]) -> Set<LabelInBox> {
   boxes = Set.of(placed.map(find => find.box)).keys()
-  labels = Set.of(placed.map(find => find.written_label)).keys()
+  written = Set.of(placed.map(find => find.written_label)).keys()
   Set.of(tx.all<LabelInBox>("""
     select box, written_label from {access.finds()}
-    where box = any({boxes}) and written_label = any({labels}) and struck_out_reason is null
+    where box = any({boxes}) and written_label = any({written}) and struck_out_reason is null
     group by box, written_label
     having bool_or(hold_reason is not null) or min(layer_id) <> max(layer_id)
     """))
@@ -86,11 +87,7 @@ fn confirm_label(worker: Worker, edit tx: Tx, id: FindId, written: Confirmation)
     )
   }
 
-  tx.must_change("""
-    update {access.labels()}
-    set confirmed_by = {access.account_id(worker.id)}, confirmed_at = now()
-    where find_id = {id} and text = {label}
-    """)
+  labels.mark_confirmed(worker, edit tx, [FindLabel { find_id: id, label }])
   finds.load(edit tx, id)
 }
 
@@ -98,25 +95,6 @@ fn is_withdrawn(edit tx: Tx, id: FindId, label: Label) -> Bool {
   own = labels_with(label.number).where("label = {label} and id = {id}")
   tx.one<LabelState>("select state from {own}") == :withdrawn
 }
-
-pub type LabelState =
-  | written    // It's on the find now.
-  | replaced   // It was on the find, which has since been relabeled.
-  | waiting    // It's still to be written.
-  | withdrawn  // It was called off before anyone confirmed it.
-
-LabelState is Json
-pub LabelState is Row
-
-// This takes a row of `label` that's joined to its find.
-pub const label_state: Sql = """
-  case
-    when label.text = written_label then 'written'
-    when label.text = new_label then 'waiting'
-    when is_issued and confirmed_by is null then 'withdrawn'
-    else 'replaced'
-  end
-  """
 
 data Match {
   label_id: Int,
@@ -133,7 +111,7 @@ Match is Row
 fn labels_with(number: Number) -> sql.Rows<Match> {
   """
     select label.id as label_id, label.text as label, confirmed_by, confirmed_at, find.*,
-      {label_state} as state
+      {labels.state} as state
     from {access.labels()} join {access.finds()} on find.id = label.find_id
     where label.number = {number}
     """

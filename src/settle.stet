@@ -4,6 +4,7 @@ import sql { Row }
 import time { Date }
 import server/db { Tx }
 import ./access { FindId, Finds, LayerId }
+import ./labels { FindLabel }
 import ./names { Label, Name, Number }
 import ./planning { Marking }
 import ./sorting { Evidence, HoldReason, Usage }
@@ -98,8 +99,6 @@ fn settle(edit tx: Tx, which: sql.Fragment<Finds>) {
   for batch in unlabeled.chunks(batch_size) { give_next_labels(edit tx, batch) }
 }
 
-data NewLabel is Row { find_id: FindId, text: Label, is_issued: Bool = true }
-
 // Returns the finds that are left for give_next_labels.
 fn settle_batch(edit tx: Tx, batch: [Facts]) -> List<Unlabeled> {
   usages = usages_of(edit tx, batch.map(find => find.first_label.number))
@@ -113,7 +112,7 @@ fn settle_batch(edit tx: Tx, batch: [Facts]) -> List<Unlabeled> {
   registered = shared.filter(label => label.is_registered).map(label => label.text)
   plans = planning.plans(markings, recorded, registered, shared.map(label => label.text))
 
-  var changed = List<Outcome>(), kept = List<NewLabel>(), unlabeled = List<Unlabeled>()
+  var changed = List<Outcome>(), kept = List<FindLabel>(), unlabeled = List<Unlabeled>()
   for at, find in batch {
     var outcome = placed[at]
     match plans[at] {
@@ -121,7 +120,7 @@ fn settle_batch(edit tx: Tx, batch: [Facts]) -> List<Unlabeled> {
       :give(text) => {
         outcome.new_label = text
         was_issued = find.saved.new_label == text or markings[at].withdrawn.has(text)
-        if not was_issued { kept.push(NewLabel { find_id: outcome.id, text }) }
+        if not was_issued { kept.push(FindLabel { find_id: outcome.id, label: text }) }
       }
       :give_next(number) => {
         unlabeled.push(Unlabeled { id: outcome.id, layer_id: outcome.layer_id, number })
@@ -132,31 +131,23 @@ fn settle_batch(edit tx: Tx, batch: [Facts]) -> List<Unlabeled> {
     if outcome != find.saved { changed.push(outcome) }
   }
 
-  issue(edit tx, kept)
+  labels.add(edit tx, :issued, kept)
   save(edit tx, changed)
   unlabeled
 }
 
 fn give_next_labels(edit tx: Tx, batch: [Unlabeled]) {
   numbers = batch.map(find => find.number)
-  labels = planning.next_labels(numbers, highest_labels(edit tx, numbers))
-  issue(edit tx, List.filled_by(batch.size, at => NewLabel {
+  next = planning.next_labels(numbers, highest_labels(edit tx, numbers))
+  labels.add(edit tx, :issued, List.filled_by(batch.size, at => FindLabel {
     find_id: batch[at].id,
-    text: labels[at],
+    label: next[at],
   }))
 
   save(edit tx, List.filled_by(batch.size, at => {
     Unlabeled { id, layer_id, number } = batch[at]
-    Outcome { id, layer_id, correct_number: number, new_label: labels[at] }
+    Outcome { id, layer_id, correct_number: number, new_label: next[at] }
   }))
-}
-
-// An overlapping transaction may have just taken one of these labels. With `on conflict`, Postgres
-// has this one run again, where it would otherwise refuse it as a duplicate. So call this before
-// any find is saved with its new label.
-fn issue(edit tx: Tx, labels: [NewLabel]) {
-  added = tx.insert_all(access.labels(), labels, on_conflict: "do nothing")
-  if added != labels.size { panic("none of the new labels was on record") }
 }
 
 // This is one statement, because Postgres prepares each of the table's rules again for every one.
