@@ -1,14 +1,26 @@
 // All that an assistant may write to a find. Nothing here sets a find's decision or strike-out, or
 // changes its origin, and package.stet keeps other modules from doing so without a Registrar.
+import json { Json }
+import time { Date }
 import server/db { Tx }
 import server/row
-import ./access { FindId }
-import ./checks { Sighting }
-import ./finds { NewFind }
-import ./names { Label, Name }
+import ./access { FindId, Worker }
+import ./labels { FindLabel }
+import ./names { FirstLabel, Kind, Name }
+
+type Description = Text where it.char_count() <= 1000
+
+pub data NewFind is Json {
+  kind: Kind,
+  label: FirstLabel,
+  box: Name,
+  trench: Name?,
+  found_on: Date?,
+  description: Description = "",
+}
 
 pub fn add_find(edit tx: Tx, new: NewFind) -> FindId {
-  row.required(tx.execute_one<FindId>("""
+  id = row.required(tx.execute_one<FindId>("""
     insert into {access.unguarded_finds()}
       (kind, description, box, trench, found_on, first_label, written_label)
     values
@@ -16,12 +28,8 @@ pub fn add_find(edit tx: Tx, new: NewFind) -> FindId {
        {new.label})
     returning id
     """))
-}
-
-pub fn set_box(edit tx: Tx, id: FindId, box: Name) {
-  tx.must_change(
-    "update {access.unguarded_finds()} set box = {box}, missing = false where id = {id}"
-  )
+  labels.add(edit tx, :first, [FindLabel { find_id: id, label: new.label }])
+  id
 }
 
 pub fn put_in_box(edit tx: Tx, ids: [FindId], box: Name) {
@@ -38,40 +46,25 @@ pub fn mark_others_missing(edit tx: Tx, seen: [FindId], box: Name) {
     """)
 }
 
-pub fn write_new_label(edit tx: Tx, id: FindId) {
-  tx.must_change("""
-    update {access.unguarded_finds()}
-    set written_label = new_label, new_label = null, is_label_in_doubt = false, missing = false
-    where id = {id}
-    """)
-}
-
-// This label may not do, so settle the find afterwards. Until then, one with no new label has no
-// correct number either, since new_label_is_correct doesn't wait for the commit.
-pub fn write_withdrawn_label(edit tx: Tx, id: FindId, label: Label) {
-  tx.must_change("""
-    update {access.unguarded_finds()}
-    set written_label = {label}, is_label_in_doubt = false, missing = false,
-      correct_number = case when new_label is not null then correct_number end
-    where id = {id}
-    """)
-}
-
-// Settle these finds afterwards too, for the same reason.
-pub fn write_seen_labels(edit tx: Tx, sightings: [Sighting]) {
-  ids = sightings.map(sighting => sighting.find_id)
+// Records that these labels are on their finds now, and who says so. Each has to be on record for
+// its find. `in_doubt` has the finds whose labels a check can't account for.
+//
+// Settle a find afterwards, unless it was waiting for this label. Until then, one that wasn't
+// waiting for any has no correct number, since the label may not have that number, and
+// new_label_is_correct doesn't wait for the commit.
+pub fn write_labels(worker: Worker, edit tx: Tx, written: [FindLabel], in_doubt: [FindId] = []) {
+  ids = written.map(own => own.find_id)
   tx.execute("""
     update {access.unguarded_finds()}
-    set correct_number = case when new_label is not null then correct_number end,
+    set (written_label, new_label) = (
+        select written.label, nullif(find.new_label, written.label)
+        from unnest({ids}::bigint[], {written.map(own => own.label)}::text[]) as written (id, label)
+        where written.id = find.id),
+      correct_number = case when new_label is not null then correct_number end,
+      is_label_in_doubt = (id = any({in_doubt})),
       is_relabeled_since_decision = decided_layer_id is not null,
-      (written_label, is_label_in_doubt) = (
-        select seen.label, seen.is_in_doubt
-        from unnest(
-          {ids}::bigint[],
-          {sightings.map(sighting => sighting.label)}::text[],
-          {sightings.map(sighting => sighting.is_in_doubt)}::boolean[]
-        ) as seen (id, label, is_in_doubt)
-        where seen.id = find.id)
+      missing = false
     where id = any({ids})
     """)
+  labels.mark_confirmed(worker, edit tx, written)
 }

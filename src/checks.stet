@@ -9,9 +9,9 @@ import server/row
 import server/verbs { Verbs }
 import ./access { BoxCheckId, FindId, Worker }
 import ./assisting
-import ./finds { Find, FirstLabel }
+import ./finds { Find }
 import ./labels { FindLabel, LabelState, Recorded }
-import ./names { Label, Name }
+import ./names { FirstLabel, Label, Name }
 import ./requests { BoxFilter, Paging }
 import ./settle
 import ./sorting { HoldReason }
@@ -40,29 +40,20 @@ table verdict_on(state: LabelState?) -> Verdict {
   some(:replaced) or none            => :corrected
 }
 
-// An entry, and how it compared with the register before the check.
-pub data Sighting {
+// An entry as it's answered. It's saved, since the find may change afterwards.
+data Sighting {
   find_id: FindId,
   label: Label,
   result: Verdict,
-  was: Label,
-  moved_from: Name?,
-  is_in_doubt: Bool,
-}
-
-// An entry in the answer. It's saved, since the find may change afterwards.
-data Seen {
-  find_id: FindId,
-  label: Label,
-  result: Verdict,
+  // These two are from before the check, and the next two are what it left.
   was: Label,
   moved_from: Name?,
   new_label: Label?,
   hold_reason: HoldReason?,
 }
 
-Seen is Json { writes_null = true }
-Seen is Row
+Sighting is Json { writes_null = true }
+Sighting is Row
 
 data Summary is Json, Row {
   id: BoxCheckId,
@@ -72,29 +63,33 @@ data Summary is Json, Row {
   checked_at: Moment,
 }
 
-data Answer is Json { summary: format.Flat<Summary>, seen: List<Seen>, missing: List<FindId> }
+data Answer is Json { summary: format.Flat<Summary>, seen: List<Sighting>, missing: List<FindId> }
 
 fn check_box(worker: Worker, edit tx: Tx, new: NewCheck) -> Created<Answer> {
   ids = new.seen.map(entry => entry.find_id)
   (before, recorded) = (load_finds(edit tx, ids), labels.of_finds(edit tx, ids))
   if before.size != ids.size { fail error.not_found() }
 
-  sightings =
-    new.seen.map(entry => compare(entry, new.box, before[entry.find_id], recorded[entry.find_id]))
-  relabeled = sightings.filter(sighting => sighting.result != :unchanged)
-  strays = new.seen.filter(entry => state_of(entry.label, recorded[entry.find_id]) is none)
+  relabeled = new.seen.filter(entry => entry.label != before[entry.find_id].written_label)
+  strays = relabeled.filter(entry => state_of(entry.label, recorded[entry.find_id]) is none)
+  in_doubt = relabeled.filter(entry => is_in_doubt(entry.label, recorded[entry.find_id]))
   add_strays(edit tx, strays)
   assisting.put_in_box(edit tx, ids, new.box)
   if new.complete { assisting.mark_others_missing(edit tx, ids, new.box) }
-  record_labels(worker, edit tx, relabeled)
+  assisting.write_labels(worker, edit tx, relabeled, in_doubt.map(entry => entry.find_id))
   settle.after_check(
     edit tx,
-    relabeled.map(sighting => sighting.find_id),
+    relabeled.map(entry => entry.find_id),
     strays.map(entry => entry.label),
   )
 
-  id = save_check(worker, edit tx, new, sightings)
-  Created(show_check(worker, edit tx, id))
+  after = load_finds(edit tx, ids)
+  sightings = new.seen.map(entry => {
+    id = entry.find_id
+    sighting_of(entry.label, recorded[id], before[id], after[id])
+  })
+
+  Created(show_check(worker, edit tx, save_check(worker, edit tx, new, sightings)))
 }
 
 fn load_finds(edit tx: Tx, ids: [FindId]) -> Map<FindId, Find> {
@@ -113,14 +108,16 @@ fn is_in_doubt(label: Label, recorded: [Recorded]) -> Bool {
   not recorded.any(own => not own.is_stray and own.label.number == label.number)
 }
 
-fn compare(entry: FindLabel, box: Name, find: Find, recorded: [Recorded]) -> Sighting {
+// `recorded` has the find's labels from before the check.
+fn sighting_of(label: Label, recorded: [Recorded], before: Find, after: Find) -> Sighting {
   Sighting {
-    find_id: find.id,
-    label: entry.label,
-    result: verdict_on(state_of(entry.label, recorded)),
-    was: find.written_label,
-    moved_from: if find.box != box { find.box } else { none },
-    is_in_doubt: is_in_doubt(entry.label, recorded),
+    find_id: before.id,
+    label,
+    result: verdict_on(state_of(label, recorded)),
+    was: before.written_label,
+    moved_from: if before.box != after.box { before.box } else { none },
+    new_label: after.new_label,
+    hold_reason: after.hold_reason,
   }
 }
 
@@ -133,15 +130,8 @@ fn add_strays(edit tx: Tx, entries: [FindLabel]) {
   labels.add(edit tx, :stray, entries)
 }
 
-fn record_labels(worker: Worker, edit tx: Tx, relabeled: [Sighting]) {
-  assisting.write_seen_labels(edit tx, relabeled)
-  written = relabeled.map(seen => FindLabel { find_id: seen.find_id, label: seen.label })
-  labels.mark_confirmed(worker, edit tx, written)
-}
+data SavedSighting is Row { check_id: BoxCheckId, position: Int, sighting: Sighting }
 
-data SavedEntry is Row { check_id: BoxCheckId, position: Int, seen: Seen }
-
-// Call this once the finds are settled, since it saves what the check left.
 fn save_check(worker: Worker, edit tx: Tx, new: NewCheck, sightings: [Sighting]) -> BoxCheckId {
   check_id = row.required(tx.execute_one<BoxCheckId>("""
     insert into {access.box_checks()} (box, complete, checked_by, missing_ids)
@@ -150,15 +140,11 @@ fn save_check(worker: Worker, edit tx: Tx, new: NewCheck, sightings: [Sighting])
     returning id
     """))
 
-  settled = load_finds(edit tx, sightings.map(sighting => sighting.find_id))
-  entries = List.filled_by(sightings.size, position => {
-    Sighting { find_id, label, result, was, moved_from, .. } = sightings[position]
-    Find { new_label, hold_reason, .. } = settled[find_id]
-    seen = Seen { find_id, label, result, was, moved_from, new_label, hold_reason }
-    SavedEntry { check_id, position, seen }
+  rows = List.filled_by(sightings.size, position => {
+    SavedSighting { check_id, position, sighting: sightings[position] }
   })
 
-  _ = tx.insert_all(access.sightings(), entries)
+  _ = tx.insert_all(access.sightings(), rows)
   check_id
 }
 
@@ -166,7 +152,8 @@ data SavedCheck is Row { summary: Summary, missing_ids: List<FindId> }
 
 fn show_check(_: Worker, edit tx: Tx, id: BoxCheckId) -> Answer {
   saved = error.found(tx.find<SavedCheck>(access.box_checks(), id))
-  seen = tx.all<Seen>("select * from {access.sightings()} where check_id = {id} order by position")
+  seen =
+    tx.all<Sighting>("select * from {access.sightings()} where check_id = {id} order by position")
   Answer { summary: format.Flat(saved.summary), seen, missing: saved.missing_ids }
 }
 

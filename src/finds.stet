@@ -7,9 +7,8 @@ import server/db { Page, Tx }
 import server/http { Created }
 import server/verbs { Verbs }
 import ./access { FindId, LayerId, Worker }
-import ./assisting
-import ./labels { FindLabel }
-import ./names { Label, Name, Number }
+import ./assisting { NewFind }
+import ./names { Kind, Label, Name, Number }
 import ./requests { Paging }
 import ./settle
 import ./sorting { HoldReason }
@@ -20,10 +19,6 @@ pub fn add_routes(edit router: http.Router<Text>) {
   router.query("GET /finds/:id", show_find)
   router.change("PUT /finds/:id/box", move_find)
 }
-
-pub type Kind = bag | sample | drawing
-pub Kind is Json
-pub Kind is Row
 
 pub data Find {
   id: FindId,
@@ -51,24 +46,9 @@ pub Find is Row
 
 pub fn load(edit tx: Tx, id: FindId) -> Find { error.found(tx.find<Find>(access.finds(), id)) }
 
-pub type Description = Text where it.char_count() <= 1000
-
-// The item numbers above these are left for new labels, so that there's always a next one.
-pub type FirstLabel = Label where (it.item else 1) <= 999_999_999, "has too large an item number"
-
-pub data NewFind is Json {
-  kind: Kind,
-  label: FirstLabel,
-  box: Name,
-  trench: Name?,
-  found_on: Date?,
-  description: Description = "",
-}
-
 // Another find may have the same label. The register records what's on the bag, right or wrong.
 fn register_find(_: Worker, edit tx: Tx, new: NewFind) -> Created<Find> {
   id = assisting.add_find(edit tx, new)
-  labels.add(edit tx, :first, [FindLabel { find_id: id, label: new.label }])
   settle.after_find_change(edit tx, id, new.label)
   Created(load(edit tx, id))
 }
@@ -76,7 +56,7 @@ fn register_find(_: Worker, edit tx: Tx, new: NewFind) -> Created<Find> {
 data Move is Json { box: Name }
 
 fn move_find(_: Worker, edit tx: Tx, id: FindId, move: Move) -> Find {
-  assisting.set_box(edit tx, id, move.box)
+  assisting.put_in_box(edit tx, [id], move.box)
   load(edit tx, id)
 }
 

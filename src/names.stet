@@ -1,4 +1,6 @@
 // What people write on bags and in the records. Each has one spelling, so that two can be compared.
+import json { Json }
+import sql { Row }
 import unicode
 
 // A layer's context number.
@@ -26,6 +28,13 @@ pub Label is FromText {
     Label { number, item: try Item.of(try item_digits.parse_digits(10)) }
   }
 }
+
+// The item numbers above these are left for new labels, so that there's always a next one.
+pub type FirstLabel = Label where (it.item else 1) <= 999_999_999, "has too large an item number"
+
+pub type Kind = bag | sample | drawing
+pub Kind is Json
+pub Kind is Row
 
 // The name of a trench or a box. It's kept in capitals, with single spaces and nothing invisible,
 // so " box  2" and "BOX 2" are one box.

@@ -74,20 +74,17 @@ fn confirm_label(worker: Worker, edit tx: Tx, id: FindId, written: Confirmation)
     fail error.conflict("The register has that label on it already.", code: "already_written")
   }
 
-  if find.new_label == label {
-    assisting.write_new_label(edit tx, id)
-  } else if is_withdrawn(edit tx, id, label) {
-    // It's on the bag now, even though it was called off.
-    assisting.write_withdrawn_label(edit tx, id, label)
-    settle.after_find_change(edit tx, id, find.first_label)
-  } else {
+  // A label that was called off may be on the bag all the same.
+  is_waiting = find.new_label == label
+  if not is_waiting and not is_withdrawn(edit tx, id, label) {
     fail error.conflict(
       "That isn't its new label. Look the find up again, and write what the register says.",
       code: "not_its_new_label",
     )
   }
 
-  labels.mark_confirmed(worker, edit tx, [FindLabel { find_id: id, label }])
+  assisting.write_labels(worker, edit tx, [FindLabel { find_id: id, label }])
+  if not is_waiting { settle.after_find_change(edit tx, id, find.first_label) }
   finds.load(edit tx, id)
 }
 

@@ -69,7 +69,7 @@ data Facts is Row {
   trench: Name?,
   found_on: Date?,
   decided_layer_id: LayerId?,
-  is_relabeled_since_decision: Bool,  // A check has seen another label on it.
+  is_relabeled_since_decision: Bool,  // Another label has been confirmed or seen on it.
   struck_out_reason: Text?,
 }
 
