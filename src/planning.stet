@@ -14,110 +14,137 @@ pub data Marking {
   withdrawn: List<Label>,
 }
 
+// How a label comes to be on record for several finds.
+pub type Sharing =
+  | registered  // A find came with it. That spoils it for every find that got it later.
+  | later       // They all got it later. That spoils it, except where it's both issued and written.
+
+// The labels that are on record for several finds.
+pub type Shared = Map<Label, Sharing>
+
 pub type Plan =
   | leave
-  | give(Label)
+  | keep_waiting(Label)
+  | give_back(Label)   // This was withdrawn from it.
+  | keep_item(Label)   // This has its written item number, and is still to be issued.
   | give_next(Number)  // next_labels says which label that is.
 
-// Returns what to do with each find. `registered` has labels that finds came with. An issued label
-// that's among those is spoiled, since another bag had it first. `shared` has labels that are on
-// record for several finds, which spoils a stray, waiting or withdrawn one. `recorded` needs to
-// have each find's label_to_keep, if that's on record for any find.
-pub fn plans(
-  finds: [Marking],
-  recorded: [Label],
-  registered: [Label],
-  shared: [Label],
-) -> List<Plan> {
+// The label that the find is to wait for, if that's known yet.
+pub fn Plan.label(self) -> Label? {
+  claim every label: Label { (result == some(label)) == gives(self, label) }
+
+  match self {
+    :keep_waiting(label) | :give_back(label) | :keep_item(label) => label
+    :leave | :give_next(_) => none
+  }
+}
+
+// Returns what to do with each find. `recorded` needs to have each find's label_to_keep, if that's
+// on record for any find.
+pub fn plans(finds: [Marking], recorded: [Label], shared: Shared) -> List<Plan> {
   claim result.size == finds.size
 
   // A find gets a new label exactly when it's placed, and the one that it has won't do.
-  claim every at, find in finds { (result[at] != :leave) == is_due(find, registered, shared) }
+  claim every at, find in finds { (result[at] != :leave) == is_due(find, shared) }
   claim every at, find in finds {
     match result[at] {
       :leave => true
-      :give(label) => some(label.number) == find.correct
+      :keep_waiting(label) | :give_back(label) | :keep_item(label) => {
+        some(label.number) == find.correct
+      }
       :give_next(number) => some(number) == find.correct
     }
   }
 
   // A list that has been printed stays good for as long as it can.
   claim every at, find in finds {
-    if is_due(find, registered, shared) and can_wait(find, registered, shared) {
-      result[at] is :give(label) and some(label) == find.waiting
+    if is_due(find, shared) and can_wait(find, shared) {
+      result[at] is :keep_waiting(label) and some(label) == find.waiting
     }
   }
 
   // Failing that, it's good again once a slip is put right.
   claim every at, find in finds {
-    if is_due(find, registered, shared) and not can_wait(find, registered, shared) {
+    if is_due(find, shared) and not can_wait(find, shared) {
       every index, label in find.withdrawn {
-        if is_last_good(find, index, registered, shared) { result[at] == :give(label) }
+        if is_last_good(find, index, shared) { result[at] == :give_back(label) }
       }
     }
   }
 
   // Any other new label keeps the written item number if it can, and is otherwise the next.
   claim every at, find in finds {
-    if is_due(find, registered, shared)
-        and not can_wait(find, registered, shared)
-        and not find.withdrawn.any(label => is_good(label, find, registered, shared)) {
-      if can_keep(find, recorded + registered + shared, result[..at]) {
-        result[at] is :give(label) and label.item == find.written.item
+    if is_due(find, shared)
+        and not can_wait(find, shared)
+        and not find.withdrawn.any(label => is_good(label, find, shared)) {
+      if can_keep(find, recorded, shared, result[..at]) {
+        result[at] is :keep_item(label) and label.item == find.written.item
       } else {
         result[at] is :give_next(_)
       }
     }
   }
 
-  // Nobody is told to write a label that a bag came with, or that another may have on it.
+  // Nobody is told to write a label that another bag came with, or may have on it.
   claim every plan in result {
-    if plan is :give(label) { not registered.has(label) and not shared.has(label) }
+    if plan.label() is some(label) { not shared.has(label) }
   }
 
   // A label that's on record only goes to the find that it was issued to.
   claim every at, find in finds {
-    if result[at] is :give(label) and recorded.has(label) { was_issued_to(find, label) }
+    if result[at].label() is some(label) and recorded.has(label) { was_issued_to(find, label) }
   }
 
   // Two finds never get the same label, unless it had already been issued to the later one.
   claim every at, find in finds {
-    if result[at] is :give(label) and result[..at].has(result[at]) { was_issued_to(find, label) }
+    if result[at].label() is some(label) and is_given(label, result[..at]) {
+      was_issued_to(find, label)
+    }
   }
 
-  var taken = Set.of(recorded + registered + shared), planned = List<Plan>()
+  var taken = Set.of(recorded), planned = List<Plan>()
   for done, find in finds {
     invariant planned.size == done
     invariant every label: Label {
-      taken.has(label) == ((recorded + registered + shared).has(label) or planned.has(:give(label)))
+      taken.has(label) == (recorded.has(label) or is_given(label, planned))
     }
 
-    plan = plan_for(find, registered, shared, taken)
-    if plan is :give(label) { taken.add(label) }
+    plan = plan_for(find, shared, taken)
+    if plan.label() is some(label) { taken.add(label) }
     planned.push(plan)
   }
 
   planned
 }
 
-spec fn is_due(find: Marking, registered: [Label], shared: [Label]) -> Bool {
+spec fn gives(plan: Plan, label: Label) -> Bool {
+  plan == :keep_waiting(label) or plan == :give_back(label) or plan == :keep_item(label)
+}
+
+spec fn is_given(label: Label, plans: [Plan]) -> Bool {
+  plans.has(:keep_waiting(label)) or plans.has(:give_back(label)) or plans.has(:keep_item(label))
+}
+
+spec fn is_due(find: Marking, shared: Shared) -> Bool {
   find.correct is some(number)
     and (find.written.number != number
-      or (find.written != find.first and not find.is_stray and registered.has(find.written))
+      or (find.written != find.first
+        and not find.is_stray
+        and shared.get(find.written) is some(:registered))
       or (find.is_stray and find.written.item is not none and shared.has(find.written)))
 }
 
-spec fn can_wait(find: Marking, registered: [Label], shared: [Label]) -> Bool {
-  find.waiting is some(label) and is_good(label, find, registered, shared)
+spec fn can_wait(find: Marking, shared: Shared) -> Bool {
+  find.waiting is some(label) and is_good(label, find, shared)
 }
 
-spec fn is_good(label: Label, find: Marking, registered: [Label], shared: [Label]) -> Bool {
-  some(label.number) == find.correct and not registered.has(label) and not shared.has(label)
+spec fn is_good(label: Label, find: Marking, shared: Shared) -> Bool {
+  some(label.number) == find.correct and not shared.has(label)
 }
 
-spec fn is_last_good(find: Marking, index: Int, registered: [Label], shared: [Label]) -> Bool {
+spec fn is_last_good(find: Marking, index: Int, shared: Shared) -> Bool {
   every at, label in find.withdrawn {
-    if at >= index { is_good(label, find, registered, shared) == (at == index) }
+    if at >= index { is_good(label, find, shared) == (at == index) }
   }
 }
 
@@ -125,40 +152,54 @@ spec fn was_issued_to(find: Marking, label: Label) -> Bool {
   some(label) == find.waiting or find.withdrawn.has(label)
 }
 
-spec fn can_keep(find: Marking, recorded: [Label], earlier: [Plan]) -> Bool {
+spec fn can_keep(find: Marking, recorded: [Label], shared: Shared, earlier: [Plan]) -> Bool {
   number = find.correct else return false
   label = Label { number, item: find.written.item }
   find.written.number != number
     and find.written.item is not none
     and not recorded.has(label)
-    and not earlier.has(:give(label))
+    and not shared.has(label)
+    and not is_given(label, earlier)
 }
 
-fn plan_for(find: Marking, registered: [Label], shared: [Label], taken: Set<Label>) -> Plan {
+fn plan_for(find: Marking, shared: Shared, taken: Set<Label>) -> Plan {
   number = find.correct else return :leave
-  is_spoiled = if find.is_stray {
-    find.written.item is not none and shared.has(find.written)
-  } else {
-    find.written != find.first and registered.has(find.written)
+  if not find.needs_label(shared.get(find.written)) { return :leave }
+
+  if find.waiting is some(label) and will_do(label, number, shared) { return :keep_waiting(label) }
+
+  if find.withdrawn.last_where(own => will_do(own, number, shared)) is some(label) {
+    return :give_back(label)
   }
 
-  if find.written.number == number and not is_spoiled { return :leave }
-
-  if find.waiting is some(label) and will_do(label, number, registered, shared) {
-    return :give(label)
+  if find.label_to_keep() is some(label)
+      and will_do(label, number, shared)
+      and not taken.has(label) {
+    return :keep_item(label)
   }
-
-  if find.withdrawn.last_where(own => will_do(own, number, registered, shared)) is some(label) {
-    return :give(label)
-  }
-
-  if find.label_to_keep() is some(label) and not taken.has(label) { return :give(label) }
 
   :give_next(number)
 }
 
-fn will_do(issued: Label, correct: Number, registered: [Label], shared: [Label]) -> Bool {
-  issued.number == correct and not registered.has(issued) and not shared.has(issued)
+fn will_do(new: Label, correct: Number, shared: Shared) -> Bool {
+  new.number == correct and not shared.has(new)
+}
+
+// `sharing` is its written label's, or none if no other find has that on record.
+fn Marking.needs_label(self, sharing: Sharing?) -> Bool {
+  number = @correct else return false
+  if @written.number != number { return true }
+  if @is_stray { return @written.item is not none and sharing is not none }
+  @written != @first and sharing is some(:registered)
+}
+
+// Whether it would need a label at the worst. If not, nothing else has to be loaded for it.
+pub fn Marking.may_need_label(self) -> Bool {
+  claim every shared: Shared {
+    if is_due(self, shared) { result }
+  }
+
+  @needs_label(:registered)
 }
 
 // Its written label with the context number put right, if that's wrong and it has an item number.

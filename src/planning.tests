@@ -12,21 +12,24 @@ fn marked(first: Str, correct: Number?, waiting: Str? = none) -> Marking {
   }
 }
 
-// Returns the new labels as text, with "-" for a find that's left alone.
+// Returns the new labels as text, with "-" for a find that's left alone. The labels in `registered`
+// and in `shared` are on record for several finds, and one of those came with each in `registered`.
 fn planned(
   finds: [Marking],
   recorded: [Str],
   registered: [Str] = [],
   shared: [Str] = [],
 ) -> List<Text> {
-  all = plans(finds, labels(recorded), labels(registered), labels(shared))
+  var sharing = Map.of(shared, text => (label(text), Sharing.later))
+  for text in registered { sharing[label(text)] = :registered }
+
+  all = plans(finds, labels(recorded), sharing)
   numbers = all.filter_map(plan => if plan is :give_next(number) { number } else { none })
-  kept = all.filter_map(plan => if plan is :give(given) { given } else { none })
-  var next = next_labels(numbers, labels(recorded) + kept).reversed()
-  all.map(plan => match plan {
-    :leave => "-"
-    :give(given) => given.text()
-    :give_next(_) => (next.pop() else panic("there's one for each number")).text()
+  var next =
+    next_labels(numbers, labels(recorded) + all.filter_map(plan => plan.label())).reversed()
+  all.map(plan => {
+    given = if plan is :give_next(_) { next.pop() } else { plan.label() }
+    given?.text() else "-"
   })
 }
 

@@ -6,7 +6,7 @@ import server/db { Tx }
 import ./access { FindId, Finds, LayerId }
 import ./labels { FindLabel }
 import ./names { Label, Name, Number }
-import ./planning { Marking }
+import ./planning { Marking, Shared, Sharing }
 import ./sorting { Evidence, HoldReason, Usage }
 
 // A find can also spoil another's label, by having come with the same one, if that has an item
@@ -108,27 +108,17 @@ fn settle_batch(edit tx: Tx, batch: [Facts]) -> List<Unlabeled> {
 
   markings = markings_of(edit tx, batch, placed)
   recorded = on_record(edit tx, markings.filter_map(marking => marking.label_to_keep()))
-  shared = shared_labels(edit tx, markings)
-  registered = shared.filter(label => label.is_registered).map(label => label.text)
-  plans = planning.plans(markings, recorded, registered, shared.map(label => label.text))
+  plans = planning.plans(markings, recorded, shared_labels(edit tx, markings))
 
   var changed = List<Outcome>(), kept = List<FindLabel>(), unlabeled = List<Unlabeled>()
   for at, find in batch {
-    var outcome = placed[at]
-    match plans[at] {
-      :leave => {}
-      :give(text) => {
-        outcome.new_label = text
-        was_issued = find.saved.new_label == text or markings[at].withdrawn.has(text)
-        if not was_issued { kept.push(FindLabel { find_id: outcome.id, label: text }) }
-      }
-      :give_next(number) => {
-        unlabeled.push(Unlabeled { id: outcome.id, layer_id: outcome.layer_id, number })
-        continue
-      }
+    outcome = Outcome { ..placed[at], new_label: plans[at].label() }
+    if plans[at] is :keep_item(label) { kept.push(FindLabel { find_id: outcome.id, label }) }
+    if plans[at] is :give_next(number) {
+      unlabeled.push(Unlabeled { id: outcome.id, layer_id: outcome.layer_id, number })
+    } else if outcome != find.saved {
+      changed.push(outcome)
     }
-
-    if outcome != find.saved { changed.push(outcome) }
   }
 
   labels.add(edit tx, :issued, kept)
@@ -232,14 +222,18 @@ data SharedLabel is Row {
 }
 
 // Returns those of these finds' later labels that are also on record for another find.
-fn shared_labels(edit tx: Tx, finds: [Marking]) -> List<SharedLabel> {
-  labels = finds.flat_map(find => later_labels(find))
-  if labels.is_empty() { return [] }
+fn shared_labels(edit tx: Tx, finds: [Marking]) -> Shared {
+  wanted = finds.flat_map(find => later_labels(find))
+  if wanted.is_empty() { return Map() }
 
-  tx.all<SharedLabel>("""
+  found = tx.all<SharedLabel>("""
     select text, bool_or(not is_issued and not is_stray) as is_registered from {access.labels()}
-    where text = any({labels}) group by text having count(*) > 1
+    where text = any({wanted}) group by text having count(*) > 1
     """)
+  Map.of(
+    found,
+    label => (label.text, if label.is_registered { Sharing.registered } else { :later }),
+  )
 }
 
 // The labels that it has or could wait for, and that another find could spoil.
@@ -253,10 +247,7 @@ fn later_labels(find: Marking) -> List<Label> {
 fn markings_of(edit tx: Tx, batch: [Facts], placed: [Outcome]) -> List<Marking> {
   var may_be_due = List<Outcome>()
   for at, find in batch {
-    number = placed[at].correct_number else continue
-    if find.written_label.number != number or find.written_label != find.first_label {
-      may_be_due.push(placed[at])
-    }
+    if find.marking(placed[at].correct_number, []).may_need_label() { may_be_due.push(placed[at]) }
   }
 
   unconfirmed = unconfirmed_labels(edit tx, may_be_due)
