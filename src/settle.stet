@@ -1,13 +1,12 @@
 // Brings finds into line with the layers. Each change that can affect a find ends with a call to
 // this module, in the same transaction, so nobody sees a correction that's half applied.
 import sql { Row }
-import time { Date }
 import server/db { Tx }
 import ./access { FindId, Finds, LayerId }
 import ./labels { FindLabel }
 import ./names { Label, Name, Number }
+import ./placing { Grounds, Place }
 import ./planning { Marking, Shared, Sharing }
-import ./sorting { Evidence, HoldReason, Usage }
 
 // A find can also spoil another's label, by having come with the same one, if that has an item
 // number.
@@ -52,32 +51,23 @@ fn trenches_of(edit tx: Tx, ids: [LayerId]) -> List<Name> {
 }
 
 // The columns that this module works out. Only assisting.stet also writes any, to clear them.
-data Outcome is Row {
-  id: FindId,
-  layer_id: LayerId? = none,
-  correct_number: Number? = none,
-  hold_reason: HoldReason? = none,
-  new_label: Label? = none,
-}
+data Outcome { id: FindId, place: Place, new_label: Label? }
 
+// A find as it's saved.
 data Facts is Row {
-  saved: Outcome,
+  grounds: Grounds,
+  place: Place,
   first_label: Label,
   written_label: Label,
   is_stray: Bool,  // This is about the written label.
-  is_label_in_doubt: Bool,
-  trench: Name?,
-  found_on: Date?,
-  decided_layer_id: LayerId?,
-  is_relabeled_since_decision: Bool,  // Another label has been confirmed or seen on it.
-  struck_out_reason: Text?,
+  new_label: Label?,
 }
 
 // A layer may have any number of finds, so only this many are read or saved at once.
 const batch_size = 500
 
 // A find that's to get the next label in its series. It isn't saved until it has that.
-data Unlabeled { id: FindId, layer_id: LayerId?, number: Number }
+data Unlabeled { id: FindId, place: Place, number: Number }
 
 fn settle(edit tx: Tx, which: sql.Fragment<Finds>) {
   var after = FindId(0), unlabeled = List<Unlabeled>()
@@ -92,7 +82,7 @@ fn settle(edit tx: Tx, which: sql.Fragment<Finds>) {
     last = batch.last() else break
     unlabeled.append(settle_batch(edit tx, batch))
     if batch.size < batch_size { break }
-    after = last.saved.id
+    after = last.grounds.id
   }
 
   // These come last, since an item number that any batch keeps counts towards the highest.
@@ -101,22 +91,18 @@ fn settle(edit tx: Tx, which: sql.Fragment<Finds>) {
 
 // Returns the finds that are left for give_next_labels.
 fn settle_batch(edit tx: Tx, batch: [Facts]) -> List<Unlabeled> {
-  usages = usages_of(edit tx, batch.map(find => find.first_label.number))
-  layer_ids = usages.map(usage => usage.layer_id) + batch.filter_map(find => find.decided_layer_id)
-  homes = homes_of(edit tx, layer_ids)
-  placed = batch.map(find => place(find, usages, homes))
-
+  placed = placing.places(edit tx, batch.map(find => find.grounds))
   markings = markings_of(edit tx, batch, placed)
   recorded = on_record(edit tx, markings.filter_map(marking => marking.label_to_keep()))
   plans = planning.plans(markings, recorded, shared_labels(edit tx, markings))
 
   var changed = List<Outcome>(), kept = List<FindLabel>(), unlabeled = List<Unlabeled>()
   for at, find in batch {
-    outcome = Outcome { ..placed[at], new_label: plans[at].label() }
+    outcome = Outcome { id: find.grounds.id, place: placed[at], new_label: plans[at].label() }
     if plans[at] is :keep_item(label) { kept.push(FindLabel { find_id: outcome.id, label }) }
     if plans[at] is :give_next(number) {
-      unlabeled.push(Unlabeled { id: outcome.id, layer_id: outcome.layer_id, number })
-    } else if outcome != find.saved {
+      unlabeled.push(Unlabeled { id: outcome.id, place: outcome.place, number })
+    } else if outcome.place != find.place or outcome.new_label != find.new_label {
       changed.push(outcome)
     }
   }
@@ -135,8 +121,7 @@ fn give_next_labels(edit tx: Tx, batch: [Unlabeled]) {
   }))
 
   save(edit tx, List.filled_by(batch.size, at => {
-    Unlabeled { id, layer_id, number } = batch[at]
-    Outcome { id, layer_id, correct_number: number, new_label: next[at] }
+    Outcome { id: batch[at].id, place: batch[at].place, new_label: next[at] }
   }))
 }
 
@@ -150,59 +135,14 @@ fn save(edit tx: Tx, outcomes: [Outcome]) {
       select outcome.layer_id, outcome.correct_number, outcome.hold_reason, outcome.new_label
       from unnest(
         {ids}::bigint[],
-        {outcomes.map(outcome => outcome.layer_id)}::bigint[],
-        {outcomes.map(outcome => outcome.correct_number)}::bigint[],
-        {outcomes.map(outcome => outcome.hold_reason)}::text[],
+        {outcomes.map(outcome => outcome.place.layer_id)}::bigint[],
+        {outcomes.map(outcome => outcome.place.correct_number)}::bigint[],
+        {outcomes.map(outcome => outcome.place.hold_reason)}::text[],
         {outcomes.map(outcome => outcome.new_label)}::text[]
       ) as outcome (id, layer_id, correct_number, hold_reason, new_label)
       where outcome.id = find.id)
     where id = any({ids})
     """)
-}
-
-// A merged layer's usages count for the layer that it's merged into.
-fn usages_of(edit tx: Tx, numbers: [Number]) -> List<Usage> {
-  tx.all<Usage>("""
-    select coalesce(layer.merged_into, layer.id) as layer_id, numbering.number,
-      trench, first_day, last_day, after_find_id, unused_by is not null as is_unused
-    from {access.numberings()} join {access.layers()} on layer.id = layer_id
-    where numbering.number = any({numbers})
-    """)
-}
-
-// Where a layer's finds go: to the layer that it's merged into, or else to itself.
-data Home is Row { id: LayerId, home_id: LayerId, number: Number }
-
-fn homes_of(edit tx: Tx, ids: [LayerId]) -> Map<LayerId, Home> {
-  homes = tx.all<Home>("""
-    select id, coalesce(merged_into, id) as home_id, number from {access.layers()}
-    where id = any({ids})
-    """)
-  Map.of(homes, home => (home.id, home))
-}
-
-fn place(find: Facts, usages: [Usage], homes: Map<LayerId, Home>) -> Outcome {
-  id = find.saved.id
-  if find.struck_out_reason is not none { return Outcome { id } }
-
-  evidence = Evidence {
-    id,
-    number: find.first_label.number,
-    trench: find.trench,
-    found_on: find.found_on,
-    is_label_in_doubt: find.is_label_in_doubt,
-  }
-
-  // A decision only outranks the doubt that stood when it was made.
-  has_new_doubt = find.is_label_in_doubt and find.is_relabeled_since_decision
-  decision = if has_new_doubt { none } else { find.decided_layer_id }
-  layer_id = decision else match sorting.place(evidence, usages) {
-    :placed(sorted_into) => sorted_into
-    :held(hold_reason) => return Outcome { id, hold_reason }
-  }
-
-  home = homes.get(layer_id) else panic("each layer that a find could be in was loaded")
-  Outcome { id, layer_id: home.home_id, correct_number: home.number }
 }
 
 // Returns those of these labels that any find has had, or has been told to get. This stops at the
@@ -244,15 +184,16 @@ fn later_labels(find: Marking) -> List<Label> {
   labels
 }
 
-fn markings_of(edit tx: Tx, batch: [Facts], placed: [Outcome]) -> List<Marking> {
-  var may_be_due = List<Outcome>()
+fn markings_of(edit tx: Tx, batch: [Facts], placed: [Place]) -> List<Marking> {
+  var may_be_due = Map<FindId, Number?>()
   for at, find in batch {
-    if find.marking(placed[at].correct_number, []).may_need_label() { may_be_due.push(placed[at]) }
+    correct = placed[at].correct_number
+    if find.marking(correct, []).may_need_label() { may_be_due[find.grounds.id] = correct }
   }
 
   unconfirmed = unconfirmed_labels(edit tx, may_be_due)
   List.filled_by(batch.size, at => {
-    batch[at].marking(placed[at].correct_number, unconfirmed.get(placed[at].id) else [])
+    batch[at].marking(placed[at].correct_number, unconfirmed.get(batch[at].grounds.id) else [])
   })
 }
 
@@ -261,9 +202,9 @@ fn Facts.marking(self, correct: Number?, unconfirmed: [Label]) -> Marking {
     first: @first_label,
     written: @written_label,
     is_stray: @is_stray,
-    waiting: @saved.new_label,
+    waiting: @new_label,
     correct,
-    withdrawn: unconfirmed.filter(label => label != @written_label and label != @saved.new_label),
+    withdrawn: unconfirmed.filter(label => label != @written_label and label != @new_label),
   }
 }
 
@@ -272,14 +213,14 @@ data Unconfirmed is Row { find_id: FindId, labels: List<Label>? }
 // Returns the labels with these finds' correct numbers that were issued to them and never
 // confirmed, oldest first. With those conditions in the `where`, Postgres may go through every
 // issued label, since just after a correction it still thinks that there are few.
-fn unconfirmed_labels(edit tx: Tx, finds: [Outcome]) -> Map<FindId, List<Label>> {
+fn unconfirmed_labels(edit tx: Tx, finds: Map<FindId, Number?>) -> Map<FindId, List<Label>> {
   if finds.is_empty() { return Map() }
 
-  numbers = Set.of(finds.filter_map(find => find.correct_number)).keys()
+  numbers = Set.of(finds.filter_map((_, correct) => correct)).keys()
   found = tx.all<Unconfirmed>("""
     select find_id, array_agg(text order by id)
       filter (where is_issued and confirmed_by is null and number = any({numbers})) as labels
-    from {access.labels()} where find_id = any({finds.map(find => find.id)}) group by find_id
+    from {access.labels()} where find_id = any({finds.keys()}) group by find_id
     """)
   Map.of(found, find => (find.find_id, find.labels else []))
 }
