@@ -101,6 +101,12 @@ pub fn editable_finds(_: Registrar) -> sql.Writable<Finds, sql.Everyone> { Finds
 // This asks for no role, so package.stet keeps it to two modules that have no handlers.
 pub fn unguarded_finds() -> sql.Writable<Finds, sql.Everyone> { Finds.rows() }
 
+// Goes after `id =`. Postgres plans a statement with a list in it afresh each time, and may plan it
+// worse, so a lone find is named by itself.
+pub fn any_find(ids: [FindId]) -> sql.Fragment<FindId> {
+  if ids is [id] { "{id}" } else { "any({ids})" }
+}
+
 pub type Labels {}
 
 Labels is tables.Shared {

@@ -1,6 +1,7 @@
 // All that an assistant may write to a find. Nothing here sets a find's decision or strike-out, or
 // changes its origin, and package.stet keeps other modules from doing so without a Registrar.
 import json { Json }
+import sql
 import time { Date }
 import server/db { Tx }
 import server/row
@@ -35,7 +36,7 @@ pub fn add_find(edit tx: Tx, new: NewFind) -> FindId {
 pub fn put_in_box(edit tx: Tx, ids: [FindId], box: Name) {
   tx.execute("""
     update {access.unguarded_finds()} set box = {box}, missing = false
-    where id = any({ids}) and (box <> {box} or missing)
+    where id = {access.any_find(ids)} and (box <> {box} or missing)
     """)
 }
 
@@ -53,18 +54,18 @@ pub fn mark_others_missing(edit tx: Tx, seen: [FindId], box: Name) {
 // waiting for any has no correct number, since the label may not have that number, and
 // new_label_is_correct doesn't wait for the commit.
 pub fn write_labels(worker: Worker, edit tx: Tx, written: [FindLabel], in_doubt: [FindId] = []) {
-  ids = written.map(own => own.find_id)
+  (ids, texts) = (written.map(own => own.find_id), written.map(own => own.label))
+
+  // This is the one of `texts` that's for the row's own find.
+  label: sql.Fragment<FindLabel> = "({texts}::text[])[array_position({ids}::bigint[], id)]"
   tx.execute("""
     update {access.unguarded_finds()}
-    set (written_label, new_label) = (
-        select written.label, nullif(find.new_label, written.label)
-        from unnest({ids}::bigint[], {written.map(own => own.label)}::text[]) as written (id, label)
-        where written.id = find.id),
+    set written_label = {label}, new_label = nullif(new_label, {label}),
       correct_number = case when new_label is not null then correct_number end,
       is_label_in_doubt = (id = any({in_doubt})),
       is_relabeled_since_decision = decided_layer_id is not null,
       missing = false
-    where id = any({ids})
+    where id = {access.any_find(ids)}
     """)
   labels.mark_confirmed(worker, edit tx, written)
 }

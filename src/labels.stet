@@ -45,11 +45,12 @@ pub fn add(edit tx: Tx, source: Source, new: [FindLabel]) {
 
 // Records who says that these labels are on their finds now.
 pub fn mark_confirmed(worker: Worker, edit tx: Tx, written: [FindLabel]) {
+  (ids, texts) = (written.map(own => own.find_id), written.map(own => own.label))
   tx.execute("""
     update {access.labels()}
     set confirmed_by = {access.account_id(worker.id)}, confirmed_at = now()
-    where (find_id, text) in (select * from unnest(
-      {written.map(own => own.find_id)}::bigint[], {written.map(own => own.label)}::text[]))
+    where find_id = {access.any_find(ids)}
+      and text = ({texts}::text[])[array_position({ids}::bigint[], find_id)]
     """)
 }
 
@@ -64,7 +65,7 @@ pub type LabelState =
 pub LabelState is Json
 pub LabelState is Row
 
-// This takes a row of `label` that's joined to its find.
+// This takes a row of `label` that's joined to its find's written_label and new_label.
 pub const state: Sql = """
   case
     when label.text = written_label then 'written'

@@ -1,9 +1,11 @@
 // Decides which finds need a new label, and which label each gets. This reads no data of its own,
 // so that it can be proved.
+import ./access { FindId }
 import ./names { Item, Label, Number }
 
 // What the register has for one find.
 pub data Marking {
+  id: FindId,
   first: Label,      // What it had on it when it was registered.
   written: Label,    // What it has on it now.
   is_stray: Bool,    // That label is neither its first nor one that was issued to it.
@@ -11,7 +13,7 @@ pub data Marking {
   correct: Number?,  // This is none if it isn't placed.
   // Labels that were called off before anyone confirmed them, in the order that they were issued.
   // Only those with the correct number are needed.
-  withdrawn: List<Label>,
+  withdrawn: List<Label> = [],
 }
 
 // How a label comes to be on record for several finds.

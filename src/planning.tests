@@ -3,12 +3,12 @@ fn labels(texts: [Str]) -> List<Label> { texts.map(text => label(text)) }
 
 fn marked(first: Str, correct: Number?, waiting: Str? = none) -> Marking {
   Marking {
+    id: FindId(1),
     first: label(first),
     written: label(first),
     is_stray: false,
     waiting: waiting.map(text => label(text)),
     correct,
-    withdrawn: [],
   }
 }
 
