@@ -3,9 +3,9 @@ import error
 import json { Json }
 import server/db { Tx }
 import server/http
-import server/row
 import server/verbs { Verbs }
 import ./access { FindId, LayerId, Registrar }
+import ./history
 import ./layers { Cause, Layer }
 import ./names { Number }
 import ./requests { Reason }
@@ -62,7 +62,7 @@ fn separate_layer(registrar: Registrar, edit tx: Tx, id: LayerId, new: NewNumber
     else fail error.conflict("That layer isn't merged into another.", code: "not_merged")
 
   group = layers.parts_of(edit tx, survivor)
-  parts = [id] + brought_by(edit tx, id, among: group)
+  parts = [id] + history.brought_by(edit tx, id, among: group)
   past = check_not_another_layers(edit tx, parts, new.number)
   tx.must_change("""
     update {access.editable_layers(registrar)} set merged_into = nullif({id}, id)
@@ -71,26 +71,6 @@ fn separate_layer(registrar: Registrar, edit tx: Tx, id: LayerId, new: NewNumber
   give_number(registrar, edit tx, parts, new.number, :separated, new.reason)
   check_not_on_other_finds(edit tx, id, new.number, past)
   layers.load(edit tx, id)
-}
-
-// Returns the layers that were in this one when it was merged, and haven't left it since. Layers
-// that stay together get the same entries in their histories. So since each of these was last in
-// this layer, it has had just the entries that this one has had since it last stood alone.
-fn brought_by(edit tx: Tx, id: LayerId, among: [LayerId]) -> List<LayerId> {
-  last_alone = row.required(tx.one<Int>("""
-    select id from {access.numberings()} where layer_id = {id} and merged_into is null
-    order by id desc limit 1
-    """))
-  tx.all<LayerId>("""
-    select layer_id from {access.numberings()} join (
-      select layer_id, max(id) as last_inside from {access.numberings()}
-      where layer_id = any({among}) and merged_into = {id} group by layer_id
-    ) former using (layer_id)
-    where id > last_inside group by layer_id
-    having min(id) > {last_alone} and array_agg((cause, merged_into) order by id) = (
-      select array_agg((cause, merged_into) order by id) from {access.numberings()}
-      where layer_id = {id} and id > {last_alone})
-    """)
 }
 
 fn layers_numbered(edit tx: Tx, number: Number) -> List<LayerId> {
