@@ -1,4 +1,6 @@
-// The tables, and the rules that the database keeps whichever route writes to them.
+// The migrations, which make the tables and the rules that the database keeps whichever route
+// writes to them. This is a history, in which a later step may replace an earlier one, and a
+// comment speaks of the time when its step was added. DATABASE.md lists what's in force today.
 import server/db
 import server/db_rules
 import server/idempotency_sql
@@ -6,7 +8,7 @@ import server/idempotency_sql
 pub type Migrations {}
 
 // At startup the server runs any of these that it hasn't run before. To change a table, add a step
-// at the end, and never edit one that has run.
+// at the end, and never edit one that has run. Then bring DATABASE.md up to date.
 pub Migrations is db.Schema {
   steps = [
     // Another app has another id, so neither starts on the other's database. Only change it if you
@@ -410,7 +412,7 @@ pub Migrations is db.Schema {
       "label",
       "exists (select 1 from find where find.id = new.find_id and find.written_label = new.text)",
     ),
-    // find_is_where_it_belongs now passes over a number that's called unused.
+    // From here on, find_is_where_it_belongs passes over a number that's called unused.
     db.step(
       "call_numbers_unused",
       """
@@ -454,7 +456,7 @@ pub Migrations is db.Schema {
         """,
     ),
     db_rules.drop("numbering_is_final"),
-    // This is the index that first_numberings now skips through.
+    // `usages` skips through this index, as first_numberings did until that was dropped.
     db.step(
       "index_used_numbering",
       """
@@ -528,7 +530,7 @@ pub Migrations is db.Schema {
         """,
     ),
     db_rules.drop("relabeling_is_confirmed"),
-    // A label that wasn't issued is now either a find's first, or a stray one that a check saw.
+    // From here on, a label that wasn't issued is a find's first, or a stray one that a check saw.
     db.step(
       "record_stray_labels",
       """
@@ -629,7 +631,7 @@ pub Migrations is db.Schema {
           execute function refuse_shared_stray()
         """,
     ),
-    // find_is_where_it_belongs now has a find held while its label is in doubt.
+    // From here on, find_is_where_it_belongs has a find held while its label is in doubt.
     db.step(
       "hold_labels_in_doubt",
       """
@@ -795,8 +797,8 @@ pub Migrations is db.Schema {
         end $$
         """,
     ),
-    // find_is_where_it_belongs now has a decision outrank only the doubt that stood when it was
-    // made. One that's already saved counts as made on the label that its find has now.
+    // From here on, a decision outranks only the doubt that stood when it was made. One that's
+    // already saved counts as made on the label that its find has at this step.
     db.step(
       "hold_doubts_after_decisions",
       """

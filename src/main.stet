@@ -1,35 +1,31 @@
 // A dig's finds register, on Postgres. Any number of copies can share the database.
 //
-// What must never happen, and what stops it. The names are those of rules in database.stet.
-// - A written label changes without a confirmation or a check: find_starts_as_written and
-//   relabeling_is_confirmed_or_seen.
-// - A check leaves the register saying something else: register_says_what_was_seen.
-// - A check's answer is rewritten: box_check_is_final and sighting_is_final.
-// - A label is confirmed, but the register has another on the find: confirmed_label_is_written.
-// - A new label duplicates another: the claims in planning.stet, new_label_is_on_no_find,
-//   issued_once, issued_label_is_kept_or_next and duplicate_is_relabeled.
-// - A stray label is left to duplicate another: the same claims, and shared_stray_is_relabeled.
-// - A find is guessed into a layer: the claims in sorting.stet, and find_is_where_it_belongs.
-// - A number that's called unused places a find: the same two.
-// - A check moves a find to another layer, or one whose label is in doubt is sorted: those too.
-// - Someone is told to overwrite a label that fell into doubt after its find was placed by hand:
-//   find_is_where_it_belongs and new_label_is_correct.
-// - Keeping an item number changes a written label, or moves a find to another layer:
-//   relabeling_is_confirmed_or_seen and find_is_where_it_belongs.
-// - A find is neither placed nor up for review: placed_held_or_struck_out.
-// - A find with the wrong number is neither on its box's list nor among the missing:
-//   has_its_layers_number and new_label_is_correct.
-// - Someone is sent to look for a find that's struck out: struck_out_is_not_missing.
-// - An old label is lost: written_label_is_kept, first_label_is_final,
-//   label_is_only_confirmed_or_seen and label_is_never_forgotten.
-// - A layer's old number is lost: layers_number_is_on_record, numbering_is_only_marked,
-//   recorded_number_was_used and numbering_is_never_forgotten.
-// - Separating a layer straight after its merge leaves other groups than before: this is only
-//   tested, in merges.tests.
-// - An assistant changes a layer or places a find: those writes take a Registrar (access.stet),
-//   and the claims on add_routes cover every route.
-// - A token works after it has been replaced: an account has one token_hash, and
-//   admin_has_no_stored_token.
+// NOTES.md's rules that must always hold, by their numbers there, and what keeps each. A name with
+// no file beside it is one of the database's rules, which DATABASE.md explains.
+// 1. Only a confirmation or a check changes a written label: find_starts_as_written and
+//    relabeling_is_confirmed_or_seen. The register then says just that: confirmed_label_is_written
+//    and register_says_what_was_seen. A check's answer stands: box_check_is_final and
+//    sighting_is_final.
+// 2. No new label duplicates another: the claims in planning.stet, new_label_is_on_no_find,
+//    issued_once, issued_label_is_kept_or_next, duplicate_is_relabeled and
+//    shared_stray_is_relabeled.
+// 3. No find is guessed into a layer, or placed by an unused number: the claims in sorting.stet,
+//    find_is_where_it_belongs and placed_held_or_struck_out. The numbers that finds are sorted by
+//    are kept: layers_number_is_on_record, numbering_is_only_marked, recorded_number_was_used and
+//    numbering_is_never_forgotten.
+// 4. A placed find whose label won't do is listed or missing, and no other is listed: the claims in
+//    planning.stet, has_its_layers_number and new_label_is_correct. Nobody is sent to look for one
+//    that's struck out: struck_out_is_not_missing.
+// 5. Every old label leads to its find: written_label_is_kept, first_label_is_final,
+//    label_is_only_confirmed_or_seen and label_is_never_forgotten.
+// 6. Only a registrar changes a layer or places a find: those writes take a Registrar
+//    (access.stet), and the claims on add_routes cover every route. Neither a check nor a new label
+//    moves a find to another layer: find_is_where_it_belongs.
+// 7. Only an account's latest token works: it has one token_hash, and admin_has_no_stored_token.
+// 8. Nobody is told to overwrite a label in doubt without a fresh decision: the claims in
+//    sorting.stet, find_is_where_it_belongs and new_label_is_correct.
+// 9. Separating a layer straight after its merge restores the groups: this is only tested, in
+//    merges.tests.
 
 import cores
 import keys
