@@ -93,14 +93,13 @@ None.
   the label as it was, and any other replaces that.
 - A check has to have `seen`, even if it's empty. An unknown find gets 404 ahead of the 400 for a stray
   label's item number, and after any other 400. A refused check changes nothing.
-- A complete check marks as missing every find of its box that's neither seen nor struck out. A missing
-  find keeps its box, and is treated as usual but for being left off the relabeling lists. It stops being
-  missing when any check sees it, or a request to move it (even to the same box), confirm it or strike
-  it out succeeds.
+- A missing find keeps its box, and is treated as usual but for being left off the relabeling lists. It
+  stops being missing when any check sees it, or a request to move it (even to the same box), confirm it or
+  strike it out succeeds.
 
 ### Records and people
 - Nothing is deleted. A struck-out find is on no box's list and isn't held, but can still be looked up.
-- Registrars are trusted. Any of them can get a token for any account but the admin's, and act in its
+- Registrars are trusted, and what one does with another account's token is recorded in that account's
   name. No route lists accounts or closes one, so to shut someone out, replace their token.
 - Names of trenches and boxes are kept in capitals, with single spaces and no invisible characters, and
   have up to 60 characters. One that's already stored in another form is a different name until it's

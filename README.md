@@ -1,40 +1,78 @@
 # Finds register
 
-An HTTP service on Postgres that corrects and merges a dig's soil layer numbers, and tracks which bags
-still carry their old labels.
+Archaeologists give each layer of soil a *context number*, and write it on every bag of finds from that layer.
+Sometimes two trenches use the same number, or two layers turn out to be one. This program is the register
+in which such numbers are corrected. It works out which bags then need a new label, lists them box by box, and
+remembers what's really written on each bag until someone relabels it. It's an HTTP service that keeps its
+data in Postgres.
 
-A registrar records each layer's context number, trench and days. Each bag, sample or drawing is
-registered with what's written on it, such as `105` or `105/3`. It's placed in the one layer that fits
-its number, trench and date, or else it's held for review. When a layer is renumbered or merged, its
-finds get new labels, which are listed box by box. Each keeps its item number, so `130/7` becomes `230/7`.
-If it has none, or that label is already on record, it gets the next after the highest. But first it takes
-back any label that was withdrawn from it and is still good, so putting a slip right restores a printed
-list. A find keeps its `written_label` until someone confirms that they wrote another, or checks its box and
-sees another. NOTES.md has the finer rules.
+## The words that it uses
+- A *find* is a bag, a sample or a drawing. Its *label* is a context number, such as `105`, or that and an
+  *item number*, such as `105/3`.
+- A *registrar* keeps the records of the layers, and corrects them. An *assistant* registers finds, relabels
+  them and checks boxes. Each person has a secret *token*, which they send with every request.
+- A *correction* renumbers a layer, merges it into another, or separates it again.
+- *Sorting* puts a find in the one layer that fits its number, trench and date, and the find is then *placed*.
+  If there isn't just one, the find is *held* for review, and a registrar can place it by a *decision*.
+- A find that was entered by mistake can be *struck out*. A number that a layer got by mistake can be called
+  *unused*, so that it places no finds there.
+- A find's *first* label is the one that it was registered with, and its *written* label is the one that's on it
+  now. If that won't do, the register *issues* a new label, which is *waiting* until someone *confirms* that they
+  wrote it. The old one is then *replaced*. A label that's called off before anyone confirms it is *withdrawn*.
+- In a *check*, someone goes through a box and reports each bag's label. A label that's neither the find's
+  first nor one issued to it is *stray*. If its context number is on none of those either, it's *in doubt*, and
+  the find is held. A check that's *complete* marks the box's other finds as *missing*, unless they're struck out.
+- A label is *on record* if any find has had it, or has been told to get it.
 
-## Running it
-Postgres 14 or later has to be installed.
+A new label usually keeps the item number, so `130/7` becomes `230/7`. If the find has none, or that label is
+already on record, it gets the *next label*, whose item number is one above the highest. But first it takes back
+any label that was withdrawn from it and is still good, so putting a slip right restores a printed list.
+NOTES.md has the finer rules.
 
-    export ADMIN_TOKEN=$(openssl rand -hex 16)   # the first registrar's token
-    stet run        # builds it, and serves it at http://127.0.0.1:8080 on a development database
+## Trying it
+You need Stet, Postgres 14 or later, `openssl`, and `curl` 7.82 or later. In this folder, make a token for the
+first registrar, and start the server. It reads the token from the file .env, and starts a development database
+of its own.
 
-`stet release` builds it into out/, to run on the database that `DATABASE_URL` names. `HOST` and `PORT`
-say where it listens, and `HOSTS` lists the names that it answers to.
+    echo "ADMIN_TOKEN=$(openssl rand -hex 16)" > .env
+    stet run
 
-Here, trenches A and B have both used 105:
+That keeps running. Once it prints `ready 8080`, open a second shell in the same folder, and give that shell the
+token and a short way to send requests.
 
-    api() { path=$1; shift; curl -s "127.0.0.1:8080$path" -H "Authorization: Bearer $ADMIN_TOKEN" "$@"; echo; }
+    . ./.env
+    api() { route=$1; shift; curl -s "127.0.0.1:8080$route" -H "Authorization: Bearer $ADMIN_TOKEN" "$@"; echo; }
+
+Trenches A and B have both used the number 105, and a bag has come in from trench B. On an empty register, these
+requests record layers 1 and 2, and find 1.
+
     api /layers --json '{"number":105,"trench":"A","first_day":"2026-06-01"}'
     api /layers --json '{"number":105,"trench":"B","first_day":"2026-06-03"}'
     api /finds --json '{"kind":"bag","label":"105/1","box":"B7","trench":"B","found_on":"2026-06-05"}'
+
+Renumber trench B's layer, and ask what there is to do in the bag's box. The list shows that the bag's
+`written_label` is still `105/1`, and that its `new_label` is `205/1`.
+
     api /layers/2/renumber --json '{"number":205,"reason":"Trench A used 105 first"}'
-    api '/relabeling?box=B7'                         # find 1 has 105/1 on it, and should have 205/1
+    api '/relabeling?box=B7'
+
+Confirm the new label once it's on the bag. The old one still leads to that bag, and a check of the box finds it
+`unchanged`.
+
     api /finds/1/confirm --json '{"label":"205/1"}'
-    api /labels/105/1                                # the old label still leads to it
-    api /box-checks --json '{"box":"B7","complete":true,"seen":[{"find_id":1,"label":"205/7"}]}'
+    api /labels/105/1
+    api /box-checks --json '{"box":"B7","complete":true,"seen":[{"find_id":1,"label":"205/1"}]}'
+
+## Running it for a dig
+`stet release` builds the server into out/. It uses the database that `DATABASE_URL` names, and needs an
+`ADMIN_TOKEN` of at least 16 bytes. `HOST` and `PORT` say where it listens, and `HOSTS` lists the names that it
+answers to.
+
+Stop the old build before you upgrade. The new one updates the database as it starts, and an old one that's
+still serving doesn't know the newer rules. DATABASE.md describes the tables.
 
 ## Routes
-Every route but `/healthz` takes a bearer token. A field marked `?` may be left out.
+Every route but `/healthz` takes a token, in the header `Authorization: Bearer`. A field marked `?` may be left out.
 
 | Assistants and registrars | |
 |-|-|
@@ -77,19 +115,40 @@ correction or confirmation gets 409, with a `code`. To retry a write safely, sen
 Each label in a check becomes its find's written label, and the find moves to that box. The answer's
 `seen` gives each entry's `result` (`unchanged`, `confirmed` or `corrected`), the label that it `was`, any
 box that it was `moved_from`, and the `new_label` and `hold_reason` that the check left. Its `missing` has
-the ids of the box's missing finds. A label that's neither the find's first nor one issued to it is
-*stray*. If its context number is on none of those either, the find is held as `label_in_doubt`, even if
-it was placed by hand before that check.
+the ids of the box's missing finds.
+
+## Limits
+- A check has up to 500 entries. To check a box of over 500 finds, send the `complete` check first, and the
+  rest after it. In the other order, it would mark the finds that were already seen as missing.
+- A check can get 503 when many with wrong labels run at once. So can a change to one find, if many of its
+  layer's finds need new labels at the same moment. Send it again.
+- A check's answer doesn't point out a struck-out bag. Its entry looks like that of a bag with a good label.
+- A layer that's recorded under a mistyped number goes on claiming bags with that number, even once it's
+  renumbered. The number that it was recorded with can't be called unused.
+- Once a bag gets the next label, bags that are registered late can each lose their item number. If one bag
+  got `232/2` that way, a late `132/2` gets `232/3`, and a late `132/3` then gets `232/4`.
+- A registrar can get a token for another's account. One who has taken another's token keeps it until that one
+  is replaced too, so replacing only their own doesn't shut them out.
+
+### Large layers
+A correction changes all of a layer's finds or none. Renumbering a layer of 40,000 finds takes about 12 seconds
+on a four-core machine, and other changes wait for it, for up to 15 seconds. A correction that needs longer, or
+that runs into other corrections, can get 503. Send it again when the dig is quiet, and it has 30 seconds. A 503
+changes nothing, unless it says that the correction may have been done. In that case, look at the layer first.
 
 ## What's proved, checked and tested
-**Proved of the sorting,** which a strike-out overrides, as does a registrar's decision while it applies:
+What's *proved* holds for every input, and `stet prove` shows that. What's *checked* is refused by the compiler
+or the database if it's wrong. What's *only tested* has been tried on examples and on generated work, by
+`stet test --scripts`.
+
+**These things are proved of the sorting.** A strike-out overrides it, as does a decision while that applies.
 - A find is placed in a layer only if that layer fits its number, trench and date, and no other does.
   Otherwise it's held, for a reason that's true.
 - A number that a layer got by a correction doesn't count for a find that was registered before that.
   One that's marked as unused in the layer's history doesn't count at all, unless it was given again.
 - A find that's marked as having a label in doubt is held for that, ahead of any other reason.
 
-**Proved of new labels:**
+**These are proved of new labels.**
 - A find gets a new label exactly when it's placed and its written label won't do. That means one of these:
   - It has the wrong context number.
   - It was issued to this find, but another bag came with it.
@@ -101,12 +160,12 @@ it was placed by hand before that check.
   that label is on record or has just gone to an earlier find.
 - Any other new label is the next after the highest, counting the next labels just given to earlier finds.
 
-**Proved of the routes:**
+**These are proved of the routes.**
 - Every route but `/healthz` is marked as needing a token.
 - Every route that changes anything is marked as for registrars, except for registering a find, moving
   it, confirming its label and checking a box.
 
-**Where the proofs stop.** They show that the sorting and the labels are right for the records that were
+**The proofs stop at the database.** They show that the sorting and the labels are right for the records that were
 loaded. Loading the right records and saving the answers aren't proved, though the database checks part
 of that, as listed below. These parts of the rules above are only tested:
 - Recording which finds came before a correction, which numbers are unused, which labels are stray or in
@@ -120,11 +179,11 @@ of that, as listed below. These parts of the rules above are only tested:
 
 A new label can duplicate one on a bag that isn't registered yet. That's only found when the bag is entered.
 
-**Checked by the compiler:** only code that's given a registrar can write a layer or an account, or
+**The compiler checks** that only code that's given a registrar can write a layer or an account, or
 change a find's origin, decision or strike-out. The exceptions are src/assisting.stet and
 src/settle.stet, which could write any column of a find. That they don't is only tested.
 
-**Checked by the database,** at run time, on whatever a transaction changes:
+**The database checks these things** about whatever a request changes.
 - A find starts with its first label written on it. That changes only when a label that was issued to
   the find is confirmed, or a check sees another, with a record of who did it. A label that's confirmed
   is then the written one, and only a check can record one a second time.
@@ -144,30 +203,15 @@ src/settle.stet, which could write any column of a find. That they don't is only
   marked as unused, and never the one that the layer was recorded with.
 
 The checks on where a find belongs, on which label is issued and on keeping a duplicate don't look back at
-rows from before they were added. They also rely on serializable transactions, so another program
-that writes at the same time as the server could get past them.
+rows from before they were added. They also rely on changes taking effect one at a time, as the server's do,
+so another program that writes at the same time as the server could get past them.
 
-**Only tested:** the rest, including which corrections, confirmations and checks are refused, which layers
+**The rest is only tested.** That includes which corrections, confirmations and checks are refused, which layers
 a separation takes out, which finds are marked as missing, a check's answer, the hold reason that's saved,
 the lists, `has_twin` and the lookups. The server is compared with a plain model on generated work, which
 uses every route that changes a layer or a find. It's also run under races and crashes. The scripts in
 test/, which need `psql`, run two copies of it with many people at once, and time it among many layers.
-slow/many_parts.py times corrections to layers of many parts. The gate doesn't run it, so do that by hand:
+slow/many_parts.py times corrections to layers that were merged from many others. It's too slow to run with
+the rest, so run it by hand:
 
     stet build && DATA=$(mktemp -d) PROGRAM=tmp/main PORT=8080 kit/bin/with-database slow/many_parts.py
-
-## Large layers
-A correction is one transaction. If finds are being registered meanwhile, other writes wait for it, for
-up to 15 seconds. One that needs longer gets 503, as may a second large one soon after the first, or one
-of many that are sent for the same layers at once. Send it again when the dig is quiet, and it has a
-request's full 30 seconds. A 503 changes nothing, unless it says that it may have been done. Then the
-time ran out while the correction was being saved, so look at the layer first. A change to one find can
-get 503 too, if many of its layer's finds need new labels at the same moment. Send it again.
-
-Renumbering a layer of 40,000 finds took 12 seconds on a four-core machine, with bags still arriving.
-Merging a layer that was made of 100 others, and had 3,000 finds, took under 2 seconds, or about 6 if they
-were all in one trench.
-Calling a number unused took 4 seconds for 40,000 finds on a quiet dig, and taking that back took 6.
-A check of 500 bags took about half a second among 40,000 finds, and marking them all missing took 4.
-A change to a layer only sorts the finds of its own trenches again, and those placed in it by hand. Among
-800 test pits that all used one number, recording, closing, merging or separating one took about 0.05 seconds.
